@@ -1,0 +1,16 @@
+# Notes
+
+## Open questions about the spec
+- **Which bucket has a value that is exactly on an edge?** The lower one, as in OpenTelemetry's and Prometheus's exponential histograms, whose numbering this package follows.
+- **Which resolutions are permitted?** Scales from -11 to 20, where a doubling has 2^scale buckets. A caller may set a lower ceiling. The negative scales put several doublings in a bucket, so that no finite value is ever refused for its range.
+- **May a measurement be zero or negative?** Yes, since clock skew gives such delays. Zero has its own counter, each sign has `capacity` counters, and the two signs share one scale.
+- **May histograms with different settings be merged?** Yes. The result has the smaller capacity and the lower ceiling, since detail that one of them has dropped can't be recovered.
+- **Which definition of a percentile?** The nearest rank: the smallest recorded value that at least that percentage of the values don't exceed.
+
+## Rules that must always hold
+1. Every value lands in the bucket that its exact value belongs to, on every machine.
+2. My histogram has the finest permitted resolution that fits its data.
+3. Merging gives the same counts as recording all the values in one histogram, in any order.
+4. No measurement is lost or counted twice, and one that is refused changes nothing.
+5. The true percentile is never outside the bounds that I'm given.
+6. Recording never takes more memory than the histogram started with.
