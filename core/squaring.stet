@@ -1,0 +1,55 @@
+// Binary logarithms by repeated squaring of a long integer.
+//
+// Squaring a number doubles its logarithm. So for a number in [1, 2), the next binary digit of the
+// logarithm is 1 exactly when the square reaches 2, and halving such a square removes that digit.
+
+// The 52 low bits of a normal float. They stand for its significand, 1 + fraction / 2^52.
+pub type Fraction = Int where 0 <= it < 1 << 52
+
+pub const max_places = 20
+
+// How many binary places of a logarithm are wanted.
+pub type Places = Int where 0 <= it <= max_places
+
+// A number in [1, 2), in units of 2^-124.
+type Wide = i128 where one <= it < 2 * one
+
+const one: i128 = i128(1) << 124
+
+// A squaring multiplies the rounding error so far by less than 5, and adds less than 2 units to it.
+// So after n squarings, it's under 8^n units.
+const max_rounding_error: i128 = i128(1) << (3 * max_places)
+
+// Returns floor(log2(significand) * 2^places), exactly.
+pub fn exact_log(fraction: Fraction, places: Places) -> Int {
+  (digits, rest) = square_repeatedly(fraction, places)
+
+  // Rounding down could only have cost a digit if it left the rest just short of 2.
+  if rest >= 2 * one - max_rounding_error { panic("no float is this close to a bucket's edge") }
+  digits
+}
+
+// Returns log2(significand) in units of 2^-40. It's too low by one unit at most.
+pub fn approximate_log(fraction: Fraction) -> Int { square_repeatedly(fraction, 40).0 }
+
+// Returns the logarithm's first digits, and the number whose logarithm has the remaining ones.
+fn square_repeatedly(fraction: Fraction, places: Int) -> (Int, Wide) {
+  require 0 <= places <= 40
+
+  var digits = 0, rest: Wide = one + (i128(fraction) << 72)
+  for _ in 0..places {
+    square = square_rounded_down(rest)
+    reaches_two = square >= 2 * one
+    digits = 2 * digits + Int(reaches_two)
+    rest = if reaches_two { square >> 1 } else { square }
+  }
+
+  (digits, rest)
+}
+
+// Multiplies in two limbs, and leaves out the square of the low one, which is less than a unit.
+fn square_rounded_down(number: Wide) -> i128 {
+  high = Int(number >> 62)
+  low = Int(number & ((1 << 62) - 1))
+  i128(high) * high + ((i128(high) * low) >> 61)
+}
