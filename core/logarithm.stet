@@ -1,0 +1,80 @@
+// Exact binary logarithms from two small tables, which the build works out by squaring.
+import hint
+import ./squaring { Fraction, Places }
+
+// Returns floor(log2(significand) * 2^places), exactly.
+pub inline fn floor_log(fraction: Fraction, places: Places) -> Int {
+  tested claim result == squaring.exact_log(fraction, places)
+
+  if places <= coarse_places {
+    coarse_log(fraction) >> (coarse_places - places)
+  } else {
+    fine_log(fraction, places)
+  }
+}
+
+// Up to 8 places, a table holds every edge, so there are no close calls.
+const coarse_places = 8
+
+// A fraction's top 9 bits pick its cell. A cell is narrower than any of the 256 buckets, so it has
+// one edge at most.
+const cell_bits = 43
+const cell_width = 1 << cell_bits
+
+// A cell's high bits are the logarithm at its start. Its low bits are set so that adding an offset
+// within the cell carries into the high ones exactly when that offset is past the edge.
+type Cell = Int where 0 <= it < 1 << (coarse_places + cell_bits)
+
+const cells: List<Cell> = List.filled_by(512, i => cell_starting_at(i << cell_bits))
+
+inline fn coarse_log(fraction: Fraction) -> Int {
+  (cells[fraction >> cell_bits] + (fraction & (cell_width - 1))) >> cell_bits
+}
+
+fn cell_starting_at(start: Fraction) -> Cell {
+  log = squaring.exact_log(start, coarse_places)
+  var before_edge = 0, past_edge = cell_width
+  while past_edge - before_edge > 1 {
+    middle = (before_edge + past_edge) / 2
+    is_past = squaring.exact_log(start + middle, coarse_places) > log
+    if is_past { past_edge = middle } else { before_edge = middle }
+  }
+
+  (log + 1) * cell_width - past_edge
+}
+
+// There are too many finer edges to list, so an estimate decides unless it's too close to one.
+fn fine_log(fraction: Fraction, places: Places) -> Int {
+  estimate = estimate_log(fraction)
+  least = max(estimate - max_estimate_error, 0) >> (40 - places)
+  most = (estimate + max_estimate_error) >> (40 - places)
+  if least == most { return least }
+
+  hint.cold_path()
+  squaring.exact_log(fraction, places)
+}
+
+// In units of 2^-40. An arc is within 1,517 of the logarithm, ignoring a fraction's last 18 bits
+// costs up to 93, and rounding costs a few more.
+const max_estimate_error = 2048
+
+// A parabola that meets the logarithm at the start, middle and end of one 256th of [1, 2). As t
+// goes from 0 to 1, it's start + t * (slope - t * bend), in units of 2^-40.
+type Arc { start: Coefficient, slope: Coefficient, bend: Coefficient }
+type Coefficient = Int where 0 <= it < 1 << 40
+
+const arcs: List<Arc> = List.filled_by(256, i => fit_arc(i))
+
+fn estimate_log(fraction: Fraction) -> Int {
+  arc = arcs[fraction >> 44]
+  t = (fraction >> 18) & ((1 << 26) - 1)  // In units of 2^-26.
+  arc.start + ((t * (arc.slope - ((t * arc.bend) >> 26))) >> 26)
+}
+
+fn fit_arc(position: Int) -> Arc {
+  start = squaring.approximate_log(position << 44)
+  middle = squaring.approximate_log((2 * position + 1) << 43)
+  end = if position == 255 { 1 << 40 } else { squaring.approximate_log((position + 1) << 44) }
+  bend = 4 * middle - 2 * start - 2 * end
+  Arc { start, slope: end - start + bend, bend }
+}
