@@ -34,3 +34,13 @@ pub fn fractions_near(edge: Int, places: Int) -> List<Int> {
   if log(guess - 2, places) == log(guess + 2, places) { panic("the guess missed the edge") }
   List.filled_by(5, i => guess - 2 + i)
 }
+
+// Returns ceil(log2(value) * 2^scale) - 1, for a positive, finite value.
+pub fn bucket(value: F64, scale: Int) -> Int {
+  (significand, exponent) = value.frexp()  // The significand is in [0.5, 1).
+  if scale < 0 { return bucket(value, 0).floor_div(1 << -scale) }
+
+  whole = significand.ldexp(53).to_int() else panic("a significand has 53 bits")
+  floor = log_of_power(whole, scale) + (exponent - 53) * (1 << scale)
+  if significand == 0.5 { floor - 1 } else { floor }
+}

@@ -1,0 +1,61 @@
+// Which bucket a float is in, and which floats a bucket has.
+import ./logarithm
+import ./squaring { Fraction }
+
+// At this scale, two buckets hold every positive float: one up to 1, and one above it.
+pub const coarsest_scale = -11
+pub const finest_scale = squaring.max_places
+
+pub type Scale = Int where coarsest_scale <= it <= finest_scale
+
+const max_magnitude = 0x7fef_ffff_ffff_ffff
+
+// The bits of a positive, finite float. They are in the same order as the floats.
+pub type Magnitude = Int where 1 <= it <= max_magnitude
+
+// Returns none unless the value is positive and finite.
+pub fn to_magnitude(value: F64) -> Magnitude? { Magnitude.of(Int.wrap(value.bits())) }
+
+pub fn to_float(magnitude: Magnitude) -> F64 { F64.from_bits(u64(magnitude)) }
+
+// All the magnitudes from the smallest to the largest, including both.
+pub data Extent { smallest: Magnitude, largest: Magnitude } where smallest <= largest
+
+// Returns the i for which 2^(i / 2^scale) < value <= 2^((i + 1) / 2^scale).
+pub inline fn index_of(magnitude: Magnitude, scale: Scale) -> Int {
+  (exponent, fraction) = normalize(magnitude)
+  places = max(scale, 0)
+
+  // Every other edge is irrational, so only a power of two can be exactly on one.
+  is_on_edge = fraction == 0
+  index = exponent * (1 << places) + logarithm.floor_log(fraction, places) - Int(is_on_edge)
+  index >> (places - scale)
+}
+
+// Splits a float into 2^exponent * (1 + fraction / 2^52), even if it's subnormal.
+inline fn normalize(magnitude: Magnitude) -> (Int, Fraction) {
+  fraction_mask = (1 << 52) - 1
+  if magnitude > fraction_mask { return ((magnitude >> 52) - 1023, magnitude & fraction_mask) }
+
+  shift = 53 - u64(magnitude).bit_width()
+  (-1022 - shift, (magnitude << shift) & fraction_mask)
+}
+
+// Returns the floats in a bucket. There are none if it's beyond their range, or if it falls between
+// two subnormal ones.
+pub fn extent_of(index: Int, scale: Scale) -> Extent? {
+  if index < index_of(1, scale) or index > index_of(max_magnitude, scale) { return none }
+
+  smallest = count_below(index, scale) + 1
+  largest = count_below(index + 1, scale)
+  if smallest <= largest { Extent { smallest, largest } } else { none }
+}
+
+// Returns how many magnitudes are in the buckets before this one. exp2 only says where to start
+// looking, so its rounding has no effect on the result.
+fn count_below(index: Int, scale: Scale) -> Int {
+  var count = min(Int(F64(index).ldexp(-scale).exp2().bits()), max_magnitude)
+  while count > 0 and index_of(count, scale) >= index { count -= 1 }
+  while count < max_magnitude and index_of(count + 1, scale) < index { count += 1 }
+  count
+}
