@@ -1,0 +1,75 @@
+// A fixed number of counters, for a run of consecutive buckets that can grow at either end.
+
+pub type Count = Int where it >= 0
+
+// Two is the least that can hold every float, since the edge at 1 is there at every scale.
+pub type Capacity = Size where it >= 2
+
+// A bucket's number. Those of floats are all well within this range.
+pub type Index = Int where -(1 << 31) < it < 1 << 31
+
+// The buckets in use are first..end. The slots are a ring, with the anchor's bucket in slot 0, so
+// no counter has to move when the run grows.
+pub type Counters {
+  slots: List<Count>,
+  anchor: Index = 0,
+  pub readonly first: Index = 0,
+  pub readonly end: Int = 0,
+}
+
+pub fn Counters.new(capacity: Capacity) -> Counters { Counters { slots: List.filled(capacity, 0) } }
+
+pub fn Counters.is_empty(self) -> Bool { @first == @end }
+
+pub fn Counters.get(self, index: Int) -> Count {
+  if @first <= index < @end { @slots[slot_at(index - @anchor, @slots.size)] } else { 0 }
+}
+
+pub inline fn Counters.add(edit self, index: Int, count: Count) {
+  require @first <= index < @end
+
+  @slots[slot_at(index - @anchor, @slots.size)] += count
+}
+
+// Returns how often the resolution has to be halved before the run can reach this bucket.
+pub fn Counters.halvings_to_reach(self, index: Index) -> Int {
+  if @is_empty() { return 0 }
+
+  lowest = min(@first, index)
+  highest = max(@end - 1, index)
+  var halvings = 0
+  while (highest >> halvings) - (lowest >> halvings) >= @slots.size { halvings += 1 }
+  halvings
+}
+
+// Extends the run to include this bucket.
+pub fn Counters.reach(edit self, index: Index) {
+  require @is_empty() or max(@end, index + 1) - min(@first, index) <= @capacity()
+
+  if @is_empty() { (@anchor, @first, @end) = (index, index, index) }
+  @first = min(@first, index)
+  @end = max(@end, index + 1)
+}
+
+pub fn Counters.capacity(self) -> Size { @slots.size }
+
+// Halves the resolution, so that buckets 2i and 2i + 1 become bucket i.
+pub fn Counters.halve(edit self) {
+  if @is_empty() { return }
+
+  // Each count moves toward the anchor. So working outward from there, it lands in a slot whose
+  // own count has already been moved.
+  for index in @anchor + 1..@end { move_to_half(edit @slots, @anchor, index) }
+  for index in reverse @first..@anchor { move_to_half(edit @slots, @anchor, index) }
+
+  (@anchor, @first, @end) = (@anchor >> 1, @first >> 1, (@end + 1) >> 1)
+}
+
+fn move_to_half(edit slots: [Count], anchor: Index, index: Int) {
+  count = replace(edit slots[slot_at(index - anchor, slots.size)], 0)
+  slots[slot_at((index >> 1) - (anchor >> 1), slots.size)] += count
+}
+
+// A negative offset from the anchor counts back from the end. Its sign is unpredictable, so this
+// uses a mask in place of a branch.
+inline fn slot_at(offset: Int, capacity: Size) -> Int { offset + (capacity & (offset >> 63)) }
