@@ -6,10 +6,17 @@
 
 pub module
 
-import ./core/buckets { Extent }
+import hint
+import ./core/buckets { Extent, Magnitude }
+import ./core/counters { Counters }
 
 // A resolution, from -11 to 20. Each step down combines pairs of neighboring buckets.
 pub type Scale = buckets.Scale
+
+// How many counters a histogram has for each sign. It's at least 2.
+pub type Capacity = counters.Capacity
+
+pub type Count = counters.Count
 
 // All the floats from `lower` to `upper`, including both.
 pub data Bounds { lower: F64, upper: F64 }
@@ -21,9 +28,114 @@ pub fn bucket_index(value: F64, scale: Scale) -> Int? {
 
 // Returns the smallest and the largest float in a bucket, or none if no float belongs to it.
 pub fn bucket_bounds(index: Int, scale: Scale) -> Bounds? {
-  positive_bounds(try buckets.extent_of(index, scale))
+  bounds_of(:positive, try buckets.extent_of(index, scale))
 }
 
-fn positive_bounds(extent: Extent) -> Bounds {
-  Bounds { lower: buckets.to_float(extent.smallest), upper: buckets.to_float(extent.largest) }
+// Why values were refused. A call that fails changes nothing.
+pub type Error = not_finite | count_overflow
+
+Error is Shown {
+  fn text(self) -> LogLine {
+    match self {
+      :not_finite => "a histogram can't record NaN or an infinity"
+      :count_overflow => "a histogram can't hold more than 2^63 - 1 values"
+    }
+  }
+}
+
+// Counts values at the finest scale, up to `max_scale`, at which those of each sign span no more
+// than `capacity` buckets. A negative value goes by the bucket of its absolute value.
+pub type Histogram {
+  pub readonly capacity: Capacity,
+  pub readonly max_scale: Scale,
+  pub readonly scale: Scale,
+  pub readonly count: Count = 0,
+  pub readonly zero_count: Count = 0,
+  sides: [Side; 2],
+}
+
+type Sign = positive | negative
+
+// The values of one sign. The counters run from the smallest one's bucket to the largest one's.
+type Side { counters: Counters, extent: Extent? = none }
+
+// Returns an empty histogram. It allocates 16 * capacity bytes, and never needs more.
+pub fn Histogram.new(capacity: Capacity = 160, max_scale: Scale = 20) -> Histogram {
+  sides = [Side { counters: Counters(capacity) }, Side { counters: Counters(capacity) }]
+  Histogram { capacity, max_scale, scale: max_scale, sides }
+}
+
+// Counts a value, after lowering the scale if that's needed to fit it.
+pub inline fn Histogram.record(edit self, value: F64, times: Count = 1) fails Error {
+  if not value.is_finite() { fail :not_finite }
+  if times == 0 { return }
+  @count = @count.checked_add(times) else fail :count_overflow
+
+  magnitude = buckets.to_magnitude(value.abs()) else {
+    @zero_count += times
+    return
+  }
+
+  sign: Sign = if value < 0.0 { :negative } else { :positive }
+  if not @side(sign).covers(magnitude) { @widen(sign, magnitude) }
+  @side(sign).counters.add(buckets.index_of(magnitude, @scale), times)
+}
+
+fn Histogram.side(self, sign: Sign) -> edit Side { @sides[Int(sign)] }
+
+fn Side.covers(self, magnitude: Magnitude) -> Bool {
+  @extent is some(extent) and extent.smallest <= magnitude <= extent.largest
+}
+
+// Extends a side to this magnitude, and halves the resolution no more often than that takes.
+fn Histogram.widen(edit self, sign: Sign, magnitude: Magnitude) {
+  hint.no_inline()
+  halvings = @side(sign).counters.halvings_to_reach(buckets.index_of(magnitude, @scale))
+  for _ in 0..halvings {
+    for edit side in @sides { side.counters.halve() }
+  }
+
+  @scale -= halvings
+  index = buckets.index_of(magnitude, @scale)
+  edit side = @side(sign)
+  side.counters.reach(index)
+  side.extent = buckets.extended(side.extent, magnitude)
+}
+
+pub data Bucket { bounds: Bounds, count: Count }
+
+// Returns the buckets that have values, from the lowest to the highest. Zero has its own.
+pub fn Histogram.buckets(self) -> List<Bucket> {
+  var all = @buckets_of(:negative)
+  all.reverse()
+  if @zero_count > 0 { all.push(Bucket { bounds: zero_bounds, count: @zero_count }) }
+  all + @buckets_of(:positive)
+}
+
+fn Histogram.buckets_of(self, sign: Sign) -> List<Bucket> {
+  side = @side(sign)
+  var filled = List<Bucket>()
+  for index in side.counters.first..side.counters.end {
+    count = side.counters.get(index)
+    if count > 0 {
+      filled.push(Bucket { bounds: bounds_of(sign, @filled_extent(index)), count })
+    }
+  }
+
+  filled
+}
+
+fn Histogram.filled_extent(self, index: Int) -> Extent {
+  buckets.extent_of(index, @scale) else panic("a bucket that has a count has a float")
+}
+
+const zero_bounds = Bounds { lower: 0.0, upper: 0.0 }
+
+fn bounds_of(sign: Sign, extent: Extent) -> Bounds {
+  smallest = buckets.to_float(extent.smallest)
+  largest = buckets.to_float(extent.largest)
+  match sign {
+    :positive => Bounds { lower: smallest, upper: largest }
+    :negative => Bounds { lower: -largest, upper: -smallest }
+  }
 }

@@ -21,6 +21,12 @@ pub fn to_float(magnitude: Magnitude) -> F64 { F64.from_bits(u64(magnitude)) }
 // All the magnitudes from the smallest to the largest, including both.
 pub data Extent { smallest: Magnitude, largest: Magnitude } where smallest <= largest
 
+// Returns the least extent that has both of these.
+pub fn extended(extent: Extent?, magnitude: Magnitude) -> Extent {
+  known = extent else return Extent { smallest: magnitude, largest: magnitude }
+  Extent { smallest: min(known.smallest, magnitude), largest: max(known.largest, magnitude) }
+}
+
 // Returns the i for which 2^(i / 2^scale) < value <= 2^((i + 1) / 2^scale).
 pub inline fn index_of(magnitude: Magnitude, scale: Scale) -> Int {
   (exponent, fraction) = normalize(magnitude)

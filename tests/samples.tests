@@ -1,0 +1,29 @@
+// Generated measurements for the tests. Floats that are drawn one by one would nearly always span
+// so much that only the coarsest scales were tried, so these are drawn in clusters of every width.
+import loghist { Histogram, Scale }
+import random
+
+pub type SmallCapacity = Int where 2 <= it <= 40
+
+pub fn values(seed: u64) -> List<F64> {
+  var rng = random.new(seed)
+  largest = Int(F64.max_value().bits())
+  centers = [0, 1 << 52, 1023 << 52, 1030 << 52, largest, rng.below(largest), rng.below(largest)]
+  center = centers[rng.below(centers.size)]
+  spread = 1 << if rng.below(4) == 0 { rng.below(32) } else { 32 + rng.below(31) }
+  lowest = max(center - spread, 0)
+  highest = center + min(spread, largest - center)
+  negative_share = rng.below(3)
+
+  List.filled_by(rng.below(25), _ => {
+    bits = if rng.below(12) == 0 { 0 } else { lowest + rng.below(highest - lowest + 1) }
+    magnitude = F64.from_bits(u64(bits))
+    if rng.below(2) < negative_share { -magnitude } else { magnitude }
+  })
+}
+
+pub fn recorded(measurements: [F64], capacity: Int = 160, max_scale: Scale = 20) -> Histogram {
+  var histogram = Histogram(capacity, max_scale)
+  for value in measurements { histogram.record(value) }
+  histogram
+}
