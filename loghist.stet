@@ -54,10 +54,14 @@ pub type Histogram {
   sides: [Side; 2],
 }
 
+// Two histograms with the same settings and values are equal, however they were put together.
+pub Histogram is Equal
+
 type Sign = positive | negative
 
 // The values of one sign. The counters run from the smallest one's bucket to the largest one's.
 type Side { counters: Counters, extent: Extent? = none }
+Side is Equal
 
 // Returns an empty histogram. It allocates 16 * capacity bytes, and never needs more.
 pub fn Histogram.new(capacity: Capacity = 160, max_scale: Scale = 20) -> Histogram {
@@ -100,6 +104,42 @@ fn Histogram.widen(edit self, sign: Sign, magnitude: Magnitude) {
   edit side = @side(sign)
   side.counters.reach(index)
   side.extent = buckets.extended(side.extent, magnitude)
+}
+
+// Returns the histogram that recording the values of both would have made. If their settings
+// differ, it has the smaller `capacity` and the lower `max_scale`.
+pub fn Histogram.merged(self, other: Histogram) -> Histogram fails Error {
+  if @count.checked_add(other.count) is none { fail :count_overflow }
+
+  var total = Histogram(min(@capacity, other.capacity), min(@max_scale, other.max_scale))
+  total.add_all(self)
+  total.add_all(other)
+  total
+}
+
+fn Histogram.add_all(edit self, source: Histogram) {
+  require @capacity <= source.capacity, @max_scale <= source.max_scale
+
+  // Either side may be what lowered the source's scale. Once both are widened, this one is no
+  // finer, so each of the source's buckets lies within one of ours.
+  for sign in Sign.all {
+    if source.side(sign).extent is some(extent) { @widen_to_both_ends(sign, extent) }
+  }
+
+  halvings = source.scale - @scale
+  for sign in Sign.all {
+    from = source.side(sign).counters
+    edit to = @side(sign).counters
+    for index in from.first..from.end { to.add(index >> halvings, from.get(index)) }
+  }
+
+  @count += source.count
+  @zero_count += source.zero_count
+}
+
+fn Histogram.widen_to_both_ends(edit self, sign: Sign, extent: Extent) {
+  @widen(sign, extent.smallest)
+  @widen(sign, extent.largest)
 }
 
 pub data Bucket { bounds: Bounds, count: Count }

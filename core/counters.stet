@@ -17,6 +17,21 @@ pub type Counters {
   pub readonly end: Int = 0,
 }
 
+// The anchor depends on which value came first, so it's left out.
+pub Counters is Equal {
+  fn equals(self, other: Counters) -> Bool {
+    if @capacity() != other.capacity() or @first != other.first or @end != other.end {
+      return false
+    }
+
+    for index in @first..@end {
+      if @get(index) != other.get(index) { return false }
+    }
+
+    true
+  }
+}
+
 pub fn Counters.new(capacity: Capacity) -> Counters { Counters { slots: List.filled(capacity, 0) } }
 
 pub fn Counters.is_empty(self) -> Bool { @first == @end }

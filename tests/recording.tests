@@ -64,10 +64,10 @@ test "two counters for each sign hold every float" {
 test "a refused value changes nothing" {
   var histogram = Histogram()
   histogram.record(3.0, times: Int.max_value())
-  before = histogram.buckets()
+  before = histogram
   expect histogram.record(each(F64.nan(), F64.infinity(), -F64.infinity())) fails :not_finite
   expect histogram.record(each(1e9, 3.0, 0.0)) fails :count_overflow
-  expect histogram.buckets() == before and histogram.count == Int.max_value()
+  expect histogram == before and histogram.count == Int.max_value()
 }
 
 test "a value that's recorded no times costs no resolution" {
