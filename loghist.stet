@@ -6,6 +6,8 @@
 
 pub module
 
+part percentiles
+
 import hint
 import ./core/buckets { Extent, Magnitude }
 import ./core/counters { Counters }

@@ -21,9 +21,13 @@ pub fn to_float(magnitude: Magnitude) -> F64 { F64.from_bits(u64(magnitude)) }
 // All the magnitudes from the smallest to the largest, including both.
 pub data Extent { smallest: Magnitude, largest: Magnitude } where smallest <= largest
 
+pub fn Extent.only(magnitude: Magnitude) -> Extent {
+  Extent { smallest: magnitude, largest: magnitude }
+}
+
 // Returns the least extent that has both of these.
 pub fn extended(extent: Extent?, magnitude: Magnitude) -> Extent {
-  known = extent else return Extent { smallest: magnitude, largest: magnitude }
+  known = extent else return Extent.only(magnitude)
   Extent { smallest: min(known.smallest, magnitude), largest: max(known.largest, magnitude) }
 }
 

@@ -34,10 +34,25 @@ pub Counters is Equal {
 
 pub fn Counters.new(capacity: Capacity) -> Counters { Counters { slots: List.filled(capacity, 0) } }
 
+pub fn Counters.capacity(self) -> Size { @slots.size }
+
 pub fn Counters.is_empty(self) -> Bool { @first == @end }
 
 pub fn Counters.get(self, index: Int) -> Count {
   if @first <= index < @end { @slots[slot_at(index - @anchor, @slots.size)] } else { 0 }
+}
+
+pub fn Counters.total(self) -> Count { @slots.sum() }
+
+// Returns the first bucket at which the running total reaches `rank`.
+pub fn Counters.index_at_rank(self, rank: Int) -> Int {
+  var running_total = 0
+  for index in @first..@end {
+    running_total += @get(index)
+    if running_total >= rank { return index }
+  }
+
+  panic("the rank is at most the total")
 }
 
 pub inline fn Counters.add(edit self, index: Int, count: Count) {
@@ -65,8 +80,6 @@ pub fn Counters.reach(edit self, index: Index) {
   @first = min(@first, index)
   @end = max(@end, index + 1)
 }
-
-pub fn Counters.capacity(self) -> Size { @slots.size }
 
 // Halves the resolution, so that buckets 2i and 2i + 1 become bucket i.
 pub fn Counters.halve(edit self) {

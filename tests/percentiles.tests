@@ -1,0 +1,61 @@
+import loghist { Bounds, Histogram }
+import ./samples { SmallCapacity, recorded }
+
+fn exactly(value: F64) -> Bounds { Bounds { lower: value, upper: value } }
+
+test "a rank's bounds have its value, and lie in one bucket" (seed: u64, capacity: SmallCapacity) {
+  values = samples.values(seed)
+  histogram = recorded(values, capacity)
+  sorted = values.sorted_by(value => value)
+  buckets = histogram.buckets().map(bucket => bucket.bounds)
+  for at, value in sorted {
+    found = histogram.value_at_rank(at + 1) else panic("the rank is in range")
+    expect sorted[0] <= found.lower <= value <= found.upper <= sorted[sorted.size - 1]
+    expect buckets.any(bucket => bucket.lower <= found.lower and found.upper <= bucket.upper)
+  }
+
+  expect histogram.value_at_rank(0) is none and histogram.value_at_rank(values.size + 1) is none
+}
+
+test "the true percentile is within its bounds" (seed: u64, capacity: SmallCapacity) {
+  values = if seed % 16 == 0 { List<F64>() } else { samples.values(seed) }
+  histogram = recorded(values, capacity)
+  sorted = values.sorted_by(value => value)
+  for percent in 0..=100 by 5 {
+    truth = sorted.first_where(value => {
+      100 * values.count(other => other <= value) >= percent * values.size
+    })
+
+    found = histogram.percentile(F64(percent))
+    match truth {
+      some(value) => expect found is some(bounds) and bounds.lower <= value <= bounds.upper
+      none => expect found is none
+    }
+  }
+}
+
+test "the minimum and the maximum are exact" {
+  histogram = recorded([-7.3, -7.2, 0.0, 41.4, 41.5], capacity: 2, max_scale: 0)
+  expect histogram.percentile(each(0.0, 5e-324)) == exactly(-7.3)
+  expect histogram.percentile(50.0) == exactly(0.0)
+  expect histogram.percentile(100.0) == exactly(41.5)
+}
+
+test "a percentage means the decimal that was written" {
+  for tenths in 1..1000 {
+    var histogram = Histogram(2)
+    histogram.record(-1.0, times: tenths - 1)
+    histogram.record(0.0)
+    histogram.record(1.0, times: 1000 - tenths)
+    expect histogram.percentile(F64(tenths) / 10.0) == exactly(0.0)
+  }
+}
+
+test "a rank is exact for the largest count" {
+  var histogram = Histogram()
+  histogram.record(1.0, times: (1 << 62) - 1)
+  histogram.record(2.0)
+  histogram.record(4.0, times: (1 << 62) - 1)
+  expect histogram.percentile(50.0)?.upper == 2.0
+  expect histogram.percentile(99.99999999999999)?.upper == 4.0
+}
