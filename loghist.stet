@@ -6,9 +6,11 @@
 
 pub module
 
-part percentiles
+part percentiles, snapshots
 
+import bytes { Bytes }
 import hint
+import json { Json }
 import ./core/buckets { Extent, Magnitude }
 import ./core/counters { Counters }
 

@@ -20,15 +20,7 @@ pub type Counters {
 // The anchor depends on which value came first, so it's left out.
 pub Counters is Equal {
   fn equals(self, other: Counters) -> Bool {
-    if @capacity() != other.capacity() or @first != other.first or @end != other.end {
-      return false
-    }
-
-    for index in @first..@end {
-      if @get(index) != other.get(index) { return false }
-    }
-
-    true
+    @capacity() == other.capacity() and @first == other.first and @counts() == other.counts()
   }
 }
 
@@ -41,6 +33,9 @@ pub fn Counters.is_empty(self) -> Bool { @first == @end }
 pub fn Counters.get(self, index: Int) -> Count {
   if @first <= index < @end { @slots[slot_at(index - @anchor, @slots.size)] } else { 0 }
 }
+
+// Returns the counts of the buckets first..end, in order.
+pub fn Counters.counts(self) -> List<Count> { List.filled_by(@end - @first, i => @get(@first + i)) }
 
 pub fn Counters.total(self) -> Count { @slots.sum() }
 

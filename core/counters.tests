@@ -1,7 +1,5 @@
 type SmallCapacity = Int where 2 <= it <= 9
 
-fn Counters.counts(self) -> List<Int> { List.filled_by(@end - @first, i => @get(@first + i)) }
-
 test "halving a full ring adds up neighbors, wherever its anchor is" {
   var counters = Counters(5)
   counters.reach(each(-3..2))

@@ -1,0 +1,80 @@
+import bytes
+import json
+import loghist { Count, Histogram, Run, Snapshot }
+import ./samples { SmallCapacity, recorded }
+
+test "a histogram arrives unchanged, as JSON or as bytes" (seed: u64, capacity: SmallCapacity) {
+  sent = recorded(samples.values(seed), capacity)
+  snapshot = sent.snapshot()
+  expect json.decode<Snapshot>(json.encode(snapshot)) == snapshot
+  expect bytes.try_decode<Snapshot>(bytes.encode(snapshot)) == snapshot
+  expect Histogram.from_snapshot(snapshot, capacity) == sent
+}
+
+test "the JSON form stays the same" {
+  expect json.encode(recorded([0.0, 1.5, 7.0, 8.0], capacity: 4).snapshot())
+    == `{"capacity":4,"max_scale":20,"scale":0,"zero_count":1,`
+      + `"positive":{"smallest":1.5,"largest":8,"first_index":0,"counts":[1,0,2]}}`
+}
+
+test "a sender can't ask for more memory than the receiver allows" {
+  snapshot = Snapshot { ..Histogram().snapshot(), capacity: each(161, 1 << 56) }
+  expect Histogram.from_snapshot(snapshot, 160) fails :capacity_too_large
+}
+
+fn is_inconsistent(snapshot: Snapshot) -> Bool {
+  _ = Histogram.from_snapshot(snapshot, 160) catch problem { return problem is :inconsistent }
+  false
+}
+
+test "a snapshot with the wrong scale or too many values is refused" {
+  good = recorded([1.5, 7.0, 8.0], capacity: 4).snapshot()
+  expect is_inconsistent(Snapshot { ..good, scale: each(-1, 1) })
+  expect is_inconsistent(Snapshot { ..good, max_scale: -1 })
+  expect is_inconsistent(Snapshot { ..good, capacity: each(2, 5) })
+  expect is_inconsistent(Snapshot { ..good, zero_count: Int.max_value() - 2 })
+  expect is_inconsistent(Snapshot { ..good, positive: none })
+}
+
+test "a run that no values could have made is refused" {
+  good = recorded([1.5, 7.0, 8.0], capacity: 4, max_scale: 0).snapshot()
+  run = good.positive else panic("the values are positive")
+  for bad in [
+    Run { ..run, smallest: 0.0 },
+    Run { ..run, smallest: -1.5 },
+    Run { ..run, smallest: F64.nan() },
+    Run { ..run, smallest: 9.0 },
+    Run { ..run, largest: F64.infinity() },
+    Run { ..run, first_index: 1 },
+    Run { ..run, first_index: Int.max_value() },
+    Run { ..run, counts: [] },
+    Run { ..run, counts: [1, 2] },
+    Run { ..run, counts: [1, 0, 2, 1] },
+    Run { ..run, counts: [0, 1, 2] },
+    Run { ..run, counts: [1, 2, 0] },
+    Run { ..run, counts: [1, Int.max_value(), 2] },
+    Run { ..run, largest: 1.6, counts: [1] },
+  ] {
+    expect is_inconsistent(Snapshot { ..good, positive: bad })
+    expect is_inconsistent(Snapshot { ..good, negative: bad })
+  }
+}
+
+test "a count in a bucket that has no floats is refused" {
+  good = recorded([5e-324, 1e-323], capacity: 3).snapshot()
+  run = good.positive else panic("the values are positive")
+  expect run.counts == [1, 0, 1] and not is_inconsistent(good)
+  expect is_inconsistent(Snapshot { ..good, positive: Run { ..run, counts: [1, 1, 1] } })
+}
+
+test "an altered snapshot is refused, or else works" (seed: u64, changes: List<(u8, Count)>) {
+  var snapshot = recorded(samples.values(seed), capacity: 8).snapshot()
+  edit run = snapshot.positive else return
+  for (at, count) in changes { run.counts[Int(at) % run.counts.size] = count }
+
+  histogram = Histogram.from_snapshot(snapshot, 8) catch :inconsistent { return }
+  expect histogram.snapshot() == snapshot
+  expect histogram.buckets().sum(bucket => bucket.count) == histogram.count
+  expect histogram.percentile(50.0) is not none
+  expect histogram.merged(Histogram(8)) == histogram
+}
