@@ -75,17 +75,23 @@ pub fn Histogram.new(capacity: Capacity = 160, max_scale: Scale = 20) -> Histogr
 
 // Counts a value, after lowering the scale if that's needed to fit it.
 pub inline fn Histogram.record(edit self, value: F64, times: Count = 1) fails Error {
-  if not value.is_finite() { fail :not_finite }
+  bits = Int.wrap(value.bits())
+  sign: Sign = if bits < 0 { :negative } else { :positive }
+  magnitude = bits & Int.max_value()
+  if magnitude > buckets.max_magnitude { fail :not_finite }
   if times == 0 { return }
-  @count = @count.checked_add(times) else fail :count_overflow
 
-  magnitude = buckets.to_magnitude(value.abs()) else {
+  @count = @count.checked_add(times) else fail :count_overflow
+  if magnitude == 0 {
     @zero_count += times
     return
   }
 
-  sign: Sign = if value < 0.0 { :negative } else { :positive }
-  if not @side(sign).covers(magnitude) { @widen(sign, magnitude) }
+  if not @side(sign).covers(magnitude) {
+    hint.cold_path()
+    @widen(sign, magnitude)
+  }
+
   @side(sign).counters.add(buckets.index_of(magnitude, @scale), times)
 }
 

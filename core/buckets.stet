@@ -1,5 +1,6 @@
 // Which bucket a float is in, and which floats a bucket has.
-import ./logarithm
+import hint
+import ./logarithm { coarse_places }
 import ./squaring { Fraction }
 
 // At this scale, two buckets hold every positive float: one up to 1, and one above it.
@@ -8,7 +9,7 @@ pub const finest_scale = squaring.max_places
 
 pub type Scale = Int where coarsest_scale <= it <= finest_scale
 
-const max_magnitude = 0x7fef_ffff_ffff_ffff
+pub const max_magnitude = 0x7fef_ffff_ffff_ffff
 
 // The bits of a positive, finite float. They are in the same order as the floats.
 pub type Magnitude = Int where 1 <= it <= max_magnitude
@@ -34,12 +35,15 @@ pub fn extended(extent: Extent?, magnitude: Magnitude) -> Extent {
 // Returns the i for which 2^(i / 2^scale) < value <= 2^((i + 1) / 2^scale).
 pub inline fn index_of(magnitude: Magnitude, scale: Scale) -> Int {
   (exponent, fraction) = normalize(magnitude)
-  places = max(scale, 0)
 
   // Every other edge is irrational, so only a power of two can be exactly on one.
-  is_on_edge = fraction == 0
-  index = exponent * (1 << places) + logarithm.floor_log(fraction, places) - Int(is_on_edge)
-  index >> (places - scale)
+  on_edge = Int(fraction == 0)
+  if scale > coarse_places {
+    return exponent * (1 << scale) + logarithm.fine_log(fraction, scale) - on_edge
+  }
+
+  index = exponent * (1 << coarse_places) + logarithm.coarse_log(fraction) - on_edge
+  index >> (coarse_places - scale)
 }
 
 // Splits a float into 2^exponent * (1 + fraction / 2^52), even if it's subnormal.
@@ -47,6 +51,7 @@ inline fn normalize(magnitude: Magnitude) -> (Int, Fraction) {
   fraction_mask = (1 << 52) - 1
   if magnitude > fraction_mask { return ((magnitude >> 52) - 1023, magnitude & fraction_mask) }
 
+  hint.cold_path()
   shift = 53 - u64(magnitude).bit_width()
   (-1022 - shift, (magnitude << shift) & fraction_mask)
 }

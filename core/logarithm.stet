@@ -2,19 +2,8 @@
 import hint
 import ./squaring { Fraction, Places }
 
-// Returns floor(log2(significand) * 2^places), exactly.
-pub inline fn floor_log(fraction: Fraction, places: Places) -> Int {
-  tested claim result == squaring.exact_log(fraction, places)
-
-  if places <= coarse_places {
-    coarse_log(fraction) >> (coarse_places - places)
-  } else {
-    fine_log(fraction, places)
-  }
-}
-
 // Up to 8 places, a table holds every edge, so there are no close calls.
-const coarse_places = 8
+pub const coarse_places = 8
 
 // A fraction's top 9 bits pick its cell. A cell is narrower than any of the 256 buckets, so it has
 // one edge at most.
@@ -27,7 +16,10 @@ type Cell = Int where 0 <= it < 1 << (coarse_places + cell_bits)
 
 const cells: List<Cell> = List.filled_by(512, i => cell_starting_at(i << cell_bits))
 
-inline fn coarse_log(fraction: Fraction) -> Int {
+// Returns floor(log2(significand) * 2^8), exactly.
+pub inline fn coarse_log(fraction: Fraction) -> Int {
+  tested claim result == squaring.exact_log(fraction, coarse_places)
+
   (cells[fraction >> cell_bits] + (fraction & (cell_width - 1))) >> cell_bits
 }
 
@@ -43,8 +35,11 @@ fn cell_starting_at(start: Fraction) -> Cell {
   (log + 1) * cell_width - past_edge
 }
 
-// There are too many finer edges to list, so an estimate decides unless it's too close to one.
-fn fine_log(fraction: Fraction, places: Places) -> Int {
+// Returns floor(log2(significand) * 2^places), exactly. There are too many finer edges to list, so
+// an estimate decides unless it's too close to one.
+pub fn fine_log(fraction: Fraction, places: Places) -> Int {
+  tested claim result == squaring.exact_log(fraction, places)
+
   estimate = estimate_log(fraction)
   least = max(estimate - max_estimate_error, 0) >> (40 - places)
   most = (estimate + max_estimate_error) >> (40 - places)

@@ -1,13 +1,14 @@
 import ./plain
 
 test "the tables agree with the plain logarithm" (fraction: Fraction, places: Places) {
-  expect floor_log(fraction, places) == plain.log(fraction, places)
+  expect coarse_log(fraction) == plain.log(fraction, 8)
+  expect fine_log(fraction, places) == plain.log(fraction, places)
 }
 
 test "the coarse table has each edge in its exact place" {
   for edge in 1..256 {
     for fraction in plain.fractions_near(edge, 8) {
-      expect floor_log(fraction, 8) == plain.log(fraction, 8)
+      expect coarse_log(fraction) == plain.log(fraction, 8)
     }
   }
 }
@@ -16,7 +17,8 @@ test "both ends of each cell are right" {
   places = each(8, 9, 20)
   for cell in 0..512 {
     for fraction in [cell * cell_width, (cell + 1) * cell_width - 1] {
-      expect floor_log(fraction, places) == plain.log(fraction, places)
+      if places == 8 { expect coarse_log(fraction) == plain.log(fraction, 8) }
+      expect fine_log(fraction, places) == plain.log(fraction, places)
     }
   }
 }
@@ -25,7 +27,7 @@ test "an estimate doesn't decide a close call" (pick: u32, places: Places) {
   if places == 0 { return }  // There's no edge inside the doubling.
   edge = 1 + Int(pick) % ((1 << places) - 1)
   for fraction in plain.fractions_near(edge, places) {
-    expect floor_log(fraction, places) == plain.log(fraction, places)
+    expect fine_log(fraction, places) == plain.log(fraction, places)
   }
 }
 
