@@ -75,6 +75,10 @@ pub fn Histogram.new(capacity: Capacity = 160, max_scale: Scale = 20) -> Histogr
 
 // Counts a value, after lowering the scale if that's needed to fit it.
 pub inline fn Histogram.record(edit self, value: F64, times: Count = 1) fails Error {
+  claim fails == (not value.is_finite() or old @count + times > Int.max_value())
+  claim if fails { identical(self, old self) } else { @count == old @count + times }
+  claim never allocates
+
   bits = Int.wrap(value.bits())
   sign: Sign = if bits < 0 { :negative } else { :positive }
   magnitude = bits & Int.max_value()
@@ -119,6 +123,9 @@ fn Histogram.widen(edit self, sign: Sign, magnitude: Magnitude) {
 // Returns the histogram that recording the values of both would have made. If their settings
 // differ, it has the smaller `capacity` and the lower `max_scale`.
 pub fn Histogram.merged(self, other: Histogram) -> Histogram fails Error {
+  claim fails == (@count + other.count > Int.max_value())
+  claim if succeeds { result.count == @count + other.count }
+
   if @count.checked_add(other.count) is none { fail :count_overflow }
 
   var total = Histogram(min(@capacity, other.capacity), min(@max_scale, other.max_scale))

@@ -16,6 +16,13 @@ pub type Counters {
   pub readonly first: Index = 0,
   pub readonly end: Int = 0,
 }
+  claim @slots.size >= 2 and 0 <= @end - @first <= @slots.size and @end <= 1 << 31
+  claim @first == @end or @first <= @anchor < @end
+
+  // The slots that aren't in use are zero.
+  claim every slot, count in @slots {
+    if @first == @end or @end - @anchor <= slot < @slots.size + @first - @anchor { count == 0 }
+  }
 
 // The anchor depends on which value came first, so it's left out.
 pub Counters is Equal {
@@ -24,7 +31,11 @@ pub Counters is Equal {
   }
 }
 
-pub fn Counters.new(capacity: Capacity) -> Counters { Counters { slots: List.filled(capacity, 0) } }
+pub fn Counters.new(capacity: Capacity) -> Counters {
+  claim result.is_empty() and result.capacity() == capacity
+
+  Counters { slots: List.filled(capacity, 0) }
+}
 
 pub fn Counters.capacity(self) -> Size { @slots.size }
 
@@ -53,11 +64,18 @@ pub fn Counters.index_at_rank(self, rank: Int) -> Int {
 pub inline fn Counters.add(edit self, index: Int, count: Count) {
   require @first <= index < @end
 
+  claim every i: Index {
+    @get(i) == (old self).get(i) + if i == index { count } else { 0 }
+  }
+
   @slots[slot_at(index - @anchor, @slots.size)] += count
 }
 
 // Returns how often the resolution has to be halved before the run can reach this bucket.
 pub fn Counters.halvings_to_reach(self, index: Index) -> Int {
+  claim 0 <= result <= 31 and @could_reach(index, result)
+  claim every fewer in 0..result { not @could_reach(index, fewer) }
+
   if @is_empty() { return 0 }
 
   lowest = min(@first, index)
@@ -67,9 +85,19 @@ pub fn Counters.halvings_to_reach(self, index: Index) -> Int {
   halvings
 }
 
+pub spec fn Counters.could_reach(self, index: Int, halvings: Int) -> Bool {
+  require 0 <= halvings <= 31
+
+  @is_empty() or (max(@end - 1, index) >> halvings) - (min(@first, index) >> halvings) < @capacity()
+}
+
 // Extends the run to include this bucket.
 pub fn Counters.reach(edit self, index: Index) {
   require @is_empty() or max(@end, index + 1) - min(@first, index) <= @capacity()
+
+  claim @first == if (old self).is_empty() { index } else { min(old @first, index) }
+  claim @end == if (old self).is_empty() { index + 1 } else { max(old @end, index + 1) }
+  claim every i: Index { @get(i) == (old self).get(i) }
 
   if @is_empty() { (@anchor, @first, @end) = (index, index, index) }
   @first = min(@first, index)
@@ -78,14 +106,48 @@ pub fn Counters.reach(edit self, index: Index) {
 
 // Halves the resolution, so that buckets 2i and 2i + 1 become bucket i.
 pub fn Counters.halve(edit self) {
+  claim every i: Index { @get(i) == (old self).get(2 * i) + (old self).get(2 * i + 1) }
+  claim @capacity() == (old self).capacity() and @is_empty() == (old self).is_empty()
+  claim @is_empty() or (@first == (old @first) >> 1 and @end - 1 == (old @end - 1) >> 1)
+
   if @is_empty() { return }
 
   // Each count moves toward the anchor. So working outward from there, it lands in a slot whose
   // own count has already been moved.
-  for index in @anchor + 1..@end { move_to_half(edit @slots, @anchor, index) }
-  for index in reverse @first..@anchor { move_to_half(edit @slots, @anchor, index) }
+  for index in @anchor + 1..@end {
+    invariant is_partly_halved(@slots, old self, @anchor, index)
+
+    move_to_half(edit @slots, @anchor, index)
+  }
+
+  for index in reverse @first..@anchor {
+    invariant is_partly_halved(@slots, old self, index, @end)
+
+    move_to_half(edit @slots, @anchor, index)
+  }
 
   (@anchor, @first, @end) = (@anchor >> 1, @first >> 1, (@end + 1) >> 1)
+}
+
+// Whether the buckets from..to have been moved to their halves, and the rest are as they were.
+spec fn is_partly_halved(slots: [Count], before: Counters, from: Int, to: Int) -> Bool {
+  slots.size == before.slots.size and every slot, count in slots {
+    if slot < to - before.anchor {
+      count == moved_to(before, from, to, (before.anchor >> 1) + slot)
+    } else if slot - slots.size >= from - before.anchor {
+      count == moved_to(before, from, to, (before.anchor >> 1) + slot - slots.size)
+    } else {
+      count == before.slots[slot]
+    }
+  }
+}
+
+spec fn moved_to(before: Counters, from: Int, to: Int, half: Int) -> Int {
+  count_within(before, from, to, 2 * half) + count_within(before, from, to, 2 * half + 1)
+}
+
+spec fn count_within(counters: Counters, from: Int, to: Int, index: Int) -> Int {
+  if max(from, counters.first) <= index < min(to, counters.end) { counters.get(index) } else { 0 }
 }
 
 fn move_to_half(edit slots: [Count], anchor: Index, index: Int) {

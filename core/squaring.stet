@@ -3,6 +3,8 @@
 // Squaring a number doubles its logarithm. So for a number in [1, 2), the next binary digit of the
 // logarithm is 1 exactly when the square reaches 2, and halving such a square removes that digit.
 
+part squaring_proofs
+
 // The 52 low bits of a normal float. They stand for its significand, 1 + fraction / 2^52.
 pub type Fraction = Int where 0 <= it < 1 << 52
 
@@ -22,6 +24,8 @@ const max_rounding_error: i128 = i128(1) << (3 * max_places)
 
 // Returns floor(log2(significand) * 2^places), exactly.
 pub fn exact_log(fraction: Fraction, places: Places) -> Int {
+  claim unit(result, places) <= exact_power(fraction, places) < 2 * unit(result, places)
+
   (digits, rest) = square_repeatedly(fraction, places)
 
   // Rounding down could only have cost a digit if it left the rest just short of 2.
@@ -36,9 +40,16 @@ pub fn approximate_log(fraction: Fraction) -> Int { square_repeatedly(fraction, 
 fn square_repeatedly(fraction: Fraction, places: Int) -> (Int, Wide) {
   require 0 <= places <= 40
 
+  claim result.0 >= 0
+  claim if places <= max_places { is_close(fraction, places, result.0, result.1) }
+
   var digits = 0, rest: Wide = one + (i128(fraction) << 72)
-  for _ in 0..places {
+  for step in 0..places {
+    invariant digits >= 0
+    invariant if step <= max_places { is_close(fraction, step, digits, rest) }
+
     square = square_rounded_down(rest)
+    proof if step < max_places { squaring_stays_close(fraction, step, digits, rest, square) }
     reaches_two = square >= 2 * one
     digits = 2 * digits + Int(reaches_two)
     rest = if reaches_two { square >> 1 } else { square }
@@ -49,7 +60,24 @@ fn square_repeatedly(fraction: Fraction, places: Int) -> (Int, Wide) {
 
 // Multiplies in two limbs, and leaves out the square of the low one, which is less than a unit.
 fn square_rounded_down(number: Wide) -> i128 {
+  claim result * one <= number * number < (result + 2) * one
+
   high = Int(number >> 62)
   low = Int(number & ((1 << 62) - 1))
   i128(high) * high + ((i128(high) * low) >> 61)
+}
+
+// The float's 53-bit whole significand, raised to the power 2^squarings with no rounding.
+pub spec fn exact_power(fraction: Int, squarings: Int) -> Int {
+  if squarings <= 0 { return (1 << 52) + fraction }
+  exact_power(fraction, squarings - 1) * exact_power(fraction, squarings - 1)
+}
+
+// What that power would be if the significand's logarithm were exactly digits / 2^squarings.
+pub spec fn unit(digits: Int, squarings: Int) -> Int {
+  require digits >= 0, squarings >= 0
+
+  claim result >= 1
+
+  1 << (52 * (1 << squarings) + digits)
 }
