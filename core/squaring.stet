@@ -45,8 +45,8 @@ fn square_repeatedly(fraction: Fraction, places: Int) -> (Int, Wide) {
 
   var digits = 0, rest: Wide = one + (i128(fraction) << 72)
   for step in 0..places {
-    invariant digits >= 0
-    invariant if step <= max_places { is_close(fraction, step, digits, rest) }
+    // The digits and the rest together stay just below the exact power.
+    invariant digits >= 0 and if step <= max_places { is_close(fraction, step, digits, rest) }
 
     square = square_rounded_down(rest)
     proof if step < max_places { squaring_stays_close(fraction, step, digits, rest, square) }

@@ -38,10 +38,7 @@ proof fn error_grows_slowly(power: Int, divisor: Int, rest: Int, error: Int, squ
 
   squares_keep_order(rest * divisor, power * one)
   squares_keep_order(power * one, (rest + error) * divisor)
-  prove (rest + error) * (rest + error) <= (square + 8 * error) * one
   prove square * one * (divisor * divisor) <= rest * rest * (divisor * divisor)
-  prove (rest + error) * (rest + error) * (divisor * divisor)
-    <= (square + 8 * error) * one * (divisor * divisor)
 }
 
 proof fn squares_keep_order(small: Int, large: Int) {
