@@ -10,13 +10,23 @@ pub fn values(seed: u64) -> List<F64> {
   largest = Int(F64.max_value().bits())
   centers = [0, 1 << 52, 1023 << 52, 1030 << 52, largest, rng.below(largest), rng.below(largest)]
   center = centers[rng.below(centers.size)]
-  spread = 1 << if rng.below(4) == 0 { rng.below(32) } else { 32 + rng.below(31) }
+  spread = match rng.below(8) {
+    0 => largest
+    1 => 1 << rng.below(32)
+    else => 1 << (32 + rng.below(31))
+  }
+
   lowest = max(center - spread, 0)
   highest = center + min(spread, largest - center)
   negative_share = rng.below(3)
 
   List.filled_by(rng.below(25), _ => {
-    bits = if rng.below(12) == 0 { 0 } else { lowest + rng.below(highest - lowest + 1) }
+    bits = match rng.below(12) {
+      0 => 0
+      1 => lowest + 1  // This gives repeats, and in a wide cluster it's the smallest float.
+      else => lowest + rng.below(highest - lowest + 1)
+    }
+
     magnitude = F64.from_bits(u64(bits))
     if rng.below(2) < negative_share { -magnitude } else { magnitude }
   })
@@ -26,4 +36,14 @@ pub fn recorded(measurements: [F64], capacity: Int = 160, max_scale: Scale = 20)
   var histogram = Histogram(capacity, max_scale)
   for value in measurements { histogram.record(value) }
   histogram
+}
+
+test "the samples reach every scale" {
+  var scales = Set<Int>()
+  for seed in 0..1000 {
+    histogram = recorded(values(u64(seed)), 2 + seed % 39)
+    if histogram.count > 2 { scales.add(histogram.scale) }
+  }
+
+  for scale in -11..=20 { expect scales.has(scale) }
 }
