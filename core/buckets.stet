@@ -69,7 +69,12 @@ pub fn extent_of(index: Int, scale: Scale) -> Extent? {
 // Returns how many magnitudes are in the buckets before this one. exp2 only says where to start
 // looking, so its rounding has no effect on the result.
 fn count_below(index: Int, scale: Scale) -> Int {
-  var count = min(Int(F64(index).ldexp(-scale).exp2().bits()), max_magnitude)
+  edge = F64(index).ldexp(-scale).exp2()
+  walk_to_edge(min(Int(edge.bits()), max_magnitude), index, scale)
+}
+
+fn walk_to_edge(start: Int, index: Int, scale: Scale) -> Int {
+  var count = start
   while count > 0 and index_of(count, scale) >= index { count -= 1 }
   while count < max_magnitude and index_of(count + 1, scale) < index { count += 1 }
   count

@@ -1,4 +1,4 @@
-import loghist { Bounds, Bucket, Histogram, Scale }
+import loghist { Bounds, Bucket, Error, Histogram, Scale }
 import ../core/plain
 import ./samples { SmallCapacity, recorded }
 
@@ -69,6 +69,8 @@ test "a refused value changes nothing" {
   expect histogram.record(each(1e9, 3.0, 0.0)) fails :count_overflow
   expect histogram == before and histogram.count == Int.max_value()
 }
+
+expect "{Error.not_finite}" == "a histogram can't record NaN or an infinity"
 
 test "a value that's recorded no times costs no resolution" {
   var histogram = recorded([3.0])

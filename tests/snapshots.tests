@@ -20,6 +20,7 @@ test "the JSON form stays the same" {
 test "a sender can't ask for more memory than the receiver allows" {
   snapshot = Snapshot { ..Histogram().snapshot(), capacity: each(161, 1 << 56) }
   expect Histogram.from_snapshot(snapshot, 160) fails :capacity_too_large
+  expect "{loghist.SnapshotError.capacity_too_large}".contains("max_capacity")
 }
 
 fn is_inconsistent(snapshot: Snapshot) -> Bool {
