@@ -14,3 +14,12 @@
 4. No measurement is lost or counted twice, and one that is refused changes nothing.
 5. The true percentile is never outside the bounds that I'm given.
 6. Recording never takes more memory than the histogram started with.
+
+## Other rules
+- -0.0 counts as zero.
+- A negative value goes by the bucket of its absolute value, so one that's on an edge is in the bucket nearer to zero.
+- Recording a finite value zero times changes nothing, not even the scale.
+- A percentage means the decimal that it prints as, so 99.9% of 1,000 values is rank 999.
+- A percentile's bounds are narrowed to the smallest and largest values recorded for its sign, and are exact at those two ranks. `buckets()` gives whole buckets.
+- A histogram keeps no sum or mean, since a sum of floats depends on their order.
+- A snapshot is accepted exactly when some values could have led to it and its capacity is allowed.
