@@ -50,7 +50,7 @@ These are the best times from bench/main.stet on a shared x86-64 machine. Counti
 | Job | Time |
 |-|-:|
 | Recording at scale 4 | 5 ns |
-| Recording at scale 20 | 7 ns |
+| Recording at scale 20 | 8 ns |
 | Recording a new minimum | 12 ns |
 | Recording a close call at scale 20, which 1 random value in 256 is | 140 ns |
 | A percentile, with 160 counters | 220 ns |

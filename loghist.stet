@@ -9,7 +9,6 @@ pub module
 part percentiles, snapshots
 
 import bytes { Bytes }
-import hint
 import json { Json }
 import ./core/buckets { Extent, Magnitude }
 import ./core/counters { Counters }
@@ -91,11 +90,7 @@ pub inline fn Histogram.record(edit self, value: F64, times: Count = 1) fails Er
     return
   }
 
-  if not @side(sign).covers(magnitude) {
-    hint.cold_path()
-    @widen(sign, magnitude)
-  }
-
+  if not @side(sign).covers(magnitude) { @widen(sign, magnitude) }
   @side(sign).counters.add(buckets.index_of(magnitude, @scale), times)
 }
 
@@ -107,7 +102,6 @@ fn Side.covers(self, magnitude: Magnitude) -> Bool {
 
 // Extends a side to this magnitude, and halves the resolution no more often than that takes.
 fn Histogram.widen(edit self, sign: Sign, magnitude: Magnitude) {
-  hint.no_inline()
   halvings = @side(sign).counters.halvings_to_reach(buckets.index_of(magnitude, @scale))
   for _ in 0..halvings {
     for edit side in @sides { side.counters.halve() }

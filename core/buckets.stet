@@ -1,5 +1,4 @@
 // Which bucket a float is in, and which floats a bucket has.
-import hint
 import ./logarithm { coarse_places }
 import ./squaring { Fraction }
 
@@ -51,7 +50,6 @@ inline fn normalize(magnitude: Magnitude) -> (Int, Fraction) {
   fraction_mask = (1 << 52) - 1
   if magnitude > fraction_mask { return ((magnitude >> 52) - 1023, magnitude & fraction_mask) }
 
-  hint.cold_path()
   shift = 53 - u64(magnitude).bit_width()
   (-1022 - shift, (magnitude << shift) & fraction_mask)
 }

@@ -1,5 +1,4 @@
 // Exact binary logarithms from two small tables, which the build works out by squaring.
-import hint
 import ./squaring { Fraction, Places }
 
 // Up to 8 places, a table holds every edge, so there are no close calls.
@@ -45,7 +44,6 @@ pub fn fine_log(fraction: Fraction, places: Places) -> Int {
   most = (estimate + max_estimate_error) >> (40 - places)
   if least == most { return least }
 
-  hint.cold_path()
   squaring.exact_log(fraction, places)
 }
 
