@@ -41,6 +41,35 @@ test "the minimum and the maximum are exact" {
   expect histogram.percentile(100.0) == exactly(41.5)
 }
 
+test "each sign's extremes are exact, and no others need be" {
+  sign = each(1.0, -1.0)
+  histogram = recorded([2.5, 3.0, 3.5].map(value => sign * value), capacity: 2, max_scale: 0)
+  (lower, upper) = if sign > 0.0 { (2.5, 3.5) } else { (-3.5, -2.5) }
+  expect histogram.percentile(0.0) == exactly(lower)
+  expect histogram.percentile(50.0) == Bounds { lower, upper }
+  expect histogram.percentile(100.0) == exactly(upper)
+}
+
+test "bounds are the bucket's, narrowed to its sign's values" (seed: u64, capacity: SmallCapacity) {
+  values = samples.values(seed)
+  histogram = recorded(values, capacity)
+  sorted = values.sorted_by(value => value)
+  buckets = histogram.buckets().map(bucket => bucket.bounds)
+  for at, value in sorted {
+    first = sorted.find_where(other => have_same_sign(other, value)) else panic("it's there")
+    last = sorted.find_last_where(other => have_same_sign(other, value)) else panic("it's there")
+    bucket = buckets.first_where(bounds => value <= bounds.upper) else panic("it has a bucket")
+    expect histogram.value_at_rank(at + 1)
+      == if at == first or at == last {
+        exactly(value)
+      } else {
+        Bounds { lower: max(bucket.lower, sorted[first]), upper: min(bucket.upper, sorted[last]) }
+      }
+  }
+}
+
+fn have_same_sign(a: F64, b: F64) -> Bool { (a < 0.0) == (b < 0.0) and (a > 0.0) == (b > 0.0) }
+
 test "a percentage means the decimal that was written" {
   for tenths in 1..1000 {
     var histogram = Histogram(2)

@@ -1,6 +1,7 @@
 import bytes
 import json
 import loghist { Count, Histogram, Run, Snapshot }
+import ../core/plain
 import ./samples { SmallCapacity, recorded }
 
 test "a histogram arrives unchanged, as JSON or as bytes" (seed: u64, capacity: SmallCapacity) {
@@ -24,7 +25,7 @@ test "a sender can't ask for more memory than the receiver allows" {
 }
 
 fn is_inconsistent(snapshot: Snapshot) -> Bool {
-  _ = Histogram.from_snapshot(snapshot, 160) catch problem { return problem is :inconsistent }
+  _ = Histogram.from_snapshot(snapshot, 500) catch problem { return problem is :inconsistent }
   false
 }
 
@@ -66,6 +67,43 @@ test "a count in a bucket that has no floats is refused" {
   run = good.positive else panic("the values are positive")
   expect run.counts == [1, 0, 1] and not is_inconsistent(good)
   expect is_inconsistent(Snapshot { ..good, positive: Run { ..run, counts: [1, 1, 1] } })
+}
+
+test "a count is accepted exactly in the buckets that have floats" {
+  // The bits of each run's ends. At scale 20, the gaps stop at about 1.5 million.
+  (smallest, largest, max_scale) = each(
+    (1, 100, 6),
+    (1, 1 << 53, 1),
+    (1000, 1002, 15),
+    (1_400_000, 1_400_100, 20),
+    ((1 << 52) - (1 << 38), (1 << 52) + (1 << 38), 20),
+  )
+
+  is_negative = each(false, true)
+  ends = [smallest, largest].map(bits => F64.from_bits(u64(bits)))
+  good = recorded(ends, capacity: 500, max_scale).snapshot()
+  run = good.positive else panic("the values are positive")
+  expect good.scale == max_scale
+
+  for offset in 1..run.counts.size - 1 {
+    var changed = run
+    changed.counts[offset] = 1
+    snapshot = if is_negative {
+      Snapshot { ..good, positive: none, negative: changed }
+    } else {
+      Snapshot { ..good, positive: changed }
+    }
+
+    expect is_inconsistent(snapshot) == not has_float(run.first_index + offset, max_scale)
+  }
+}
+
+// If a bucket has any floats, one of them is next to its middle.
+fn has_float(index: Int, scale: Int) -> Bool {
+  middle = (F64(index) + 0.5).ldexp(-scale).exp2()
+  [middle.nextafter(0.0), middle, middle.nextafter(1.0)].any(value => {
+    value > 0.0 and plain.bucket(value, scale) == index
+  })
 }
 
 test "an altered snapshot is refused, or else works" (seed: u64, changes: List<(u8, Count)>) {
