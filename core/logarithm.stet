@@ -1,4 +1,8 @@
 // Exact binary logarithms from two small tables, which the build works out by squaring.
+
+part logarithm_proofs
+
+import ./logs { fraction_log }
 import ./squaring { Fraction, Places }
 
 // Up to 8 places, a table holds every edge, so there are no close calls.
@@ -13,22 +17,42 @@ const cell_width = 1 << cell_bits
 // within the cell carries into the high ones exactly when that offset is past the edge.
 type Cell = Int where 0 <= it < 1 << (coarse_places + cell_bits)
 
-const cells: List<Cell> = List.filled_by(512, i => cell_starting_at(i << cell_bits))
+type CoarseTable { cells: List<Cell> }
+  claim @cells.size == 512 and every i, cell in @cells { is_exact(cell, i * cell_width) }
+
+const coarse: CoarseTable = coarse_table()
 
 // Returns floor(log2(significand) * 2^8), exactly.
 pub inline fn coarse_log(fraction: Fraction) -> Int {
-  tested claim result == squaring.exact_log(fraction, coarse_places)
+  claim result == fraction_log(fraction, coarse_places)
 
-  (cells[fraction >> cell_bits] + (fraction & (cell_width - 1))) >> cell_bits
+  prove is_exact(coarse.cells[fraction >> cell_bits], (fraction >> cell_bits) * cell_width)
+  (coarse.cells[fraction >> cell_bits] + (fraction & (cell_width - 1))) >> cell_bits
+}
+
+fn coarse_table() -> CoarseTable {
+  CoarseTable { cells: List.filled_by(512, i => cell_starting_at(i * cell_width)) }
 }
 
 fn cell_starting_at(start: Fraction) -> Cell {
+  claim is_exact(result, start)
+
   log = squaring.exact_log(start, coarse_places)
   var before_edge = 0, past_edge = cell_width
   while past_edge - before_edge > 1 {
+    invariant 0 <= before_edge < past_edge <= cell_width
+    invariant fraction_log(start + before_edge, coarse_places) <= log
+    invariant past_edge == cell_width or fraction_log(start + past_edge, coarse_places) > log
+
     middle = (before_edge + past_edge) / 2
     is_past = squaring.exact_log(start + middle, coarse_places) > log
     if is_past { past_edge = middle } else { before_edge = middle }
+  }
+
+  prove every fraction in start..start + cell_width {
+    fraction_log(fraction, coarse_places) == log + Int(fraction >= start + past_edge)
+  } by {
+    cell_has_one_edge(start, start + past_edge, fraction)
   }
 
   (log + 1) * cell_width - past_edge

@@ -5,6 +5,8 @@
 
 part squaring_proofs
 
+import ./logs { fraction_log }
+
 // The 52 low bits of a normal float. They stand for its significand, 1 + fraction / 2^52.
 pub type Fraction = Int where 0 <= it < 1 << 52
 
@@ -25,11 +27,13 @@ const max_rounding_error: i128 = i128(1) << (3 * max_places)
 // Returns floor(log2(significand) * 2^places), exactly.
 pub fn exact_log(fraction: Fraction, places: Places) -> Int {
   claim unit(result, places) <= exact_power(fraction, places) < 2 * unit(result, places)
+  claim result == fraction_log(fraction, places)
 
   (digits, rest) = square_repeatedly(fraction, places)
 
   // Rounding down could only have cost a digit if it left the rest just short of 2.
   if rest >= 2 * one - max_rounding_error { panic("no float is this close to a bucket's edge") }
+  proof digits_of_log(fraction, places, digits)
   digits
 }
 
@@ -69,8 +73,7 @@ fn square_rounded_down(number: Wide) -> i128 {
 
 // The float's 53-bit whole significand, raised to the power 2^squarings with no rounding.
 pub spec fn exact_power(fraction: Int, squarings: Int) -> Int {
-  if squarings <= 0 { return (1 << 52) + fraction }
-  exact_power(fraction, squarings - 1) * exact_power(fraction, squarings - 1)
+  logs.squared((1 << 52) + fraction, squarings)
 }
 
 // What that power would be if the significand's logarithm were exactly digits / 2^squarings.

@@ -11,6 +11,18 @@ spec fn is_close(fraction: Int, squarings: Int, digits: Int, rest: Int) -> Bool 
     <= (rest + (1 << (3 * squarings))) * unit(digits, squarings)
 }
 
+// Comparing the exact power with its unit is the same as comparing the logarithm with the digits.
+proof fn digits_of_log(fraction: Int, places: Int, digits: Int) {
+  require fraction >= 0, places >= 0, digits >= 0
+
+  spec power = exact_power(fraction, places)
+  claim (fraction_log(fraction, places) >= digits) == (power >= unit(digits, places))
+  claim (fraction_log(fraction, places) <= digits) == (power < 2 * unit(digits, places))
+
+  logs.log_reaches((1 << 52) + fraction, places, 52 * (1 << places) + digits)
+  logs.log_reaches((1 << 52) + fraction, places, 52 * (1 << places) + digits + 1)
+}
+
 proof fn squaring_stays_close(fraction: Int, step: Int, digits: Int, rest: Int, square: Int) {
   require 0 <= step < max_places, digits >= 0, one <= rest < 2 * one
   require is_close(fraction, step, digits, rest)

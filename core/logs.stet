@@ -1,0 +1,190 @@
+// What a binary logarithm is, in whole numbers of any size, and the laws that it obeys. Only claims
+// use this module, so nothing in it is rounded or limited.
+
+// floor(log2(n) * 2^places).
+pub spec fn log(n: Int, places: Int) -> Int {
+  opaque
+
+  require n >= 1, places >= 0
+
+  claim result >= 0
+
+  floor_log2(squared(n, places))
+}
+
+// n to the power 2^times.
+pub spec fn squared(n: Int, times: Int) -> Int {
+  claim if n >= 1 { result >= 1 }
+
+  if times <= 0 { n } else { squared(n, times - 1) * squared(n, times - 1) }
+}
+
+pub spec fn floor_log2(n: Int) -> Int {
+  require n >= 1
+
+  claim result >= 0 and 1 << result <= n < 2 * (1 << result)
+
+  if n == 1 { 0 } else { floor_log2(n / 2) + 1 }
+}
+
+pub proof fn log_reaches(n: Int, places: Int, digits: Int) {
+  require n >= 1, places >= 0, digits >= 0
+
+  claim (log(n, places) >= digits) == (squared(n, places) >= 1 << digits)
+
+  unfold log(n, places)
+  pow2_is_shift(digits)
+  pow2_is_shift(log(n, places))
+  pow2_grows(min(digits, log(n, places)), max(digits, log(n, places)))
+}
+
+pub proof fn log_grows(small: Int, large: Int, places: Int) {
+  require 1 <= small <= large, places >= 0
+
+  claim log(small, places) <= log(large, places)
+
+  squared_grows(small, large, places)
+  log_reaches(small, places, log(small, places))
+  log_reaches(large, places, log(small, places))
+}
+
+proof fn squared_grows(small: Int, large: Int, times: Int) {
+  require 1 <= small <= large
+
+  claim squared(small, times) <= squared(large, times)
+
+  if times > 0 {
+    squared_grows(small, large, times - 1)
+    products_grow(
+      squared(small, times - 1),
+      squared(large, times - 1),
+      squared(small, times - 1),
+      squared(large, times - 1),
+    )
+  }
+}
+
+pub proof fn products_grow(a: Int, big_a: Int, b: Int, big_b: Int) {
+  require 0 <= a <= big_a, 0 <= b <= big_b
+
+  claim a * b <= big_a * big_b
+  claim if a < big_a and b < big_b { a * b < big_a * big_b }
+}
+
+// Each factor's logarithm is rounded down, so their sum may be one short.
+pub proof fn log_of_product(a: Int, b: Int, places: Int) {
+  require a >= 1, b >= 1, places >= 0
+
+  claim a * b >= 1 and 0 <= log(a * b, places) - log(a, places) - log(b, places) <= 1
+
+  unfold log(a, places)
+  unfold log(b, places)
+  unfold log(a * b, places)
+  squared_product(a, b, places)
+  floor_log2_of_product(squared(a, places), squared(b, places))
+}
+
+proof fn floor_log2_of_product(a: Int, b: Int) {
+  require a >= 1, b >= 1
+
+  claim a * b >= 1 and 0 <= floor_log2(a * b) - floor_log2(a) - floor_log2(b) <= 1
+
+  sum = floor_log2(a) + floor_log2(b)
+  shift_of_sum(floor_log2(a), floor_log2(b))
+  products_grow(1 << floor_log2(a), a, 1 << floor_log2(b), b)
+  products_grow(a, 2 * (1 << floor_log2(a)), b, 2 * (1 << floor_log2(b)))
+  prove 1 << sum <= a * b < 1 << (sum + 2)
+  unfold log(a * b, 0)
+  log_reaches(a * b, 0, sum)
+  log_reaches(a * b, 0, sum + 2)
+}
+
+proof fn squared_product(a: Int, b: Int, times: Int) {
+  claim squared(a * b, times) == squared(a, times) * squared(b, times)
+
+  if times > 0 { squared_product(a, b, times - 1) }
+}
+
+pub proof fn log_of_power_of_two(exponent: Int, places: Int) {
+  require exponent >= 0, places >= 0
+
+  claim log(1 << exponent, places) == exponent * (1 << places)
+  claim squared(1 << exponent, places) == 1 << (exponent * (1 << places))
+
+  squared_power_of_two(exponent, places)
+  log_reaches(1 << exponent, places, exponent * (1 << places))
+  log_reaches(1 << exponent, places, exponent * (1 << places) + 1)
+}
+
+proof fn squared_power_of_two(exponent: Int, times: Int) {
+  require exponent >= 0, times >= 0
+
+  claim squared(1 << exponent, times) == 1 << (exponent * (1 << times))
+
+  if times > 0 {
+    squared_power_of_two(exponent, times - 1)
+    half = exponent * (1 << (times - 1))
+    prove exponent * (1 << times) == half + half
+    shift_of_sum(half, half)
+  }
+}
+
+pub proof fn fewer_places(n: Int, places: Int, dropped: Int) {
+  require n >= 1, places >= 0, dropped >= 0
+
+  claim log(n, places) == log(n, places + dropped) >> dropped
+
+  if dropped > 0 {
+    fewer_places(n, places + 1, dropped - 1)
+    unfold log(n, places)
+    unfold log(n, places + 1)
+    floor_log2_of_product(squared(n, places), squared(n, places))
+    prove log(n, places) == log(n, places + 1) >> 1
+    shifts_add(log(n, places + dropped), dropped - 1, 1)
+  }
+}
+
+pub proof fn shifts_add(n: Int, first: Int, second: Int) {
+  require first >= 0, second >= 0
+
+  claim (n >> first) >> second == n >> (first + second)
+
+  shift_of_sum(first, second)
+}
+
+// Multiplying by a power of two adds to the logarithm with no rounding.
+pub proof fn log_of_shifted(n: Int, shift: Int, places: Int) {
+  require n >= 1, shift >= 0, places >= 0
+
+  claim n * (1 << shift) >= 1
+  claim log(n * (1 << shift), places) == log(n, places) + shift * (1 << places)
+
+  added = shift * (1 << places)
+  log_of_power_of_two(shift, places)
+  log_of_product(n, 1 << shift, places)
+  squared_product(n, 1 << shift, places)
+  log_reaches(n, places, log(n, places) + 1)
+  log_reaches(n * (1 << shift), places, log(n, places) + 1 + added)
+  shift_of_sum(log(n, places) + 1, added)
+  scaling_keeps_order(squared(n, places), 1 << (log(n, places) + 1), 1 << added)
+}
+
+// floor(log2(1 + fraction / 2^52) * 2^places).
+pub spec fn fraction_log(fraction: Int, places: Int) -> Int {
+  require fraction >= 0, places >= 0
+
+  log((1 << 52) + fraction, places) - 52 * (1 << places)
+}
+
+// Two numbers whose ratio is at most 1 + fraction / 2^52 have logarithms that are about as close.
+pub proof fn log_grows_slowly(small: Int, large: Int, fraction: Int, places: Int) {
+  require 1 <= small <= large, fraction >= 0, places >= 0
+  require large * (1 << 52) <= small * ((1 << 52) + fraction)
+
+  claim 0 <= log(large, places) - log(small, places) <= fraction_log(fraction, places) + 1
+
+  log_grows(small, large, places)
+  log_of_shifted(large, 52, places)
+  log_of_product(small, (1 << 52) + fraction, places)
+  log_grows(large * (1 << 52), small * ((1 << 52) + fraction), places)
+}
