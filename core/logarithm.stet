@@ -1,6 +1,6 @@
 // Exact binary logarithms from two small tables, which the build works out by squaring.
 
-part logarithm_proofs
+part logarithm_proofs, arc_proofs
 
 import ./logs { fraction_log }
 import ./squaring { Fraction, Places }
@@ -61,8 +61,9 @@ fn cell_starting_at(start: Fraction) -> Cell {
 // Returns floor(log2(significand) * 2^places), exactly. There are too many finer edges to list, so
 // an estimate decides unless it's too close to one.
 pub fn fine_log(fraction: Fraction, places: Places) -> Int {
-  tested claim result == squaring.exact_log(fraction, places)
+  claim result == fraction_log(fraction, places)
 
+  proof has_fewer_places(fraction, places)
   estimate = estimate_log(fraction)
   least = max(estimate - max_estimate_error, 0) >> (40 - places)
   most = (estimate + max_estimate_error) >> (40 - places)
@@ -72,7 +73,7 @@ pub fn fine_log(fraction: Fraction, places: Places) -> Int {
 }
 
 // In units of 2^-40. An arc is within 1,517 of the logarithm, ignoring a fraction's last 18 bits
-// costs up to 93, and rounding costs a few more.
+// costs up to 93, and rounding costs a few more. arc_proofs.stet proves this looser limit.
 const max_estimate_error = 2048
 
 // A parabola that meets the logarithm at the start, middle and end of one 256th of [1, 2). As t
@@ -80,18 +81,43 @@ const max_estimate_error = 2048
 type Arc { start: Coefficient, slope: Coefficient, bend: Coefficient }
 type Coefficient = Int where 0 <= it < 1 << 40
 
-const arcs: List<Arc> = List.filled_by(256, i => fit_arc(i))
+type FineTable { arcs: List<Arc> }
+  claim @arcs.size == 256 and every position, arc in @arcs { is_close(arc, position) }
+
+const fine: FineTable = fine_table()
 
 fn estimate_log(fraction: Fraction) -> Int {
-  arc = arcs[fraction >> 44]
+  claim (result - fraction_log(fraction, 40)).abs() <= max_estimate_error
+
+  arc = fine.arcs[fraction >> 44]
   t = (fraction >> 18) & ((1 << 26) - 1)  // In units of 2^-26.
+  proof estimate_is_close(arc, fraction >> 44, fraction & ((1 << 44) - 1), t)
   arc.start + ((t * (arc.slope - ((t * arc.bend) >> 26))) >> 26)
 }
 
-fn fit_arc(position: Int) -> Arc {
-  start = squaring.approximate_log(position << 44)
-  middle = squaring.approximate_log((2 * position + 1) << 43)
-  end = if position == 255 { 1 << 40 } else { squaring.approximate_log((position + 1) << 44) }
+fn fine_table() -> FineTable { FineTable { arcs: List.filled_by(256, i => fit_arc(i)) } }
+
+type Position = Int where 0 <= it < 256
+
+fn fit_arc(position: Position) -> Arc {
+  claim is_close(result, position)
+
+  start = log_at(position, 0)
+  middle = log_at(position, 8)
+  end = log_at(position, 16)
   bend = 4 * middle - 2 * start - 2 * end
-  Arc { start, slope: end - start + bend, bend }
+  arc = Arc { start, slope: end - start + bend, bend }
+  if not passes_check(arc, position) { panic("an arc strays too far from the logarithm") }
+  arc
+}
+
+// Returns the logarithm at a point along an arc, in units of 2^-40.
+fn log_at(position: Position, sixteenths: Int) -> Int {
+  require 0 <= sixteenths <= 16
+
+  claim result <= fraction_log((position << 44) + (sixteenths << 40), 40) <= result + 1
+
+  fraction = (position << 44) + (sixteenths << 40)
+  proof logs.log_of_power_of_two(53, 40)
+  if fraction == 1 << 52 { 1 << 40 } else { squaring.approximate_log(fraction) }
 }

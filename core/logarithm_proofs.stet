@@ -9,8 +9,6 @@ spec fn is_exact(cell: Int, start: Int) -> Bool {
   }
 }
 
-const cells_are_narrow: Bool = squaring.exact_log(cell_width, coarse_places) == 0
-
 proof fn cell_has_one_edge(start: Int, edge: Int, fraction: Int) {
   require 0 <= start <= fraction < start + cell_width, start < edge
 
@@ -19,11 +17,23 @@ proof fn cell_has_one_edge(start: Int, edge: Int, fraction: Int) {
   claim if fraction < edge { found <= fraction_log(edge - 1, coarse_places) }
   claim if fraction >= edge { found >= fraction_log(edge, coarse_places) }
 
-  prove cells_are_narrow
+  prove fraction_log(cell_width, coarse_places) == 0
   logs.log_grows_slowly((1 << 52) + start, (1 << 52) + fraction, cell_width, coarse_places)
   if fraction < edge {
     logs.log_grows((1 << 52) + fraction, (1 << 52) + edge - 1, coarse_places)
   } else {
     logs.log_grows((1 << 52) + edge, (1 << 52) + fraction, coarse_places)
   }
+}
+
+proof fn has_fewer_places(fraction: Int, places: Int) {
+  require fraction >= 0, 0 <= places <= 40
+
+  claim fraction_log(fraction, places) == fraction_log(fraction, 40) >> (40 - places)
+  claim fraction_log(fraction, 40) >= 0
+
+  logs.fewer_places((1 << 52) + fraction, places, 40 - places)
+  logs.log_of_power_of_two(52, 40)
+  logs.log_grows(1 << 52, (1 << 52) + fraction, 40)
+  cases places
 }

@@ -38,22 +38,30 @@ pub fn exact_log(fraction: Fraction, places: Places) -> Int {
 }
 
 // Returns log2(significand) in units of 2^-40. It's too low by one unit at most.
-pub fn approximate_log(fraction: Fraction) -> Int { square_repeatedly(fraction, 40).0 }
+pub fn approximate_log(fraction: Fraction) -> Int {
+  claim result <= fraction_log(fraction, 40) <= result + 1
+
+  (digits, _rest) = square_repeatedly(fraction, 40)
+  proof digits_of_log(fraction, 40, digits)
+  proof digits_of_log(fraction, 40, digits + 1)
+  proof loses_one_at_most(fraction, 40, digits, _rest)
+  digits
+}
 
 // Returns the logarithm's first digits, and the number whose logarithm has the remaining ones.
 fn square_repeatedly(fraction: Fraction, places: Int) -> (Int, Wide) {
   require 0 <= places <= 40
 
   claim result.0 >= 0
-  claim if places <= max_places { is_close(fraction, places, result.0, result.1) }
+  claim is_close(fraction, places, result.0, result.1)
 
   var digits = 0, rest: Wide = one + (i128(fraction) << 72)
   for step in 0..places {
     // The digits and the rest together stay just below the exact power.
-    invariant digits >= 0 and if step <= max_places { is_close(fraction, step, digits, rest) }
+    invariant digits >= 0 and is_close(fraction, step, digits, rest)
 
     square = square_rounded_down(rest)
-    proof if step < max_places { squaring_stays_close(fraction, step, digits, rest, square) }
+    proof squaring_stays_close(fraction, step, digits, rest, square)
     reaches_two = square >= 2 * one
     digits = 2 * digits + Int(reaches_two)
     rest = if reaches_two { square >> 1 } else { square }

@@ -23,8 +23,20 @@ proof fn digits_of_log(fraction: Int, places: Int, digits: Int) {
   logs.log_reaches((1 << 52) + fraction, places, 52 * (1 << places) + digits + 1)
 }
 
+proof fn loses_one_at_most(fraction: Int, places: Int, digits: Int, rest: Int) {
+  require 0 <= places <= 40, digits >= 0, one <= rest < 2 * one
+  require is_close(fraction, places, digits, rest)
+
+  claim unit(digits, places) <= exact_power(fraction, places) < 2 * unit(digits + 1, places)
+
+  prove unit(digits + 1, places) == 2 * unit(digits, places)
+
+  scaling_keeps_order(one, rest, unit(digits, places))
+  scaling_keeps_order(rest + (1 << (3 * places)), 4 * one, unit(digits, places))
+}
+
 proof fn squaring_stays_close(fraction: Int, step: Int, digits: Int, rest: Int, square: Int) {
-  require 0 <= step < max_places, digits >= 0, one <= rest < 2 * one
+  require 0 <= step < 40, digits >= 0, one <= rest < 2 * one
   require is_close(fraction, step, digits, rest)
   require square * one <= rest * rest < (square + 2) * one
 
@@ -41,7 +53,7 @@ proof fn squaring_stays_close(fraction: Int, step: Int, digits: Int, rest: Int, 
 }
 
 proof fn error_grows_slowly(power: Int, divisor: Int, rest: Int, error: Int, square: Int) {
-  require divisor >= 1, one <= rest < 2 * one, 1 <= error <= max_rounding_error
+  require divisor >= 1, one <= rest < 2 * one, 1 <= error <= 1 << 120
   require rest * divisor <= power * one <= (rest + error) * divisor
   require square * one <= rest * rest < (square + 2) * one
 
