@@ -26,7 +26,21 @@ pub data Bounds { lower: F64, upper: F64 }
 
 // Returns the bucket that a value belongs to, or none unless it's positive and finite.
 pub fn bucket_index(value: F64, scale: Scale) -> Int? {
-  buckets.index_of(try buckets.to_magnitude(value), scale)
+  claim (result is not none) == (value > 0.0 and value.is_finite())
+  claim if result is some(index) { is_in_bucket(value, index, scale) }
+
+  magnitude = try buckets.to_magnitude(value)
+  index = buckets.index_of(magnitude, scale)
+  proof buckets.bucket_is_between_edges(magnitude, scale, index)
+  proof buckets.bucket_is_between_edges(magnitude, scale, index + 1)
+  index
+}
+
+// Whether 2^(index / 2^scale) < value <= 2^((index + 1) / 2^scale), with no rounding.
+pub spec fn is_in_bucket(value: F64, index: Int, scale: Scale) -> Bool {
+  buckets.to_magnitude(value) is some(magnitude)
+    and buckets.is_above_edge(magnitude, index, scale)
+    and not buckets.is_above_edge(magnitude, index + 1, scale)
 }
 
 // Returns the smallest and the largest float in a bucket, or none if no float belongs to it.

@@ -1,6 +1,10 @@
 // Which bucket a float is in, and which floats a bucket has.
+
+part bucket_proofs
+
 import ./logarithm { coarse_places }
-import ./squaring { Fraction }
+import ./logs
+import ./squaring { Fraction, Places }
 
 // At this scale, two buckets hold every positive float: one up to 1, and one above it.
 pub const coarsest_scale = -11
@@ -31,9 +35,46 @@ pub fn extended(extent: Extent?, magnitude: Magnitude) -> Extent {
   Extent { smallest: min(known.smallest, magnitude), largest: max(known.largest, magnitude) }
 }
 
+// A float's exact value, as a multiple of the least float, 2^-1074. This is IEEE 754's definition.
+pub spec fn multiple_of_least(magnitude: Magnitude) -> Int {
+  opaque
+
+  claim result >= 1
+
+  field = magnitude >> 52
+  if field == 0 { magnitude } else { ((1 << 52) + magnitude % (1 << 52)) * (1 << (field - 1)) }
+}
+
+// Whether value > 2^(index / 2^scale). Both sides are multiplied by 2^1074 and raised to the power
+// 2^20, so that they can be compared as whole numbers.
+pub spec fn is_above_edge(magnitude: Magnitude, index: Int, scale: Scale) -> Bool {
+  opaque
+
+  exponent = index * (1 << (finest_scale - scale)) + 1074 * (1 << finest_scale)
+  exponent < 0 or logs.squared(multiple_of_least(magnitude), finest_scale) > 1 << exponent
+}
+
+// The last bucket whose lower edge is below a value, as `bucket_is_between_edges` proves.
+pub spec fn bucket_of(magnitude: Magnitude, scale: Scale) -> Int {
+  opaque
+
+  finest_bucket(magnitude) >> (finest_scale - scale)
+}
+
+spec fn finest_bucket(magnitude: Magnitude) -> Int {
+  opaque
+
+  n = multiple_of_least(magnitude)
+  logs.log(n, finest_scale) - Int(logs.is_power_of_two(n)) - 1074 * (1 << finest_scale)
+}
+
 // Returns the i for which 2^(i / 2^scale) < value <= 2^((i + 1) / 2^scale).
 pub inline fn index_of(magnitude: Magnitude, scale: Scale) -> Int {
+  claim result == bucket_of(magnitude, scale)
+
   (exponent, fraction) = normalize(magnitude)
+  proof bucket_of_split(magnitude, exponent, fraction, max(scale, coarse_places))
+  proof coarser_bucket(magnitude, max(scale, coarse_places), scale)
 
   // Every other edge is irrational, so only a power of two can be exactly on one.
   on_edge = Int(fraction == 0)
@@ -47,10 +88,15 @@ pub inline fn index_of(magnitude: Magnitude, scale: Scale) -> Int {
 
 // Splits a float into 2^exponent * (1 + fraction / 2^52), even if it's subnormal.
 inline fn normalize(magnitude: Magnitude) -> (Int, Fraction) {
+  claim is_split(magnitude, result.0, result.1)
+
   fraction_mask = (1 << 52) - 1
+  proof if magnitude > fraction_mask { normal_split(magnitude) }
   if magnitude > fraction_mask { return ((magnitude >> 52) - 1023, magnitude & fraction_mask) }
 
   shift = 53 - u64(magnitude).bit_width()
+  proof subnormal_split(magnitude, shift)
+  prove (magnitude << shift) & fraction_mask == (magnitude << shift) - (1 << 52) by { cases shift }
   (-1022 - shift, (magnitude << shift) & fraction_mask)
 }
 

@@ -48,7 +48,7 @@ pub proof fn log_grows(small: Int, large: Int, places: Int) {
   log_reaches(large, places, log(small, places))
 }
 
-proof fn squared_grows(small: Int, large: Int, times: Int) {
+pub proof fn squared_grows(small: Int, large: Int, times: Int) {
   require 1 <= small <= large
 
   claim squared(small, times) <= squared(large, times)
@@ -109,7 +109,6 @@ pub proof fn log_of_power_of_two(exponent: Int, places: Int) {
   require exponent >= 0, places >= 0
 
   claim log(1 << exponent, places) == exponent * (1 << places)
-  claim squared(1 << exponent, places) == 1 << (exponent * (1 << places))
 
   squared_power_of_two(exponent, places)
   log_reaches(1 << exponent, places, exponent * (1 << places))
@@ -161,6 +160,7 @@ pub proof fn log_of_shifted(n: Int, shift: Int, places: Int) {
 
   added = shift * (1 << places)
   log_of_power_of_two(shift, places)
+  squared_power_of_two(shift, places)
   log_of_product(n, 1 << shift, places)
   squared_product(n, 1 << shift, places)
   log_reaches(n, places, log(n, places) + 1)
@@ -187,4 +187,66 @@ pub proof fn log_grows_slowly(small: Int, large: Int, fraction: Int, places: Int
   log_of_shifted(large, 52, places)
   log_of_product(small, (1 << 52) + fraction, places)
   log_grows(large * (1 << 52), small * ((1 << 52) + fraction), places)
+}
+
+pub spec fn is_power_of_two(n: Int) -> Bool { n >= 1 and n == 1 << floor_log2(n) }
+
+pub proof fn shifted_power_of_two(n: Int, shift: Int) {
+  require n >= 1, shift >= 0
+
+  claim is_power_of_two(n * (1 << shift)) == is_power_of_two(n)
+
+  log_of_shifted(n, shift, 0)
+  unfold log(n, 0)
+  unfold log(n * (1 << shift), 0)
+  shift_of_sum(floor_log2(n), shift)
+  scaling_keeps_order(n, 1 << floor_log2(n), 1 << shift)
+}
+
+// The roots of 2 are irrational.
+proof fn squared_power_of_two_or_not(n: Int, times: Int) {
+  require n >= 1, times >= 0
+
+  claim is_power_of_two(squared(n, times)) == is_power_of_two(n)
+
+  if times > 0 {
+    squared_power_of_two_or_not(n, times - 1)
+    square_is_power_of_two(squared(n, times - 1))
+  }
+}
+
+proof fn square_is_power_of_two(n: Int) {
+  require n >= 1
+  decreases n
+
+  claim n * n >= 1 and is_power_of_two(n * n) == is_power_of_two(n)
+
+  half = n / 2
+  if n % 2 == 0 {
+    square_is_power_of_two(half)
+    prove n * n == 4 * (half * half)
+    shifted_power_of_two(half, 1)
+    shifted_power_of_two(half * half, 2)
+  } else {
+    prove n * n == 4 * (half * half + half) + 1
+    odd_power_of_two(n)
+    odd_power_of_two(n * n)
+  }
+}
+
+proof fn odd_power_of_two(n: Int) {
+  require n >= 1, n % 2 == 1
+
+  claim is_power_of_two(n) == (n == 1)
+}
+
+pub proof fn log_exceeds(n: Int, places: Int, digits: Int) {
+  require n >= 1, places >= 0, digits >= 0
+
+  claim (log(n, places) - Int(is_power_of_two(n)) >= digits) == (squared(n, places) > 1 << digits)
+
+  unfold log(n, places)
+  log_reaches(n, places, digits)
+  log_reaches(n, places, digits + 1)
+  squared_power_of_two_or_not(n, places)
 }
