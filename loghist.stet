@@ -24,6 +24,8 @@ pub type Count = counters.Count
 // All the floats from `lower` to `upper`, including both.
 pub data Bounds { lower: F64, upper: F64 }
 
+pub spec fn Bounds.has(self, value: F64) -> Bool { @lower <= value <= @upper }
+
 // Returns the bucket that a value belongs to, or none unless it's positive and finite.
 pub fn bucket_index(value: F64, scale: Scale) -> Int? {
   claim (result is not none) == (value > 0.0 and value.is_finite())
@@ -45,7 +47,25 @@ pub spec fn is_in_bucket(value: F64, index: Int, scale: Scale) -> Bool {
 
 // Returns the smallest and the largest float in a bucket, or none if no float belongs to it.
 pub fn bucket_bounds(index: Int, scale: Scale) -> Bounds? {
+  claim every value: F64 {
+    (result is some(bounds) and bounds.has(value)) == is_in_bucket(value, index, scale)
+  }
+
+  proof all_buckets_are_between_edges(index, scale)
   bounds_of(:positive, try buckets.extent_of(index, scale))
+}
+
+proof fn all_buckets_are_between_edges(index: Int, scale: Scale) {
+  claim every value: F64 {
+    is_in_bucket(value, index, scale)
+      == (buckets.to_magnitude(value) is some(magnitude)
+        and buckets.bucket_of(magnitude, scale) == index)
+  } by {
+    if buckets.to_magnitude(value) is some(magnitude) {
+      buckets.bucket_is_between_edges(magnitude, scale, index)
+      buckets.bucket_is_between_edges(magnitude, scale, index + 1)
+    }
+  }
 }
 
 // Why values were refused. A call that fails changes nothing.
@@ -104,15 +124,11 @@ pub inline fn Histogram.record(edit self, value: F64, times: Count = 1) fails Er
     return
   }
 
-  if not @side(sign).covers(magnitude) { @widen(sign, magnitude) }
+  if not buckets.covers(@side(sign).extent, magnitude) { @widen(sign, magnitude) }
   @side(sign).counters.add(buckets.index_of(magnitude, @scale), times)
 }
 
 fn Histogram.side(self, sign: Sign) -> edit Side { @sides[Int(sign)] }
-
-fn Side.covers(self, magnitude: Magnitude) -> Bool {
-  @extent is some(extent) and extent.smallest <= magnitude <= extent.largest
-}
 
 // Extends a side to this magnitude, and halves the resolution no more often than that takes.
 fn Histogram.widen(edit self, sign: Sign, magnitude: Magnitude) {

@@ -32,6 +32,18 @@ pub proof fn buckets_are_in_order(small: Magnitude, large: Magnitude, scale: Sca
   bucket_is_between_edges(large, scale, index)
 }
 
+pub proof fn all_are_in_order_around(pivot: Magnitude, scale: Scale) {
+  claim every magnitude: Magnitude {
+    if magnitude <= pivot {
+      bucket_of(magnitude, scale) <= bucket_of(pivot, scale)
+    } else {
+      bucket_of(magnitude, scale) >= bucket_of(pivot, scale)
+    }
+  } by {
+    buckets_are_in_order(min(magnitude, pivot), max(magnitude, pivot), scale)
+  }
+}
+
 proof fn multiples_are_in_order(small: Magnitude, large: Magnitude) {
   require small <= large
 

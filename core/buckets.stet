@@ -29,6 +29,10 @@ pub fn Extent.only(magnitude: Magnitude) -> Extent {
   Extent { smallest: magnitude, largest: magnitude }
 }
 
+pub fn covers(extent: Extent?, magnitude: Magnitude) -> Bool {
+  extent is some(known) and known.smallest <= magnitude <= known.largest
+}
+
 // Returns the least extent that has both of these.
 pub fn extended(extent: Extent?, magnitude: Magnitude) -> Extent {
   known = extent else return Extent.only(magnitude)
@@ -103,6 +107,12 @@ inline fn normalize(magnitude: Magnitude) -> (Int, Fraction) {
 // Returns the floats in a bucket. There are none if it's beyond their range, or if it falls between
 // two subnormal ones.
 pub fn extent_of(index: Int, scale: Scale) -> Extent? {
+  claim every magnitude: Magnitude {
+    covers(result, magnitude) == (bucket_of(magnitude, scale) == index)
+  }
+
+  proof all_are_in_order_around(1, scale)
+  proof all_are_in_order_around(max_magnitude, scale)
   if index < index_of(1, scale) or index > index_of(max_magnitude, scale) { return none }
 
   smallest = count_below(index, scale) + 1
@@ -113,13 +123,32 @@ pub fn extent_of(index: Int, scale: Scale) -> Extent? {
 // Returns how many magnitudes are in the buckets before this one. exp2 only says where to start
 // looking, so its rounding has no effect on the result.
 fn count_below(index: Int, scale: Scale) -> Int {
+  claim is_count_below(result, index, scale)
+
   edge = F64(index).ldexp(-scale).exp2()
   walk_to_edge(min(Int(edge.bits()), max_magnitude), index, scale)
 }
 
 fn walk_to_edge(start: Int, index: Int, scale: Scale) -> Int {
+  require 0 <= start <= max_magnitude
+
+  claim is_count_below(result, index, scale)
+
   var count = start
   while count > 0 and index_of(count, scale) >= index { count -= 1 }
-  while count < max_magnitude and index_of(count + 1, scale) < index { count += 1 }
+  while count < max_magnitude and index_of(count + 1, scale) < index {
+    invariant 0 <= count <= max_magnitude and (count == 0 or bucket_of(count, scale) < index)
+
+    count += 1
+  }
+
+  proof if count > 0 { all_are_in_order_around(count, scale) }
+  proof if count < max_magnitude { all_are_in_order_around(count + 1, scale) }
   count
+}
+
+spec fn is_count_below(count: Int, index: Int, scale: Scale) -> Bool {
+  0 <= count <= max_magnitude and every magnitude: Magnitude {
+    (magnitude <= count) == (bucket_of(magnitude, scale) < index)
+  }
 }
