@@ -6,7 +6,7 @@
 
 pub module
 
-part percentiles, snapshots
+part percentiles, sides, snapshots
 
 import bytes { Bytes }
 import json { Json }
@@ -88,22 +88,15 @@ pub type Histogram {
   pub readonly scale: Scale,
   pub readonly count: Count = 0,
   pub readonly zero_count: Count = 0,
-  sides: [Side; 2],
+  sides: Sides,
 }
 
 // Two histograms with the same settings and values are equal, however they were put together.
 pub Histogram is Equal
 
-type Sign = positive | negative
-
-// The values of one sign. The counters run from the smallest one's bucket to the largest one's.
-type Side { counters: Counters, extent: Extent? = none }
-Side is Equal
-
 // Returns an empty histogram. It allocates 16 * capacity bytes, and never needs more.
 pub fn Histogram.new(capacity: Capacity = 160, max_scale: Scale = 20) -> Histogram {
-  sides = [Side { counters: Counters(capacity) }, Side { counters: Counters(capacity) }]
-  Histogram { capacity, max_scale, scale: max_scale, sides }
+  Histogram { capacity, max_scale, scale: max_scale, sides: Sides(capacity) }
 }
 
 // Counts a value, after lowering the scale if that's needed to fit it.
@@ -124,24 +117,11 @@ pub inline fn Histogram.record(edit self, value: F64, times: Count = 1) fails Er
     return
   }
 
-  if not buckets.covers(@side(sign).extent, magnitude) { @widen(sign, magnitude) }
-  @side(sign).counters.add(buckets.index_of(magnitude, @scale), times)
-}
-
-fn Histogram.side(self, sign: Sign) -> edit Side { @sides[Int(sign)] }
-
-// Extends a side to this magnitude, and halves the resolution no more often than that takes.
-fn Histogram.widen(edit self, sign: Sign, magnitude: Magnitude) {
-  halvings = @side(sign).counters.halvings_to_reach(buckets.index_of(magnitude, @scale))
-  for _ in 0..halvings {
-    for edit side in @sides { side.counters.halve() }
+  if not buckets.covers(@sides.of(sign).extent, magnitude) {
+    @scale = @sides.widen(@scale, sign, magnitude)
   }
 
-  @scale -= halvings
-  index = buckets.index_of(magnitude, @scale)
-  edit side = @side(sign)
-  side.counters.reach(index)
-  side.extent = buckets.extended(side.extent, magnitude)
+  @sides.of(sign).counters.add(buckets.index_of(magnitude, @scale), times)
 }
 
 // Returns the histogram that recording the values of both would have made. If their settings
@@ -161,26 +141,13 @@ pub fn Histogram.merged(self, other: Histogram) -> Histogram fails Error {
 fn Histogram.add_all(edit self, source: Histogram) {
   require @capacity <= source.capacity, @max_scale <= source.max_scale
 
-  // Either side may be what lowered the source's scale. Once both are widened, this one is no
-  // finer, so each of the source's buckets lies within one of ours.
-  for sign in Sign.all {
-    if source.side(sign).extent is some(extent) { @widen_to_both_ends(sign, extent) }
-  }
-
-  halvings = source.scale - @scale
-  for sign in Sign.all {
-    from = source.side(sign).counters
-    edit to = @side(sign).counters
-    for index in from.first..from.end { to.add(index >> halvings, from.get(index)) }
-  }
-
+  // Either side may be what lowered the source's scale, so both are widened before either is added.
+  @scale = @sides.widen_to_both_ends(@scale, :positive, source.sides.of(:positive).extent)
+  @scale = @sides.widen_to_both_ends(@scale, :negative, source.sides.of(:negative).extent)
+  @sides.of(:positive).add_all(@scale, source.sides.of(:positive), source.scale)
+  @sides.of(:negative).add_all(@scale, source.sides.of(:negative), source.scale)
   @count += source.count
   @zero_count += source.zero_count
-}
-
-fn Histogram.widen_to_both_ends(edit self, sign: Sign, extent: Extent) {
-  @widen(sign, extent.smallest)
-  @widen(sign, extent.largest)
 }
 
 pub data Bucket { bounds: Bounds, count: Count }
@@ -194,7 +161,7 @@ pub fn Histogram.buckets(self) -> List<Bucket> {
 }
 
 fn Histogram.buckets_of(self, sign: Sign) -> List<Bucket> {
-  side = @side(sign)
+  side = @sides.of(sign)
   var filled = List<Bucket>()
   for index in side.counters.first..side.counters.end {
     count = side.counters.get(index)

@@ -15,14 +15,14 @@ pub fn Histogram.percentile(self, percent: Percent) -> Bounds? {
 pub fn Histogram.value_at_rank(self, rank: Int) -> Bounds? {
   if rank < 1 or rank > @count { return none }
 
-  negatives = @side(:negative).counters.total()
+  negatives = @sides.of(:negative).counters.total()
   if rank <= negatives { return @nth_from_zero(:negative, negatives - rank + 1) }
   if rank - negatives <= @zero_count { return zero_bounds }
   @nth_from_zero(:positive, rank - negatives - @zero_count)
 }
 
 fn Histogram.nth_from_zero(self, sign: Sign, rank: Int) -> Bounds {
-  side = @side(sign)
+  side = @sides.of(sign)
   seen = side.extent else panic("a side that has a count has an extent")
   if rank == 1 { return bounds_of(sign, Extent.only(seen.smallest)) }
   if rank == side.counters.total() { return bounds_of(sign, Extent.only(seen.largest)) }

@@ -35,8 +35,8 @@ pub fn Histogram.snapshot(self) -> Snapshot {
     max_scale: @max_scale,
     scale: @scale,
     zero_count: @zero_count,
-    positive: @side(:positive).run(),
-    negative: @side(:negative).run(),
+    positive: @sides.of(:positive).run(),
+    negative: @sides.of(:negative).run(),
   }
 }
 
@@ -56,40 +56,36 @@ pub fn Histogram.from_snapshot(snapshot: Snapshot, max_capacity: Int) -> Histogr
     fails SnapshotError {
   if snapshot.capacity > max_capacity { fail :capacity_too_large }
 
-  var histogram = Histogram(snapshot.capacity, snapshot.max_scale)
-  for sign in Sign.all {
-    if snapshot.run(sign) is some(run) { histogram.widen_to_both_ends(sign, run.extent()) }
-  }
+  var sides = Sides(snapshot.capacity), scale = snapshot.max_scale
+  scale = sides.widen_to_both_ends(scale, :positive, extent_of(snapshot.positive))
+  scale = sides.widen_to_both_ends(scale, :negative, extent_of(snapshot.negative))
+  if scale != snapshot.scale { fail :inconsistent }
 
-  if histogram.scale != snapshot.scale { fail :inconsistent }
-
-  histogram.zero_count = snapshot.zero_count
-  histogram.count = snapshot.zero_count
-  for sign in Sign.all {
-    if snapshot.run(sign) is some(run) { histogram.fill(sign, run) }
-  }
-
-  histogram
-}
-
-fn Snapshot.run(self, sign: Sign) -> read Run? {
-  match sign {
-    :positive => @positive
-    :negative => @negative
+  var count: Count = snapshot.zero_count
+  if snapshot.positive is some(run) { sides.of(:positive).fill(scale, run, edit count) }
+  if snapshot.negative is some(run) { sides.of(:negative).fill(scale, run, edit count) }
+  Histogram {
+    capacity: snapshot.capacity,
+    max_scale: snapshot.max_scale,
+    scale,
+    count,
+    zero_count: snapshot.zero_count,
+    sides,
   }
 }
 
-fn Run.extent(self) -> Extent fails SnapshotError {
-  smallest = buckets.to_magnitude(@smallest) else fail :inconsistent
-  largest = buckets.to_magnitude(@largest) else fail :inconsistent
+fn extent_of(run: Run?) -> Extent? fails SnapshotError {
+  some(known) = run else return none
+  smallest = buckets.to_magnitude(known.smallest) else fail :inconsistent
+  largest = buckets.to_magnitude(known.largest) else fail :inconsistent
   if smallest > largest { fail :inconsistent }
   Extent { smallest, largest }
 }
 
-// Adds a run's counts to a side that has been widened to its extent.
-fn Histogram.fill(edit self, sign: Sign, run: Run) fails SnapshotError {
-  first = @side(sign).counters.first
-  size = @side(sign).counters.end - first
+// Adds a run's counts to a side that has been widened to its extent, and to a total.
+fn Side.fill(edit self, scale: Scale, run: Run, edit total: Count) fails SnapshotError {
+  first = @counters.first
+  size = @counters.end - first
   if run.first_index != first or run.counts.size != size or not run.counts_its_extremes() {
     fail :inconsistent
   }
@@ -98,12 +94,12 @@ fn Histogram.fill(edit self, sign: Sign, run: Run) fails SnapshotError {
   may_have_gaps = run.smallest < F64.smallest_normal()
   for offset, count in run.counts {
     index = first + offset
-    if may_have_gaps and count > 0 and buckets.extent_of(index, @scale) is none {
+    if may_have_gaps and count > 0 and buckets.extent_of(index, scale) is none {
       fail :inconsistent
     }
 
-    @count = @count.checked_add(count) else fail :inconsistent
-    @side(sign).counters.add(index, count)
+    total = total.checked_add(count) else fail :inconsistent
+    @counters.add(index, count)
   }
 }
 
