@@ -27,12 +27,22 @@ pub type Counters {
 // The anchor depends on which value came first, so it's left out.
 pub Counters is Equal {
   fn equals(self, other: Counters) -> Bool {
+    claim result == @is_same_as(other)
+
     @capacity() == other.capacity() and @first == other.first and @counts() == other.counts()
   }
 }
 
+pub spec fn Counters.is_same_as(self, other: Counters) -> Bool {
+  @capacity() == other.capacity()
+    and @first == other.first
+    and @end == other.end
+    and every index in @first..@end { @get(index) == other.get(index) }
+}
+
 pub fn Counters.new(capacity: Capacity) -> Counters {
   claim result.is_empty() and result.capacity() == capacity
+  claim result.first == 0 and result.sum() == 0
 
   Counters { slots: List.filled(capacity, 0) }
 }
@@ -46,14 +56,39 @@ pub fn Counters.get(self, index: Int) -> Count {
 }
 
 // Returns the counts of the buckets first..end, in order.
-pub fn Counters.counts(self) -> List<Count> { List.filled_by(@end - @first, i => @get(@first + i)) }
+pub fn Counters.counts(self) -> List<Count> {
+  claim result.size == @end - @first and every i, count in result { count == @get(@first + i) }
 
-pub fn Counters.total(self) -> Count { @slots.sum() }
+  List.filled_by(@end - @first, i => @get(@first + i))
+}
+
+pub fn Counters.total(self) -> Count {
+  claim result == @sum()
+
+  @slots.sum()
+}
+
+pub spec fn Counters.sum(self) -> Int { @slots.sum() }
+
+pub spec fn Counters.sum_before(self, index: Int) -> Int {
+  decreases index - @first
+
+  if index <= @first {
+    0
+  } else {
+    @sum_before(index - 1) + if index <= @end { @get(index - 1) } else { 0 }
+  }
+}
 
 // Returns the first bucket at which the running total reaches `rank`.
 pub fn Counters.index_at_rank(self, rank: Int) -> Int {
+  claim @first <= result < @end
+  claim if rank > 0 { @sum_before(result) < rank <= @sum_before(result + 1) }
+
   var running_total = 0
   for index in @first..@end {
+    invariant running_total == @sum_before(index) and (rank <= 0 or running_total < rank)
+
     running_total += @get(index)
     if running_total >= rank { return index }
   }
@@ -67,6 +102,8 @@ pub inline fn Counters.add(edit self, index: Int, count: Count) {
   claim every i: Index {
     @get(i) == (old self).get(i) + if i == index { count } else { 0 }
   }
+
+  claim @sum() == (old self).sum() + count and @capacity() == (old self).capacity()
 
   @slots[slot_at(index - @anchor, @slots.size)] += count
 }
@@ -98,6 +135,7 @@ pub fn Counters.reach(edit self, index: Index) {
   claim @first == if (old self).is_empty() { index } else { min(old @first, index) }
   claim @end == if (old self).is_empty() { index + 1 } else { max(old @end, index + 1) }
   claim every i: Index { @get(i) == (old self).get(i) }
+  claim @sum() == (old self).sum() and @capacity() == (old self).capacity()
 
   if @is_empty() { (@anchor, @first, @end) = (index, index, index) }
   @first = min(@first, index)
@@ -109,6 +147,8 @@ pub fn Counters.halve(edit self) {
   claim every i: Index { @get(i) == (old self).get(2 * i) + (old self).get(2 * i + 1) }
   claim @capacity() == (old self).capacity() and @is_empty() == (old self).is_empty()
   claim @is_empty() or (@first == (old @first) >> 1 and @end - 1 == (old @end - 1) >> 1)
+  claim if @is_empty() { @first == old @first }
+  claim @sum() == (old self).sum()
 
   if @is_empty() { return }
 
@@ -116,12 +156,14 @@ pub fn Counters.halve(edit self) {
   // own count has already been moved.
   for index in @anchor + 1..@end {
     invariant is_partly_halved(@slots, old self, @anchor, index)
+    invariant @slots.sum() == (old self).sum()
 
     move_to_half(edit @slots, @anchor, index)
   }
 
   for index in reverse @first..@anchor {
     invariant is_partly_halved(@slots, old self, index, @end)
+    invariant @slots.sum() == (old self).sum()
 
     move_to_half(edit @slots, @anchor, index)
   }
