@@ -6,12 +6,12 @@
 
 pub module
 
-part percentiles, sides, snapshots
+part percentiles, sides, snapshots, values, side_proofs, snapshot_proofs
 
 import bytes { Bytes }
 import json { Json }
-import ./core/buckets { Extent, Magnitude }
-import ./core/counters { Counters }
+import ./core/buckets { Extent, Magnitude, bucket_of, covers }
+import ./core/counters { Counters, Index }
 
 // A resolution, from -11 to 20. Each step down combines pairs of neighboring buckets.
 pub type Scale = buckets.Scale
@@ -58,8 +58,7 @@ pub fn bucket_bounds(index: Int, scale: Scale) -> Bounds? {
 proof fn all_buckets_are_between_edges(index: Int, scale: Scale) {
   claim every value: F64 {
     is_in_bucket(value, index, scale)
-      == (buckets.to_magnitude(value) is some(magnitude)
-        and buckets.bucket_of(magnitude, scale) == index)
+      == (buckets.to_magnitude(value) is some(magnitude) and bucket_of(magnitude, scale) == index)
   } by {
     if buckets.to_magnitude(value) is some(magnitude) {
       buckets.bucket_is_between_edges(magnitude, scale, index)
@@ -89,13 +88,37 @@ pub type Histogram {
   pub readonly count: Count = 0,
   pub readonly zero_count: Count = 0,
   sides: Sides,
+
+  // All the values that have been recorded. Only claims can read this, and no build stores it.
+  pub readonly values: ProofOnly<List<F64>> = proof_only([]),
 }
+  claim @count == @values.size and every value in @values { value.is_finite() }
+  claim @zero_count == @values.count(value => value == 0.0)
+
+  // Each counter has exactly the values that belong to its bucket.
+  claim @sides.are_at(@scale, @capacity) and @sides.hold(@values)
+
+  // No finer scale that's permitted would fit.
+  claim @scale <= @max_scale and every finer: Scale {
+    if @scale < finer <= @max_scale { not @sides.fit(finer) }
+  }
 
 // Two histograms with the same settings and values are equal, however they were put together.
-pub Histogram is Equal
+pub Histogram is Equal {
+  fn equals(self, other: Histogram) -> Bool {
+    @capacity == other.capacity
+      and @max_scale == other.max_scale
+      and @scale == other.scale
+      and @count == other.count
+      and @zero_count == other.zero_count
+      and @sides == other.sides
+  }
+}
 
 // Returns an empty histogram. It allocates 16 * capacity bytes, and never needs more.
 pub fn Histogram.new(capacity: Capacity = 160, max_scale: Scale = 20) -> Histogram {
+  claim result.values.is_empty() and result.capacity == capacity and result.max_scale == max_scale
+
   Histogram { capacity, max_scale, scale: max_scale, sides: Sides(capacity) }
 }
 
@@ -103,6 +126,8 @@ pub fn Histogram.new(capacity: Capacity = 160, max_scale: Scale = 20) -> Histogr
 pub inline fn Histogram.record(edit self, value: F64, times: Count = 1) fails Error {
   claim fails == (not value.is_finite() or old @count + times > Int.max_value())
   claim if fails { identical(self, old self) } else { @count == old @count + times }
+  claim if succeeds { identical(@values, old @values + repeated(value, times)) }
+  claim @capacity == old @capacity and @max_scale == old @max_scale
   claim never allocates
 
   bits = Int.wrap(value.bits())
@@ -112,16 +137,18 @@ pub inline fn Histogram.record(edit self, value: F64, times: Count = 1) fails Er
   if times == 0 { return }
 
   @count = @count.checked_add(times) else fail :count_overflow
+  proof recording(@values, value, times)
+  @values = proof_only(@values + repeated(value, times))
   if magnitude == 0 {
     @zero_count += times
     return
   }
 
-  if not buckets.covers(@sides.of(sign).extent, magnitude) {
+  if not covers(@sides.of(sign).extent, magnitude) {
     @scale = @sides.widen(@scale, sign, magnitude)
   }
 
-  @sides.of(sign).counters.add(buckets.index_of(magnitude, @scale), times)
+  @sides.of(sign).add(@scale, magnitude, times)
 }
 
 // Returns the histogram that recording the values of both would have made. If their settings
@@ -129,6 +156,11 @@ pub inline fn Histogram.record(edit self, value: F64, times: Count = 1) fails Er
 pub fn Histogram.merged(self, other: Histogram) -> Histogram fails Error {
   claim fails == (@count + other.count > Int.max_value())
   claim if succeeds { result.count == @count + other.count }
+  claim if succeeds {
+    identical(result.values, @values + other.values)
+      and result.capacity == min(@capacity, other.capacity)
+      and result.max_scale == min(@max_scale, other.max_scale)
+  }
 
   if @count.checked_add(other.count) is none { fail :count_overflow }
 
@@ -141,13 +173,20 @@ pub fn Histogram.merged(self, other: Histogram) -> Histogram fails Error {
 fn Histogram.add_all(edit self, source: Histogram) {
   require @capacity <= source.capacity, @max_scale <= source.max_scale
 
+  claim identical(@values, old @values + source.values)
+  claim @capacity == old @capacity and @max_scale == old @max_scale
+
   // Either side may be what lowered the source's scale, so both are widened before either is added.
   @scale = @sides.widen_to_both_ends(@scale, :positive, source.sides.of(:positive).extent)
   @scale = @sides.widen_to_both_ends(@scale, :negative, source.sides.of(:negative).extent)
+  proof what_covers_is_no_finer(@sides, @scale, source.sides)
   @sides.of(:positive).add_all(@scale, source.sides.of(:positive), source.scale)
   @sides.of(:negative).add_all(@scale, source.sides.of(:negative), source.scale)
   @count += source.count
   @zero_count += source.zero_count
+  proof magnitudes_of_both(@values, source.values, :positive)
+  proof magnitudes_of_both(@values, source.values, :negative)
+  @values = proof_only(@values + source.values)
 }
 
 pub data Bucket { bounds: Bounds, count: Count }

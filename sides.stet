@@ -6,23 +6,119 @@ part of loghist
 type Sign = positive | negative
 
 // The values of one sign. The counters run from the smallest one's bucket to the largest one's.
-type Side { counters: Counters, extent: Extent? = none }
-Side is Equal
+type Side {
+  counters: Counters,
+  extent: Extent? = none,
+  magnitudes: ProofOnly<List<Magnitude>> = proof_only([]),
+}
+
+Side is Equal {
+  fn equals(self, other: Side) -> Bool {
+    claim result == @is_same_as(other)
+
+    @counters == other.counters and @extent == other.extent
+  }
+}
+
+spec fn Side.is_same_as(self, other: Side) -> Bool {
+  @counters.is_same_as(other.counters) and @extent == other.extent
+}
+
+// Whether each counter has exactly the magnitudes that belong to its bucket at this scale.
+spec fn Side.is_at(self, scale: Scale) -> Bool {
+  @spans_its_extent(scale)
+    and @counters.sum() == @magnitudes.size
+    and (every magnitude in @magnitudes { covers(@extent, magnitude) })
+    and every index: Index { @counters.get(index) == count_in(@magnitudes, scale, index) }
+}
+
+spec fn Side.spans_its_extent(self, scale: Scale) -> Bool {
+  match @extent {
+    none => @counters.first == 0 and @counters.end == 0
+    some(ends) => {
+      @counters.first == bucket_of(ends.smallest, scale)
+        and @counters.end == bucket_of(ends.largest, scale) + 1
+        and @counters.first < @counters.end
+    }
+  }
+}
+
+// This is false partway through a change, since a side is widened before its values are added.
+spec fn Side.has_its_extremes(self) -> Bool {
+  if @extent is some(ends) {
+    @magnitudes.has(ends.smallest) and @magnitudes.has(ends.largest)
+  }
+}
+
+spec fn count_in(magnitudes: [Magnitude], scale: Scale, index: Int) -> Int {
+  magnitudes.count(magnitude => bucket_of(magnitude, scale) == index)
+}
+
+spec fn count_before(magnitudes: [Magnitude], scale: Scale, index: Int) -> Int {
+  magnitudes.count(magnitude => bucket_of(magnitude, scale) < index)
+}
+
+spec fn extent_fits(extent: Extent?, capacity: Int, scale: Scale) -> Bool {
+  if extent is some(ends) {
+    bucket_of(ends.largest, scale) - bucket_of(ends.smallest, scale) < capacity
+  }
+}
 
 type Sides { by_sign: [Side; 2] }
 Sides is Equal
 
 fn Sides.new(capacity: Capacity) -> Sides {
+  claim every scale: Scale { result.are_at(scale, capacity) }
+  claim every side in result.by_sign { side.extent is none and side.magnitudes.is_empty() }
+
   Sides { by_sign: [Side { counters: Counters(capacity) }, Side { counters: Counters(capacity) }] }
 }
 
 fn Sides.of(self, sign: Sign) -> edit Side { @by_sign[Int(sign)] }
 
+spec fn Sides.capacity(self) -> Int { @of(:positive).counters.capacity() }
+
+spec fn Sides.are_at(self, scale: Scale, capacity: Int) -> Bool {
+  @of(:positive).is_at(scale)
+    and @of(:positive).counters.capacity() == capacity
+    and @of(:negative).is_at(scale)
+    and @of(:negative).counters.capacity() == capacity
+}
+
+spec fn Sides.hold(self, values: [F64]) -> Bool {
+  @of(:positive).magnitudes == magnitudes_of(values, :positive)
+    and @of(:positive).has_its_extremes()
+    and @of(:negative).magnitudes == magnitudes_of(values, :negative)
+    and @of(:negative).has_its_extremes()
+}
+
+spec fn Sides.fit(self, scale: Scale) -> Bool {
+  extent_fits(@of(:positive).extent, @capacity(), scale)
+    and extent_fits(@of(:negative).extent, @capacity(), scale)
+}
+
+// Whether the scale was lowered only past those that don't fit, and none that didn't fit now does.
+spec fn Sides.needed_to_coarsen(self, before: Sides, from: Scale, to: Scale) -> Bool {
+  to <= from and every finer: Scale {
+    if to < finer <= from or not before.fit(finer) { not @fit(finer) }
+  }
+}
+
 // Extends a side to this magnitude, and halves the resolution no more often than that takes.
 // Returns the new scale.
 fn Sides.widen(edit self, scale: Scale, sign: Sign, magnitude: Magnitude) -> Scale {
+  proved require @are_at(scale, @capacity())
+  claim @are_at(result, (old self).capacity()) and @needed_to_coarsen(old self, scale, result)
+  claim every each: Sign {
+    spec was = (old self).of(each)
+    @of(each).magnitudes == was.magnitudes
+      and @of(each).extent
+        == if each == sign { buckets.extended(was.extent, magnitude) } else { was.extent }
+  }
+
   halvings = @of(sign).counters.halvings_to_reach(buckets.index_of(magnitude, scale))
   coarser: Scale = scale - halvings
+  proof finer_scales_dont_fit(@of(sign), magnitude, scale, coarser)
   if halvings > 0 {
     @of(:positive).coarsen(scale, coarser)
     @of(:negative).coarsen(scale, coarser)
@@ -33,23 +129,89 @@ fn Sides.widen(edit self, scale: Scale, sign: Sign, magnitude: Magnitude) -> Sca
 }
 
 fn Sides.widen_to_both_ends(edit self, scale: Scale, sign: Sign, extent: Extent?) -> Scale {
+  proved require @are_at(scale, @capacity())
+  claim @are_at(result, (old self).capacity()) and @needed_to_coarsen(old self, scale, result)
+  claim every each: Sign {
+    spec was = (old self).of(each)
+    @of(each).magnitudes == was.magnitudes
+      and @of(each).extent == if each == sign { joined(was.extent, extent) } else { was.extent }
+  }
+
   ends = extent else return scale
   halfway = @widen(scale, sign, ends.smallest)
   @widen(halfway, sign, ends.largest)
 }
 
+spec fn joined(first: Extent?, second: Extent?) -> Extent? {
+  ends = second else return first
+  buckets.extended(buckets.extended(first, ends.smallest), ends.largest)
+}
+
 fn Side.coarsen(edit self, from: Scale, to: Scale) {
-  for _ in to..from { @counters.halve() }
+  proved require @is_at(from), to <= from
+  claim @is_at(to) and @counters.capacity() == (old self).counters.capacity()
+  claim @extent == old @extent and @magnitudes == old @magnitudes
+
+  for scale in reverse to..from {
+    invariant @is_at(scale) and @counters.capacity() == (old self).counters.capacity()
+
+    spec before = self
+    @counters.halve()
+    proof halving_lowers_the_scale(before, @counters, scale + 1)
+  }
 }
 
 fn Side.reach(edit self, magnitude: Magnitude, scale: Scale) {
+  proved require @is_at(scale)
+  claim @is_at(scale) and @counters.capacity() == (old self).counters.capacity()
+  claim @extent == buckets.extended(old @extent, magnitude) and @magnitudes == old @magnitudes
+
+  proof buckets.all_are_in_order_around(magnitude, scale)
   @counters.reach(buckets.index_of(magnitude, scale))
   @extent = buckets.extended(@extent, magnitude)
 }
 
+// Counts a magnitude that the side has been widened to.
+inline fn Side.add(edit self, scale: Scale, magnitude: Magnitude, times: Count) {
+  proved require @is_at(scale), covers(@extent, magnitude)
+  claim @is_at(scale) and @counters.capacity() == (old self).counters.capacity()
+  claim @extent == old @extent and @magnitudes == old @magnitudes + repeated(magnitude, times)
+
+  @counters.add(buckets.index_of(magnitude, scale), times)
+  @magnitudes = proof_only(@magnitudes + repeated(magnitude, times))
+  proof adding_to_a_bucket(
+    old self,
+    self,
+    scale,
+    bucket_of(magnitude, scale),
+    repeated(magnitude, times),
+  )
+}
+
 // Adds the counts of a side that's no coarser, so each of its buckets lies within one of ours.
 fn Side.add_all(edit self, scale: Scale, source: Side, source_scale: Scale) {
+  proved require @is_at(scale), source.is_at(source_scale), scale <= source_scale
+  proved require every magnitude in source.magnitudes { covers(@extent, magnitude) }
+  claim @is_at(scale) and @counters.capacity() == (old self).counters.capacity()
+  claim @extent == old @extent and @magnitudes == old @magnitudes + source.magnitudes
+
   halvings = source_scale - scale
   from = source.counters
-  for index in from.first..from.end { @counters.add(index >> halvings, from.get(index)) }
+  proof running_totals(source, source_scale, from.first)
+  proof running_totals(source, source_scale, from.end)
+  proof none_or_all_are_moved(source.magnitudes, source_scale, scale, from.first)
+  proof none_or_all_are_moved(source.magnitudes, source_scale, scale, from.end)
+  for index in from.first..from.end {
+    invariant @spans_its_extent(scale) and @counters.capacity() == (old self).counters.capacity()
+    invariant @counters.sum() == (old self).counters.sum() + from.sum_before(index)
+    invariant every i: Index {
+      @counters.get(i)
+        == (old self).counters.get(i) + moved(source.magnitudes, source_scale, scale, index, i)
+    }
+
+    proof one_more_is_moved(source.magnitudes, source_scale, scale, index)
+    @counters.add(index >> halvings, from.get(index))
+  }
+
+  @magnitudes = proof_only(@magnitudes + source.magnitudes)
 }

@@ -64,6 +64,7 @@ pub fn Histogram.from_snapshot(snapshot: Snapshot, max_capacity: Int) -> Histogr
   var count: Count = snapshot.zero_count
   if snapshot.positive is some(run) { sides.of(:positive).fill(scale, run, edit count) }
   if snapshot.negative is some(run) { sides.of(:negative).fill(scale, run, edit count) }
+  proof example_values_match(sides, snapshot.zero_count)
   Histogram {
     capacity: snapshot.capacity,
     max_scale: snapshot.max_scale,
@@ -71,6 +72,7 @@ pub fn Histogram.from_snapshot(snapshot: Snapshot, max_capacity: Int) -> Histogr
     count,
     zero_count: snapshot.zero_count,
     sides,
+    values: proof_only(example_values(sides, snapshot.zero_count)),
   }
 }
 
@@ -84,6 +86,12 @@ fn extent_of(run: Run?) -> Extent? fails SnapshotError {
 
 // Adds a run's counts to a side that has been widened to its extent, and to a total.
 fn Side.fill(edit self, scale: Scale, run: Run, edit total: Count) fails SnapshotError {
+  proved require @is_at(scale), @magnitudes.is_empty(), run.has_extent(@extent)
+  claim @counters.capacity() == (old self).counters.capacity() and @extent == old @extent
+  claim if succeeds {
+    @is_at(scale) and @has_its_extremes() and total == old total + @magnitudes.size
+  }
+
   first = @counters.first
   size = @counters.end - first
   if run.first_index != first or run.counts.size != size or not run.counts_its_extremes() {
@@ -92,14 +100,24 @@ fn Side.fill(edit self, scale: Scale, run: Run, edit total: Count) fails Snapsho
 
   // Only among subnormal floats can a bucket be too narrow to have any.
   may_have_gaps = run.smallest < F64.smallest_normal()
+  spec ends = @extent else Extent.only(1)
   for offset, count in run.counts {
+    invariant @is_at(scale) and @counters.capacity() == (old self).counters.capacity()
+    invariant total == old total + @magnitudes.size
+    invariant if offset > 0 { @magnitudes.has(ends.smallest) }
+    invariant if offset == size { @magnitudes.has(ends.largest) }
+
     index = first + offset
     if may_have_gaps and count > 0 and buckets.extent_of(index, scale) is none {
       fail :inconsistent
     }
 
     total = total.checked_add(count) else fail :inconsistent
+    spec before = self
     @counters.add(index, count)
+    @magnitudes = proof_only(@magnitudes + examples_in(ends, scale, index, count))
+    proof if count > 0 { examples_are_in_their_bucket(ends, scale, index, count) }
+    proof adding_to_a_bucket(before, self, scale, index, examples_in(ends, scale, index, count))
   }
 }
 

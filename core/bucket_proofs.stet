@@ -74,6 +74,43 @@ pub proof fn coarser_bucket(magnitude: Magnitude, scale: Scale, coarser: Scale) 
   logs.shifts_add(finest_bucket(magnitude), finest_scale - scale, scale - coarser)
 }
 
+pub proof fn all_in_coarser_buckets(scale: Scale, coarser: Scale) {
+  require coarser <= scale
+
+  claim every magnitude: Magnitude {
+    bucket_of(magnitude, coarser) == bucket_of(magnitude, scale) >> (scale - coarser)
+  } by {
+    coarser_bucket(magnitude, scale, coarser)
+  }
+}
+
+// No bucket is narrower than the gap between two normal floats.
+pub proof fn next_float_skips_no_bucket(magnitude: Magnitude, scale: Scale) {
+  require 1 << 52 <= magnitude < max_magnitude
+
+  claim bucket_of(magnitude + 1, scale) <= bucket_of(magnitude, scale) + 1
+
+  exponent = (magnitude >> 52) - 1023
+  fraction = magnitude % (1 << 52)
+  normal_split(magnitude)
+  normal_split(magnitude + 1)
+  bucket_of_split(magnitude, exponent, fraction, finest_scale)
+  bucket_of_split(
+    magnitude + 1,
+    ((magnitude + 1) >> 52) - 1023,
+    (magnitude + 1) % (1 << 52),
+    finest_scale,
+  )
+  logs.last_bit_is_negligible(finest_scale)
+  logs.log_grows_slowly((1 << 52) + fraction, (1 << 52) + fraction + 1, 1, finest_scale)
+  logs.log_of_power_of_two(52, finest_scale)
+  logs.log_of_power_of_two(53, finest_scale)
+  prove bucket_of(magnitude + 1, finest_scale) <= bucket_of(magnitude, finest_scale) + 1
+  coarser_bucket(magnitude, finest_scale, scale)
+  coarser_bucket(magnitude + 1, finest_scale, scale)
+  cases scale
+}
+
 // Whether a magnitude's float is 2^exponent * (1 + fraction / 2^52).
 spec fn is_split(magnitude: Magnitude, exponent: Int, fraction: Int) -> Bool {
   opaque

@@ -144,11 +144,7 @@ pub fn Counters.reach(edit self, index: Index) {
 
 // Halves the resolution, so that buckets 2i and 2i + 1 become bucket i.
 pub fn Counters.halve(edit self) {
-  claim every i: Index { @get(i) == (old self).get(2 * i) + (old self).get(2 * i + 1) }
-  claim @capacity() == (old self).capacity() and @is_empty() == (old self).is_empty()
-  claim @is_empty() or (@first == (old @first) >> 1 and @end - 1 == (old @end - 1) >> 1)
-  claim if @is_empty() { @first == old @first }
-  claim @sum() == (old self).sum()
+  claim @is_half_of(old self)
 
   if @is_empty() { return }
 
@@ -169,6 +165,18 @@ pub fn Counters.halve(edit self) {
   }
 
   (@anchor, @first, @end) = (@anchor >> 1, @first >> 1, (@end + 1) >> 1)
+}
+
+pub spec fn Counters.is_half_of(self, before: Counters) -> Bool {
+  (every i: Index { @get(i) == before.get(2 * i) + before.get(2 * i + 1) })
+    and @capacity() == before.capacity()
+    and @sum() == before.sum()
+    and @is_empty() == before.is_empty()
+    and if @is_empty() {
+      @first == before.first
+    } else {
+      @first == before.first >> 1 and @end - 1 == (before.end - 1) >> 1
+    }
 }
 
 // Whether the buckets from..to have been moved to their halves, and the rest are as they were.

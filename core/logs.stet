@@ -250,3 +250,36 @@ pub proof fn log_exceeds(n: Int, places: Int, digits: Int) {
   log_reaches(n, places, digits + 1)
   squared_power_of_two_or_not(n, places)
 }
+
+pub proof fn last_bit_is_negligible(places: Int) {
+  require 0 <= places <= 40
+
+  claim fraction_log(1, places) == 0
+
+  stays_near_one(1 << 52, places)
+  squared_power_of_two(52, places)
+  log_of_power_of_two(52, places)
+  log_grows(1 << 52, (1 << 52) + 1, places)
+  log_reaches((1 << 52) + 1, places, 52 * (1 << places) + 1)
+}
+
+// Bernoulli's inequality: (1 - 1/m)^k >= 1 - k/m, where m is n + 1.
+proof fn stays_near_one(n: Int, times: Int) {
+  require times >= 0, n >= 2 * (1 << times)
+
+  claim squared(n + 1, times) * (n + 1 - (1 << times)) <= squared(n, times) * (n + 1)
+  claim squared(n + 1, times) < 2 * squared(n, times)
+
+  if times > 0 {
+    k = 1 << (times - 1)
+    high = squared(n + 1, times - 1)
+    low = squared(n, times - 1)
+    stays_near_one(n, times - 1)
+    products_grow(high * (n + 1 - k), low * (n + 1), high * (n + 1 - k), low * (n + 1))
+    scaling_keeps_order((n + 1 - 2 * k) * (n + 1), (n + 1 - k) * (n + 1 - k), high * high)
+    scaling_keeps_order(high * high * (n + 1 - 2 * k), low * low * (n + 1), n + 1)
+  }
+
+  scaling_keeps_order(2 * squared(n, times), squared(n + 1, times), n + 1 - (1 << times))
+  scaling_keeps_order(n + 1, 2 * (n + 1 - (1 << times)), squared(n, times))
+}

@@ -1,0 +1,176 @@
+// Why each change to a side's counters keeps them true to its magnitudes.
+
+part of loghist
+
+proof fn counts_of_halves(magnitudes: [Magnitude], scale: Scale, index: Int) {
+  require scale > buckets.coarsest_scale
+
+  claim count_in(magnitudes, scale - 1, index)
+    == count_in(magnitudes, scale, 2 * index) + count_in(magnitudes, scale, 2 * index + 1)
+
+  buckets.all_in_coarser_buckets(scale, scale - 1)
+}
+
+// A bucket outside the counters' run has no values.
+proof fn counter_is_true(side: Side, scale: Scale, index: Int) {
+  require side.is_at(scale)
+
+  claim count_in(side.magnitudes, scale, index)
+    == if side.counters.first <= index < side.counters.end { side.counters.get(index) } else { 0 }
+
+  all_are_in_the_run(side, scale)
+}
+
+proof fn all_are_in_the_run(side: Side, scale: Scale) {
+  require side.is_at(scale)
+
+  claim every magnitude in side.magnitudes {
+    side.counters.first <= bucket_of(magnitude, scale) < side.counters.end
+  }
+
+  if side.extent is some(ends) {
+    buckets.all_are_in_order_around(ends.smallest, scale)
+    buckets.all_are_in_order_around(ends.largest, scale)
+  }
+}
+
+proof fn halving_lowers_the_scale(side: Side, halved: Counters, scale: Scale) {
+  require side.is_at(scale), scale > buckets.coarsest_scale, halved.is_half_of(side.counters)
+
+  claim Side { ..side, counters: halved }.is_at(scale - 1)
+
+  buckets.all_in_coarser_buckets(scale, scale - 1)
+  prove every index: Index {
+    halved.get(index) == count_in(side.magnitudes, scale - 1, index)
+  } by {
+    counts_of_halves(side.magnitudes, scale, index)
+    counter_is_true(side, scale, 2 * index)
+    counter_is_true(side, scale, 2 * index + 1)
+  }
+}
+
+proof fn finer_scales_dont_fit(side: Side, magnitude: Magnitude, scale: Scale, coarser: Scale) {
+  require side.spans_its_extent(scale), coarser <= scale
+  require every fewer in 0..scale - coarser {
+    not side.counters.could_reach(bucket_of(magnitude, scale), fewer)
+  }
+
+  spec capacity = side.counters.capacity()
+  claim every finer: Scale {
+    if coarser < finer <= scale or not extent_fits(side.extent, capacity, finer) {
+      not extent_fits(buckets.extended(side.extent, magnitude), capacity, finer)
+    }
+  } by {
+    buckets.all_are_in_order_around(magnitude, finer)
+    buckets.all_are_in_order_around(magnitude, scale)
+    if coarser < finer <= scale {
+      buckets.all_in_coarser_buckets(scale, finer)
+      prove not side.counters.could_reach(bucket_of(magnitude, scale), scale - finer)
+    }
+  }
+}
+
+proof fn adding_to_a_bucket(
+  before: Side,
+  after: Side,
+  scale: Scale,
+  index: Int,
+  added: [Magnitude],
+) {
+  require before.is_at(scale), after.spans_its_extent(scale), after.extent == before.extent
+  require after.magnitudes == before.magnitudes + added
+  require after.counters.sum() == before.counters.sum() + added.size
+  require every magnitude in added {
+    covers(before.extent, magnitude) and bucket_of(magnitude, scale) == index
+  }
+
+  require every i: Index {
+    after.counters.get(i) == before.counters.get(i) + if i == index { added.size } else { 0 }
+  }
+
+  claim after.is_at(scale)
+
+  prove every i: Index {
+    count_in(added, scale, i) == if i == index { added.size } else { 0 }
+  }
+}
+
+proof fn running_totals(side: Side, scale: Scale, index: Int) {
+  require side.is_at(scale)
+  decreases index - side.counters.first
+
+  claim side.counters.sum_before(index) == count_before(side.magnitudes, scale, index)
+  claim if index <= side.counters.first { count_before(side.magnitudes, scale, index) == 0 }
+  claim if index >= side.counters.end {
+    count_before(side.magnitudes, scale, index) == side.magnitudes.size
+  }
+
+  all_are_in_the_run(side, scale)
+  if index > side.counters.first {
+    running_totals(side, scale, index - 1)
+    counter_is_true(side, scale, index - 1)
+    one_more_bucket(side.magnitudes, scale, index - 1)
+  }
+}
+
+proof fn one_more_bucket(magnitudes: [Magnitude], scale: Scale, index: Int) {
+  claim count_before(magnitudes, scale, index + 1)
+    == count_before(magnitudes, scale, index) + count_in(magnitudes, scale, index)
+}
+
+// How many of the magnitudes in the fine buckets before `end` belong to a coarse bucket.
+spec fn moved(magnitudes: [Magnitude], fine: Scale, coarse: Scale, end: Int, index: Int) -> Int {
+  magnitudes.count(magnitude => {
+    bucket_of(magnitude, fine) < end and bucket_of(magnitude, coarse) == index
+  })
+}
+
+proof fn none_or_all_are_moved(magnitudes: [Magnitude], fine: Scale, coarse: Scale, end: Int) {
+  claim if count_before(magnitudes, fine, end) == 0 {
+    every index: Index { moved(magnitudes, fine, coarse, end, index) == 0 }
+  }
+
+  claim if count_before(magnitudes, fine, end) == magnitudes.size {
+    every index: Index {
+      moved(magnitudes, fine, coarse, end, index) == count_in(magnitudes, coarse, index)
+    }
+  }
+}
+
+proof fn one_more_is_moved(magnitudes: [Magnitude], fine: Scale, coarse: Scale, end: Int) {
+  require coarse <= fine
+
+  claim every index: Index {
+    moved(magnitudes, fine, coarse, end + 1, index)
+      == moved(magnitudes, fine, coarse, end, index)
+        + if index == end >> (fine - coarse) { count_in(magnitudes, fine, end) } else { 0 }
+  }
+
+  buckets.all_in_coarser_buckets(fine, coarse)
+}
+
+proof fn what_covers_is_no_finer(sides: Sides, scale: Scale, source: Sides) {
+  require sides.are_at(scale, sides.capacity()), sides.capacity() <= source.capacity()
+  require every sign: Sign {
+    if source.of(sign).extent is some(ends) {
+      covers(sides.of(sign).extent, ends.smallest) and covers(sides.of(sign).extent, ends.largest)
+    }
+  }
+
+  claim source.fit(scale)
+
+  narrower_fits(sides.of(:positive).extent, source.of(:positive).extent, sides.capacity(), scale)
+  narrower_fits(sides.of(:negative).extent, source.of(:negative).extent, sides.capacity(), scale)
+}
+
+proof fn narrower_fits(wide: Extent?, narrow: Extent?, capacity: Int, scale: Scale) {
+  require extent_fits(wide, capacity, scale)
+  require if narrow is some(ends) { covers(wide, ends.smallest) and covers(wide, ends.largest) }
+
+  claim extent_fits(narrow, capacity, scale)
+
+  if narrow is some(ends) {
+    buckets.all_are_in_order_around(ends.smallest, scale)
+    buckets.all_are_in_order_around(ends.largest, scale)
+  }
+}

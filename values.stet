@@ -1,0 +1,67 @@
+// The words in which claims describe a histogram's values.
+
+part of loghist
+
+// A list with this many copies of an item.
+pub spec fn repeated<T: Exact>(item: T, times: Int) -> [T] {
+  claim result.size == max(times, 0) and every each in result { identical(each, item) }
+
+  if times <= 0 { [] } else { repeated(item, times - 1) + [item] }
+}
+
+// A value's magnitude, if it's finite and has this sign.
+spec fn magnitude_of(value: F64, sign: Sign) -> Magnitude? {
+  buckets.to_magnitude(if sign is :positive { value } else { -value })
+}
+
+// The magnitudes of the values that have this sign.
+spec fn magnitudes_of(values: [F64], sign: Sign) -> [Magnitude] {
+  last = values.last() else return []
+  before = magnitudes_of(values[..values.size - 1], sign)
+  if magnitude_of(last, sign) is some(magnitude) { before + [magnitude] } else { before }
+}
+
+proof fn magnitudes_of_both(first: [F64], second: [F64], sign: Sign) {
+  claim magnitudes_of(first + second, sign)
+    == magnitudes_of(first, sign) + magnitudes_of(second, sign)
+
+  if second.size > 0 { magnitudes_of_both(first, second[..second.size - 1], sign) }
+}
+
+proof fn magnitudes_of_repeated(value: F64, times: Int, sign: Sign) {
+  claim magnitudes_of(repeated(value, times), sign)
+    == if magnitude_of(value, sign) is some(magnitude) { repeated(magnitude, times) } else { [] }
+
+  if times > 0 { magnitudes_of_repeated(value, times - 1, sign) }
+}
+
+proof fn recording(values: [F64], value: F64, times: Int) {
+  require times >= 0
+
+  spec added = repeated(value, times)
+  claim added.count(each => each == 0.0) == if value == 0.0 { times } else { 0 }
+  claim every sign: Sign {
+    magnitudes_of(values + added, sign)
+      == magnitudes_of(values, sign)
+        + if magnitude_of(value, sign) is some(magnitude) { repeated(magnitude, times) } else { [] }
+  } by {
+    magnitudes_of_both(values, repeated(value, times), sign)
+    magnitudes_of_repeated(value, times, sign)
+  }
+}
+
+// The floats of one sign that have these magnitudes.
+spec fn floats_of(magnitudes: [Magnitude], sign: Sign) -> [F64] {
+  claim result.size == magnitudes.size
+    and every value in result { value.is_finite() and value != 0.0 }
+  claim every each: Sign {
+    magnitudes_of(result, each) == if each == sign { magnitudes } else { [] }
+  }
+
+  last = magnitudes.last() else return []
+  floats_of(magnitudes[..magnitudes.size - 1], sign) + [float_of(last, sign)]
+}
+
+spec fn float_of(magnitude: Magnitude, sign: Sign) -> F64 {
+  if sign is :positive { buckets.to_float(magnitude) } else { -buckets.to_float(magnitude) }
+}
