@@ -6,7 +6,15 @@
 
 pub module
 
-part percentiles, sides, snapshots, values, side_proofs, snapshot_proofs
+part laws
+part percentiles
+part sides
+part snapshots
+part values
+part listing_proofs
+part rank_proofs
+part side_proofs
+part snapshot_proofs
 
 import bytes { Bytes }
 import json { Json }
@@ -193,27 +201,66 @@ pub data Bucket { bounds: Bounds, count: Count }
 
 // Returns the buckets that have values, from the lowest to the highest. Zero has its own.
 pub fn Histogram.buckets(self) -> List<Bucket> {
+  claim every bucket in result { @has_bucket(bucket) }
+  claim every i in 1..result.size { result[i - 1].bounds.upper < result[i].bounds.lower }
+  claim result.sum(bucket => bucket.count) == @count
+
+  proof counts_by_sign(@values)
+  proof zero_is_a_bucket(self)
   var all = @buckets_of(:negative)
   all.reverse()
   if @zero_count > 0 { all.push(Bucket { bounds: zero_bounds, count: @zero_count }) }
   all + @buckets_of(:positive)
 }
 
+// Whether the bounds are those of one whole bucket, and the count is of the values within them.
+pub spec fn Histogram.has_bucket(self, bucket: Bucket) -> Bool {
+  opaque
+
+  bucket.count > 0
+    and bucket.count == @values.count(value => bucket.bounds.has(value))
+    and every value: F64 {
+      bucket.bounds.has(value) == share_a_bucket(bucket.bounds.lower, value, @scale)
+    }
+}
+
+// Lists one sign's buckets, going away from zero.
 fn Histogram.buckets_of(self, sign: Sign) -> List<Bucket> {
+  claim every bucket in result { @has_bucket(bucket) }
+  claim go_away_from_zero(result, sign)
+  claim result.sum(bucket => bucket.count) == @sides.of(sign).magnitudes.size
+
   side = @sides.of(sign)
   var filled = List<Bucket>()
   for index in side.counters.first..side.counters.end {
+    invariant every bucket in filled { @has_bucket(bucket) }
+    invariant go_away_from_zero(filled, sign)
+    invariant if filled.last() is some(last) { ends_before(last.bounds, sign, @scale, index) }
+    invariant filled.sum(bucket => bucket.count) == side.counters.sum_before(index)
+
     count = side.counters.get(index)
     if count > 0 {
-      filled.push(Bucket { bounds: bounds_of(sign, @filled_extent(index)), count })
+      extent = filled_extent(index, @scale)
+      proof counter_is_a_bucket(self, sign, index, extent)
+      proof buckets.all_are_in_order_around(extent.smallest, @scale)
+      filled.push(Bucket { bounds: bounds_of(sign, extent), count })
     }
   }
 
+  proof running_totals(side, @scale, side.counters.end)
   filled
 }
 
-fn Histogram.filled_extent(self, index: Int) -> Extent {
-  buckets.extent_of(index, @scale) else panic("a bucket that has a count has a float")
+fn filled_extent(index: Int, scale: Scale) -> Extent {
+  claim is_whole_bucket(result, scale, index)
+
+  buckets.extent_of(index, scale) else panic("a bucket that has a count has a float")
+}
+
+spec fn is_whole_bucket(extent: Extent, scale: Scale, index: Int) -> Bool {
+  every magnitude: Magnitude {
+    covers(extent, magnitude) == (bucket_of(magnitude, scale) == index)
+  }
 }
 
 const zero_bounds = Bounds { lower: 0.0, upper: 0.0 }

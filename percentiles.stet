@@ -7,38 +7,104 @@ pub type Percent = F64 where 0.0 <= it <= 100.0
 // Returns bounds on the smallest recorded value that at least `percent` of the values don't exceed,
 // or none if the histogram is empty. For 0 and 100, both bounds are the exact minimum or maximum.
 pub fn Histogram.percentile(self, percent: Percent) -> Bounds? {
+  spec rank = exact_rank(percent, @count)
+  claim (result is not none) == (rank <= @count)
+  claim if result is some(bounds) {
+    @encloses_rank(bounds, rank) and share_a_bucket(bounds.lower, bounds.upper, @scale)
+  }
+
   @value_at_rank(nearest_rank(percent, @count))
 }
 
 // Returns bounds on the value at this rank, where 1 is the lowest and `count` is the highest.
 // Returns none for a rank outside that range.
 pub fn Histogram.value_at_rank(self, rank: Int) -> Bounds? {
+  claim (result is not none) == (1 <= rank <= @count)
+  claim if result is some(bounds) { @encloses_rank(bounds, rank) }
+
+  // The bounds are no wider than a bucket, and are exact for the minimum and the maximum.
+  claim if result is some(bounds) { share_a_bucket(bounds.lower, bounds.upper, @scale) }
+  claim if result is some(bounds) and (rank == 1 or rank == @count) { bounds.lower == bounds.upper }
+
   if rank < 1 or rank > @count { return none }
 
+  proof counts_by_sign(@values)
   negatives = @sides.of(:negative).counters.total()
   if rank <= negatives { return @nth_from_zero(:negative, negatives - rank + 1) }
   if rank - negatives <= @zero_count { return zero_bounds }
   @nth_from_zero(:positive, rank - negatives - @zero_count)
 }
 
-fn Histogram.nth_from_zero(self, sign: Sign, rank: Int) -> Bounds {
-  side = @sides.of(sign)
-  seen = side.extent else panic("a side that has a count has an extent")
-  if rank == 1 { return bounds_of(sign, Extent.only(seen.smallest)) }
-  if rank == side.counters.total() { return bounds_of(sign, Extent.only(seen.largest)) }
+// Whether the value at this rank is within the bounds: too few values are below them for it to be
+// one of those, and enough are at or below their upper end.
+pub spec fn Histogram.encloses_rank(self, bounds: Bounds, rank: Int) -> Bool {
+  @values.count(value => value < bounds.lower)
+    < rank
+    <= @values.count(value => value <= bounds.upper)
+}
 
-  bucket = @filled_extent(side.counters.index_at_rank(rank))
-  smallest = max(bucket.smallest, seen.smallest)
-  largest = min(bucket.largest, seen.largest)
-  bounds_of(sign, Extent { smallest, largest })
+fn Histogram.nth_from_zero(self, sign: Sign, rank: Int) -> Bounds {
+  proved require 1 <= rank <= @sides.of(sign).magnitudes.size
+
+  spec negatives = @sides.of(:negative).magnitudes.size
+  claim @encloses_rank(
+    result,
+    if sign is :negative { negatives - rank + 1 } else { negatives + @zero_count + rank },
+  )
+  claim share_a_bucket(result.lower, result.upper, @scale)
+  claim if rank == 1 or rank == @sides.of(sign).magnitudes.size { result.lower == result.upper }
+
+  extent = @sides.of(sign).nth_smallest(@scale, rank)
+  proof counts_around(@values, sign, extent.smallest)
+  proof counts_around(@values, sign, extent.largest)
+  bounds_of(sign, extent)
+}
+
+fn Side.nth_smallest(self, scale: Scale, rank: Int) -> Extent {
+  proved require @is_at(scale), @has_its_extremes(), 1 <= rank <= @magnitudes.size
+  claim count_under(@magnitudes, result.smallest)
+    < rank
+    <= count_under(@magnitudes, result.largest + 1)
+  claim bucket_of(result.smallest, scale) == bucket_of(result.largest, scale)
+  claim if rank == 1 or rank == @magnitudes.size { result.smallest == result.largest }
+
+  seen = @extent else panic("a side that has a count has an extent")
+  proof counts_around_extremes(self, seen)
+  if rank == 1 { return Extent.only(seen.smallest) }
+  if rank == @counters.total() { return Extent.only(seen.largest) }
+
+  index = @counters.index_at_rank(rank)
+  bucket = filled_extent(index, scale)
+  proof running_totals(self, scale, index)
+  proof running_totals(self, scale, index + 1)
+  proof counts_around_bucket(@magnitudes, scale, index, bucket)
+  Extent {
+    smallest: max(bucket.smallest, seen.smallest),
+    largest: min(bucket.largest, seen.largest),
+  }
 }
 
 // Returns percent / 100 * count, rounded up, and at least 1. It uses the decimal that the
 // percentage prints as. The float nearest to 99.9 is a little above it, and would give rank 1,000
 // of 1,000.
 fn nearest_rank(percent: Percent, count: Count) -> Int {
+  claim result == exact_rank(percent, count)
+
   (digits, exponent) = percent.decimal_digits() else panic("a percentage is finite")
   var rank = i128(digits) * count
-  for _ in exponent..2 { rank = (rank + 9) / 10 }
+  for place in exponent..2 {
+    invariant rank >= 0
+      and (rank - 1) * pow10(place - exponent) < digits * count <= rank * pow10(place - exponent)
+
+    rank = (rank + 9) / 10
+  }
+
+  proof is_rounded_up(rank, digits * count, pow10(max(2 - exponent, 0)))
   max(Int(rank), 1)
+}
+
+// The percentage is digits * 10^exponent. It's at most 100, so the exponent is at most 2.
+pub spec fn exact_rank(percent: Percent, count: Int) -> Int {
+  (digits, exponent) = percent.decimal_digits() else (0, 0)
+  max((digits * count).ceil_div(pow10(max(2 - exponent, 0))), 1)
 }

@@ -174,3 +174,30 @@ proof fn narrower_fits(wide: Extent?, narrow: Extent?, capacity: Int, scale: Sca
     buckets.all_are_in_order_around(ends.largest, scale)
   }
 }
+
+proof fn extremes_decide_the_fit(side: Side, capacity: Int, scale: Scale) {
+  require side.covers_its_magnitudes(), side.has_its_extremes()
+
+  claim magnitudes_fit(side.magnitudes, capacity, scale)
+    == extent_fits(side.extent, capacity, scale)
+
+  if side.extent is some(ends) {
+    buckets.all_are_in_order_around(ends.smallest, scale)
+    buckets.all_are_in_order_around(ends.largest, scale)
+  }
+}
+
+proof fn same_extent(a: Side, b: Side) {
+  require a.covers_its_magnitudes(), a.has_its_extremes()
+  require b.covers_its_magnitudes(), b.has_its_extremes()
+  require is_permutation(a.magnitudes, b.magnitudes)
+
+  claim a.extent == b.extent
+}
+
+proof fn same_side(a: Side, b: Side, scale: Scale) {
+  require a.is_at(scale), b.is_at(scale), is_permutation(a.magnitudes, b.magnitudes)
+  require a.extent == b.extent, a.counters.capacity() == b.counters.capacity()
+
+  claim a.is_same_as(b)
+}

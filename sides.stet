@@ -28,7 +28,7 @@ spec fn Side.is_same_as(self, other: Side) -> Bool {
 spec fn Side.is_at(self, scale: Scale) -> Bool {
   @spans_its_extent(scale)
     and @counters.sum() == @magnitudes.size
-    and (every magnitude in @magnitudes { covers(@extent, magnitude) })
+    and @covers_its_magnitudes()
     and every index: Index { @counters.get(index) == count_in(@magnitudes, scale, index) }
 }
 
@@ -41,6 +41,10 @@ spec fn Side.spans_its_extent(self, scale: Scale) -> Bool {
         and @counters.first < @counters.end
     }
   }
+}
+
+spec fn Side.covers_its_magnitudes(self) -> Bool {
+  every magnitude in @magnitudes { covers(@extent, magnitude) }
 }
 
 // This is false partway through a change, since a side is widened before its values are added.

@@ -14,6 +14,16 @@ spec fn magnitude_of(value: F64, sign: Sign) -> Magnitude? {
   buckets.to_magnitude(if sign is :positive { value } else { -value })
 }
 
+// Whether two values are both zero, or have the same sign and the same bucket.
+pub spec fn share_a_bucket(a: F64, b: F64, scale: Scale) -> Bool {
+  if a == 0.0 { return b == 0.0 }
+
+  sign: Sign = if a < 0.0 { :negative } else { :positive }
+  magnitude_of(a, sign) is some(first)
+    and magnitude_of(b, sign) is some(second)
+    and bucket_of(first, scale) == bucket_of(second, scale)
+}
+
 // The magnitudes of the values that have this sign.
 spec fn magnitudes_of(values: [F64], sign: Sign) -> [Magnitude] {
   last = values.last() else return []
@@ -64,4 +74,22 @@ spec fn floats_of(magnitudes: [Magnitude], sign: Sign) -> [F64] {
 
 spec fn float_of(magnitude: Magnitude, sign: Sign) -> F64 {
   if sign is :positive { buckets.to_float(magnitude) } else { -buckets.to_float(magnitude) }
+}
+
+proof fn permuted_magnitudes(a: [F64], b: [F64], sign: Sign) {
+  require is_permutation(a, b)
+
+  claim is_permutation(magnitudes_of(a, sign), magnitudes_of(b, sign))
+
+  prove every magnitude: Magnitude {
+    magnitudes_of(a, sign).count_of(magnitude) == magnitudes_of(b, sign).count_of(magnitude)
+  } by {
+    count_of_magnitude(a, sign, magnitude)
+    count_of_magnitude(b, sign, magnitude)
+  }
+}
+
+proof fn count_of_magnitude(values: [F64], sign: Sign, magnitude: Magnitude) {
+  claim magnitudes_of(values, sign).count_of(magnitude)
+    == values.count(value => magnitude_of(value, sign) == magnitude)
 }

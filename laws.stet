@@ -1,0 +1,51 @@
+// The guarantees that compare scales or histograms, in terms of the values that were recorded.
+
+part of loghist
+
+// Whether the values of each sign span no more than `capacity` buckets.
+pub spec fn fits(values: [F64], capacity: Int, scale: Scale) -> Bool {
+  magnitudes_fit(magnitudes_of(values, :positive), capacity, scale)
+    and magnitudes_fit(magnitudes_of(values, :negative), capacity, scale)
+}
+
+spec fn magnitudes_fit(magnitudes: [Magnitude], capacity: Int, scale: Scale) -> Bool {
+  every high in magnitudes {
+    every low in magnitudes { bucket_of(high, scale) - bucket_of(low, scale) < capacity }
+  }
+}
+
+pub proof fn scale_is_the_finest_that_fits(histogram: Histogram, scale: Scale) {
+  spec does_fit = fits(histogram.values, histogram.capacity, scale)
+  claim histogram.scale <= histogram.max_scale
+  claim if scale == histogram.scale { does_fit }
+  claim if histogram.scale < scale <= histogram.max_scale { not does_fit }
+
+  extremes_decide_the_fit(histogram.sides.of(:positive), histogram.capacity, scale)
+  extremes_decide_the_fit(histogram.sides.of(:negative), histogram.capacity, scale)
+}
+
+// Only the values and the settings matter, and not the order of the recordings and merges.
+pub proof fn same_values_make_equal_histograms(a: Histogram, b: Histogram) {
+  require a.capacity == b.capacity, a.max_scale == b.max_scale, is_permutation(a.values, b.values)
+
+  claim a == b
+
+  permuted_magnitudes(a.values, b.values, :positive)
+  permuted_magnitudes(a.values, b.values, :negative)
+  same_extent(a.sides.of(:positive), b.sides.of(:positive))
+  same_extent(a.sides.of(:negative), b.sides.of(:negative))
+  prove a.sides.fit(a.scale) and b.sides.fit(b.scale)
+  prove a.scale == b.scale
+  same_side(a.sides.of(:positive), b.sides.of(:positive), a.scale)
+  same_side(a.sides.of(:negative), b.sides.of(:negative), a.scale)
+}
+
+pub proof fn merging_is_recording(a: Histogram, b: Histogram, single: Histogram) {
+  require single.capacity == min(a.capacity, b.capacity)
+  require single.max_scale == min(a.max_scale, b.max_scale)
+  require is_permutation(single.values, a.values + b.values)
+
+  claim if a.merged(b) returns total { total == single }
+
+  if a.merged(b) returns total { same_values_make_equal_histograms(total, single) }
+}

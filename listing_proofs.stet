@@ -1,0 +1,68 @@
+// Why the buckets that a histogram lists have the right bounds and counts.
+
+part of loghist
+
+spec fn go_away_from_zero(list: [Bucket], sign: Sign) -> Bool {
+  match sign {
+    :positive => {
+      (every bucket in list { bucket.bounds.lower > 0.0 })
+        and every i in 1..list.size { list[i - 1].bounds.upper < list[i].bounds.lower }
+    }
+    :negative => {
+      (every bucket in list { bucket.bounds.upper < 0.0 })
+        and every i in 1..list.size { list[i - 1].bounds.lower > list[i].bounds.upper }
+    }
+  }
+}
+
+// Whether the end of the bounds that's farther from zero is in an earlier bucket.
+spec fn ends_before(bounds: Bounds, sign: Sign, scale: Scale, index: Int) -> Bool {
+  far_end = if sign is :positive { bounds.upper } else { bounds.lower }
+  magnitude_of(far_end, sign) is some(magnitude) and bucket_of(magnitude, scale) < index
+}
+
+proof fn zero_is_a_bucket(histogram: Histogram) {
+  spec bucket = Bucket { bounds: zero_bounds, count: histogram.zero_count }
+  claim if histogram.zero_count > 0 { histogram.has_bucket(bucket) }
+
+  unfold histogram.has_bucket(Bucket { bounds: zero_bounds, count: histogram.zero_count })
+}
+
+proof fn counter_is_a_bucket(histogram: Histogram, sign: Sign, index: Index, extent: Extent) {
+  require is_whole_bucket(extent, histogram.scale, index)
+  require histogram.sides.of(sign).counters.get(index) > 0
+
+  spec count = histogram.sides.of(sign).counters.get(index)
+  claim histogram.has_bucket(Bucket { bounds: bounds_of(sign, extent), count })
+
+  bounds = bounds_of(sign, extent)
+  unfold histogram.has_bucket(Bucket {
+    bounds,
+    count: histogram.sides.of(sign).counters.get(index),
+  })
+
+  count_within_bounds(histogram.values, sign, histogram.scale, index, extent)
+  prove every value: F64 {
+    bounds.has(value) == share_a_bucket(bounds.lower, value, histogram.scale)
+  } by {
+    bounds_have_their_extent(sign, extent, value)
+  }
+}
+
+proof fn bounds_have_their_extent(sign: Sign, extent: Extent, value: F64) {
+  claim bounds_of(sign, extent).has(value)
+    == (magnitude_of(value, sign) is some(magnitude) and covers(extent, magnitude))
+}
+
+proof fn count_within_bounds(values: [F64], sign: Sign, scale: Scale, index: Int, extent: Extent) {
+  require is_whole_bucket(extent, scale, index)
+
+  spec bounds = bounds_of(sign, extent)
+  claim values.count(value => bounds.has(value))
+    == count_in(magnitudes_of(values, sign), scale, index)
+
+  if values.last() is some(last) {
+    count_within_bounds(values[..values.size - 1], sign, scale, index, extent)
+    bounds_have_their_extent(sign, extent, last)
+  }
+}

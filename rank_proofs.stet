@@ -1,0 +1,62 @@
+// How a value's rank among the magnitudes of its sign gives its rank among all the values.
+
+part of loghist
+
+spec fn count_under(magnitudes: [Magnitude], limit: Int) -> Int {
+  magnitudes.count(magnitude => magnitude < limit)
+}
+
+proof fn counts_by_sign(values: [F64]) {
+  require every value in values { value.is_finite() }
+
+  spec negatives = magnitudes_of(values, :negative).size
+  spec zeros = values.count(value => value == 0.0)
+  claim values.count(value => value < 0.0) == negatives
+  claim values.count(value => value <= 0.0) == negatives + zeros
+  claim values.size == negatives + zeros + magnitudes_of(values, :positive).size
+
+  if values.size > 0 { counts_by_sign(values[..values.size - 1]) }
+}
+
+proof fn counts_around(values: [F64], sign: Sign, magnitude: Magnitude) {
+  require every value in values { value.is_finite() }
+
+  spec pivot = float_of(magnitude, sign)
+  spec nearer = count_under(magnitudes_of(values, sign), magnitude)
+  spec no_farther = count_under(magnitudes_of(values, sign), magnitude + 1)
+  spec negatives = magnitudes_of(values, :negative).size
+  spec not_positive = negatives + values.count(value => value == 0.0)
+  claim values.count(value => value < pivot)
+    == if sign is :negative { negatives - no_farther } else { not_positive + nearer }
+  claim values.count(value => value <= pivot)
+    == if sign is :negative { negatives - nearer } else { not_positive + no_farther }
+
+  if values.size > 0 { counts_around(values[..values.size - 1], sign, magnitude) }
+}
+
+proof fn counts_around_extremes(side: Side, ends: Extent) {
+  require side.extent == ends, side.covers_its_magnitudes(), side.has_its_extremes()
+
+  claim count_under(side.magnitudes, ends.smallest) == 0
+  claim count_under(side.magnitudes, ends.smallest + 1) >= 1
+  claim count_under(side.magnitudes, ends.largest) < side.magnitudes.size
+  claim count_under(side.magnitudes, ends.largest + 1) == side.magnitudes.size
+}
+
+proof fn counts_around_bucket(magnitudes: [Magnitude], scale: Scale, index: Int, bucket: Extent) {
+  require is_whole_bucket(bucket, scale, index)
+
+  claim count_under(magnitudes, bucket.smallest) == count_before(magnitudes, scale, index)
+  claim count_under(magnitudes, bucket.largest + 1) == count_before(magnitudes, scale, index + 1)
+
+  buckets.all_are_in_order_around(bucket.smallest, scale)
+  buckets.all_are_in_order_around(bucket.largest, scale)
+}
+
+proof fn is_rounded_up(quotient: Int, dividend: Int, divisor: Int) {
+  require divisor >= 1, (quotient - 1) * divisor < dividend <= quotient * divisor
+
+  claim quotient == dividend.ceil_div(divisor)
+
+  scaling_keeps_order(quotient, dividend.ceil_div(divisor), divisor)
+}
