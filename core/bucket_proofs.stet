@@ -24,7 +24,7 @@ pub proof fn buckets_are_in_order(small: Magnitude, large: Magnitude, scale: Sca
   claim bucket_of(small, scale) <= bucket_of(large, scale)
 
   multiples_are_in_order(small, large)
-  logs.squared_grows(multiple_of_least(small), multiple_of_least(large), finest_scale)
+  power_grows_with_base(multiple_of_least(small), multiple_of_least(large), 1 << finest_scale)
   index = bucket_of(small, scale)
   unfold is_above_edge(small, index, scale)
   unfold is_above_edge(large, index, scale)

@@ -12,11 +12,22 @@ pub spec fn log(n: Int, places: Int) -> Int {
   floor_log2(squared(n, places))
 }
 
-// n to the power 2^times.
+// n to the power 2^times. If this were recursive, a proof that fails would try to work it out, and
+// would run on past its time limit.
 pub spec fn squared(n: Int, times: Int) -> Int {
+  require times >= 0
+
   claim if n >= 1 { result >= 1 }
 
-  if times <= 0 { n } else { squared(n, times - 1) * squared(n, times - 1) }
+  n.power(1 << times)
+}
+
+pub proof fn squared_once_more(n: Int, times: Int) {
+  require times >= 0
+
+  claim squared(n, times + 1) == squared(n, times) * squared(n, times)
+
+  power_of_sum(n, 1 << times, 1 << times)
 }
 
 pub spec fn floor_log2(n: Int) -> Int {
@@ -43,25 +54,9 @@ pub proof fn log_grows(small: Int, large: Int, places: Int) {
 
   claim log(small, places) <= log(large, places)
 
-  squared_grows(small, large, places)
+  power_grows_with_base(small, large, 1 << places)
   log_reaches(small, places, log(small, places))
   log_reaches(large, places, log(small, places))
-}
-
-pub proof fn squared_grows(small: Int, large: Int, times: Int) {
-  require 1 <= small <= large
-
-  claim squared(small, times) <= squared(large, times)
-
-  if times > 0 {
-    squared_grows(small, large, times - 1)
-    products_grow(
-      squared(small, times - 1),
-      squared(large, times - 1),
-      squared(small, times - 1),
-      squared(large, times - 1),
-    )
-  }
 }
 
 pub proof fn products_grow(a: Int, big_a: Int, b: Int, big_b: Int) {
@@ -80,7 +75,7 @@ pub proof fn log_of_product(a: Int, b: Int, places: Int) {
   unfold log(a, places)
   unfold log(b, places)
   unfold log(a * b, places)
-  squared_product(a, b, places)
+  power_of_product(a, b, 1 << places)
   floor_log2_of_product(squared(a, places), squared(b, places))
 }
 
@@ -99,12 +94,6 @@ proof fn floor_log2_of_product(a: Int, b: Int) {
   log_reaches(a * b, 0, sum + 2)
 }
 
-proof fn squared_product(a: Int, b: Int, times: Int) {
-  claim squared(a * b, times) == squared(a, times) * squared(b, times)
-
-  if times > 0 { squared_product(a, b, times - 1) }
-}
-
 pub proof fn log_of_power_of_two(exponent: Int, places: Int) {
   require exponent >= 0, places >= 0
 
@@ -120,12 +109,9 @@ proof fn squared_power_of_two(exponent: Int, times: Int) {
 
   claim squared(1 << exponent, times) == 1 << (exponent * (1 << times))
 
-  if times > 0 {
-    squared_power_of_two(exponent, times - 1)
-    half = exponent * (1 << (times - 1))
-    prove exponent * (1 << times) == half + half
-    shift_of_sum(half, half)
-  }
+  shift_is_power(exponent)
+  shift_is_power(exponent * (1 << times))
+  power_of_power(2, exponent, 1 << times)
 }
 
 pub proof fn fewer_places(n: Int, places: Int, dropped: Int) {
@@ -137,6 +123,7 @@ pub proof fn fewer_places(n: Int, places: Int, dropped: Int) {
     fewer_places(n, places + 1, dropped - 1)
     unfold log(n, places)
     unfold log(n, places + 1)
+    squared_once_more(n, places)
     floor_log2_of_product(squared(n, places), squared(n, places))
     prove log(n, places) == log(n, places + 1) >> 1
     shifts_add(log(n, places + dropped), dropped - 1, 1)
@@ -162,7 +149,7 @@ pub proof fn log_of_shifted(n: Int, shift: Int, places: Int) {
   log_of_power_of_two(shift, places)
   squared_power_of_two(shift, places)
   log_of_product(n, 1 << shift, places)
-  squared_product(n, 1 << shift, places)
+  power_of_product(n, 1 << shift, 1 << places)
   log_reaches(n, places, log(n, places) + 1)
   log_reaches(n * (1 << shift), places, log(n, places) + 1 + added)
   shift_of_sum(log(n, places) + 1, added)
@@ -211,6 +198,7 @@ proof fn squared_power_of_two_or_not(n: Int, times: Int) {
 
   if times > 0 {
     squared_power_of_two_or_not(n, times - 1)
+    squared_once_more(n, times - 1)
     square_is_power_of_two(squared(n, times - 1))
   }
 }
@@ -275,6 +263,8 @@ proof fn stays_near_one(n: Int, times: Int) {
     high = squared(n + 1, times - 1)
     low = squared(n, times - 1)
     stays_near_one(n, times - 1)
+    squared_once_more(n, times - 1)
+    squared_once_more(n + 1, times - 1)
     products_grow(high * (n + 1 - k), low * (n + 1), high * (n + 1 - k), low * (n + 1))
     scaling_keeps_order((n + 1 - 2 * k) * (n + 1), (n + 1 - k) * (n + 1 - k), high * high)
     scaling_keeps_order(high * high * (n + 1 - 2 * k), low * low * (n + 1), n + 1)

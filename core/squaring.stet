@@ -81,6 +81,8 @@ fn square_rounded_down(number: Wide) -> i128 {
 
 // The float's 53-bit whole significand, raised to the power 2^squarings with no rounding.
 pub spec fn exact_power(fraction: Int, squarings: Int) -> Int {
+  require squarings >= 0
+
   logs.squared((1 << 52) + fraction, squarings)
 }
 

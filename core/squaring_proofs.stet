@@ -44,6 +44,7 @@ proof fn squaring_stays_close(fraction: Int, step: Int, digits: Int, rest: Int, 
   claim is_close(fraction, step + 1, 2 * digits + 1, square / 2)
 
   exponent = 52 * (1 << step) + digits
+  logs.squared_once_more((1 << 52) + fraction, step)
   shift_of_sum(exponent, exponent)
   shift_of_sum(2 * exponent, 1)
   prove unit(2 * digits, step + 1) == unit(digits, step) * unit(digits, step)
