@@ -20,6 +20,7 @@ import bytes { Bytes }
 import json { Json }
 import ./core/buckets { Extent, Magnitude, bucket_of, covers }
 import ./core/counters { Counters, Index }
+import ./core/squaring { exact_log }
 
 // A resolution, from -11 to 20. Each step down combines pairs of neighboring buckets.
 pub type Scale = buckets.Scale
@@ -38,6 +39,7 @@ pub spec fn Bounds.has(self, value: F64) -> Bool { @lower <= value <= @upper }
 pub fn bucket_index(value: F64, scale: Scale) -> Int? {
   claim (result is not none) == (value > 0.0 and value.is_finite())
   claim if result is some(index) { is_in_bucket(value, index, scale) }
+  claim never panics except [exact_log]
 
   magnitude = try buckets.to_magnitude(value)
   index = buckets.index_of(magnitude, scale)
@@ -58,6 +60,8 @@ pub fn bucket_bounds(index: Int, scale: Scale) -> Bounds? {
   claim every value: F64 {
     (result is some(bounds) and bounds.has(value)) == is_in_bucket(value, index, scale)
   }
+
+  claim never panics except [exact_log]
 
   proof all_buckets_are_between_edges(index, scale)
   bounds_of(:positive, try buckets.extent_of(index, scale))
@@ -137,6 +141,7 @@ pub inline fn Histogram.record(edit self, value: F64, times: Count = 1) fails Er
   claim if succeeds { identical(@values, old @values + repeated(value, times)) }
   claim @capacity == old @capacity and @max_scale == old @max_scale
   claim never allocates
+  claim never panics except [exact_log]
 
   bits = Int.wrap(value.bits())
   sign: Sign = if bits < 0 { :negative } else { :positive }
@@ -145,6 +150,7 @@ pub inline fn Histogram.record(edit self, value: F64, times: Count = 1) fails Er
   if times == 0 { return }
 
   @count = @count.checked_add(times) else fail :count_overflow
+  proof counts_by_sign(@values)
   proof recording(@values, value, times)
   @values = proof_only(@values + repeated(value, times))
   if magnitude == 0 {
@@ -170,6 +176,8 @@ pub fn Histogram.merged(self, other: Histogram) -> Histogram fails Error {
       and result.max_scale == min(@max_scale, other.max_scale)
   }
 
+  claim never panics except [exact_log]
+
   if @count.checked_add(other.count) is none { fail :count_overflow }
 
   var total = Histogram(min(@capacity, other.capacity), min(@max_scale, other.max_scale))
@@ -181,8 +189,13 @@ pub fn Histogram.merged(self, other: Histogram) -> Histogram fails Error {
 fn Histogram.add_all(edit self, source: Histogram) {
   require @capacity <= source.capacity, @max_scale <= source.max_scale
 
+  proved require @count + source.count <= Int.max_value()
+  claim never panics except [exact_log]
   claim identical(@values, old @values + source.values)
   claim @capacity == old @capacity and @max_scale == old @max_scale
+
+  proof counts_by_sign(@values)
+  proof counts_by_sign(source.values)
 
   // Either side may be what lowered the source's scale, so both are widened before either is added.
   @scale = @sides.widen_to_both_ends(@scale, :positive, source.sides.of(:positive).extent)
@@ -204,6 +217,7 @@ pub fn Histogram.buckets(self) -> List<Bucket> {
   claim every bucket in result { @has_bucket(bucket) }
   claim every i in 1..result.size { result[i - 1].bounds.upper < result[i].bounds.lower }
   claim result.sum(bucket => bucket.count) == @count
+  claim never panics except [exact_log]
 
   proof counts_by_sign(@values)
   proof zero_is_a_bucket(self)
@@ -229,6 +243,7 @@ fn Histogram.buckets_of(self, sign: Sign) -> List<Bucket> {
   claim every bucket in result { @has_bucket(bucket) }
   claim go_away_from_zero(result, sign)
   claim result.sum(bucket => bucket.count) == @sides.of(sign).magnitudes.size
+  claim never panics except [exact_log]
 
   side = @sides.of(sign)
   var filled = List<Bucket>()
@@ -240,6 +255,7 @@ fn Histogram.buckets_of(self, sign: Sign) -> List<Bucket> {
 
     count = side.counters.get(index)
     if count > 0 {
+      proof counted_bucket_has_a_float(side, @scale, index)
       extent = filled_extent(index, @scale)
       proof counter_is_a_bucket(self, sign, index, extent)
       proof buckets.all_are_in_order_around(extent.smallest, @scale)
@@ -252,7 +268,9 @@ fn Histogram.buckets_of(self, sign: Sign) -> List<Bucket> {
 }
 
 fn filled_extent(index: Int, scale: Scale) -> Extent {
+  proved require any magnitude: Magnitude { bucket_of(magnitude, scale) == index }
   claim is_whole_bucket(result, scale, index)
+  claim never panics except [exact_log]
 
   buckets.extent_of(index, scale) else panic("a bucket that has a count has a float")
 }

@@ -25,6 +25,7 @@ pub fn Histogram.value_at_rank(self, rank: Int) -> Bounds? {
   // The bounds are no wider than a bucket, and are exact for the minimum and the maximum.
   claim if result is some(bounds) { share_a_bucket(bounds.lower, bounds.upper, @scale) }
   claim if result is some(bounds) and (rank == 1 or rank == @count) { bounds.lower == bounds.upper }
+  claim never panics except [exact_log]
 
   if rank < 1 or rank > @count { return none }
 
@@ -53,6 +54,7 @@ fn Histogram.nth_from_zero(self, sign: Sign, rank: Int) -> Bounds {
   )
   claim share_a_bucket(result.lower, result.upper, @scale)
   claim if rank == 1 or rank == @sides.of(sign).magnitudes.size { result.lower == result.upper }
+  claim never panics except [exact_log]
 
   extent = @sides.of(sign).nth_smallest(@scale, rank)
   proof counts_around(@values, sign, extent.smallest)
@@ -67,16 +69,19 @@ fn Side.nth_smallest(self, scale: Scale, rank: Int) -> Extent {
     <= count_under(@magnitudes, result.largest + 1)
   claim bucket_of(result.smallest, scale) == bucket_of(result.largest, scale)
   claim if rank == 1 or rank == @magnitudes.size { result.smallest == result.largest }
+  claim never panics except [exact_log]
 
   seen = @extent else panic("a side that has a count has an extent")
   proof counts_around_extremes(self, seen)
   if rank == 1 { return Extent.only(seen.smallest) }
   if rank == @counters.total() { return Extent.only(seen.largest) }
 
+  proof running_totals(self, scale, @counters.end)
   index = @counters.index_at_rank(rank)
-  bucket = filled_extent(index, scale)
   proof running_totals(self, scale, index)
   proof running_totals(self, scale, index + 1)
+  proof counted_bucket_has_a_float(self, scale, index)
+  bucket = filled_extent(index, scale)
   proof counts_around_bucket(@magnitudes, scale, index, bucket)
   Extent {
     smallest: max(bucket.smallest, seen.smallest),

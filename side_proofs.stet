@@ -21,6 +21,12 @@ proof fn counter_is_true(side: Side, scale: Scale, index: Int) {
   all_are_in_the_run(side, scale)
 }
 
+proof fn counted_bucket_has_a_float(side: Side, scale: Scale, index: Index) {
+  require side.is_at(scale), side.counters.get(index) > 0
+
+  claim any magnitude: Magnitude { bucket_of(magnitude, scale) == index }
+}
+
 proof fn all_are_in_the_run(side: Side, scale: Scale) {
   require side.is_at(scale)
 
@@ -49,24 +55,54 @@ proof fn halving_lowers_the_scale(side: Side, halved: Counters, scale: Scale) {
   }
 }
 
-proof fn finer_scales_dont_fit(side: Side, magnitude: Magnitude, scale: Scale, coarser: Scale) {
-  require side.spans_its_extent(scale), coarser <= scale
-  require every fewer in 0..scale - coarser {
-    not side.counters.could_reach(bucket_of(magnitude, scale), fewer)
-  }
+// Halving the resolution enough to reach a bucket is the same as choosing a scale that fits.
+proof fn reaching_is_fitting(side: Side, magnitude: Magnitude, scale: Scale) {
+  require side.spans_its_extent(scale)
 
   spec capacity = side.counters.capacity()
-  claim every finer: Scale {
-    if coarser < finer <= scale or not extent_fits(side.extent, capacity, finer) {
-      not extent_fits(buckets.extended(side.extent, magnitude), capacity, finer)
+  spec wider = buckets.extended(side.extent, magnitude)
+  spec index = bucket_of(magnitude, scale)
+  claim every other: Scale {
+    if other <= scale {
+      side.counters.could_reach(index, scale - other) == extent_fits(wider, capacity, other)
     }
   } by {
-    buckets.all_are_in_order_around(magnitude, finer)
     buckets.all_are_in_order_around(magnitude, scale)
-    if coarser < finer <= scale {
-      buckets.all_in_coarser_buckets(scale, finer)
-      prove not side.counters.could_reach(bucket_of(magnitude, scale), scale - finer)
-    }
+    if other <= scale { buckets.all_in_coarser_buckets(scale, other) }
+  }
+
+  claim every other: Scale {
+    if extent_fits(wider, capacity, other) { extent_fits(side.extent, capacity, other) }
+  } by {
+    buckets.all_are_in_order_around(magnitude, other)
+  }
+}
+
+proof fn coarsest_scale_fits(side: Side, magnitude: Magnitude, scale: Scale) {
+  require side.spans_its_extent(scale)
+
+  claim -(1 << 31) < bucket_of(magnitude, scale) < 1 << 31
+  claim side.counters.could_reach(bucket_of(magnitude, scale), scale - buckets.coarsest_scale)
+
+  wider = buckets.extended(side.extent, magnitude)
+  reaching_is_fitting(side, magnitude, scale)
+  buckets.bucket_is_in_range(magnitude, scale)
+  buckets.bucket_is_in_range(wider.smallest, buckets.coarsest_scale)
+  buckets.bucket_is_in_range(wider.largest, buckets.coarsest_scale)
+  prove extent_fits(wider, side.counters.capacity(), buckets.coarsest_scale)
+}
+
+proof fn lands_in_the_run(extent: Extent?, scale: Scale, source: Side, fine: Scale, index: Int) {
+  require source.spans_its_extent(fine), scale <= fine, includes(extent, source.extent)
+  require source.counters.first <= index < source.counters.end
+
+  claim extent is some(ends)
+    and bucket_of(ends.smallest, scale) <= index >> (fine - scale) <= bucket_of(ends.largest, scale)
+
+  buckets.all_in_coarser_buckets(fine, scale)
+  if extent is some(ends) {
+    buckets.all_are_in_order_around(ends.smallest, fine)
+    buckets.all_are_in_order_around(ends.largest, fine)
   }
 }
 
@@ -79,6 +115,7 @@ proof fn adding_to_a_bucket(
 ) {
   require before.is_at(scale), after.spans_its_extent(scale), after.extent == before.extent
   require after.magnitudes == before.magnitudes + added
+  require after.counters.sum() <= Int.max_value()
   require after.counters.sum() == before.counters.sum() + added.size
   require every magnitude in added {
     covers(before.extent, magnitude) and bucket_of(magnitude, scale) == index
@@ -151,11 +188,7 @@ proof fn one_more_is_moved(magnitudes: [Magnitude], fine: Scale, coarse: Scale, 
 
 proof fn what_covers_is_no_finer(sides: Sides, scale: Scale, source: Sides) {
   require sides.are_at(scale, sides.capacity()), sides.capacity() <= source.capacity()
-  require every sign: Sign {
-    if source.of(sign).extent is some(ends) {
-      covers(sides.of(sign).extent, ends.smallest) and covers(sides.of(sign).extent, ends.largest)
-    }
-  }
+  require every sign: Sign { includes(sides.of(sign).extent, source.of(sign).extent) }
 
   claim source.fit(scale)
 
@@ -165,7 +198,7 @@ proof fn what_covers_is_no_finer(sides: Sides, scale: Scale, source: Sides) {
 
 proof fn narrower_fits(wide: Extent?, narrow: Extent?, capacity: Int, scale: Scale) {
   require extent_fits(wide, capacity, scale)
-  require if narrow is some(ends) { covers(wide, ends.smallest) and covers(wide, ends.largest) }
+  require includes(wide, narrow)
 
   claim extent_fits(narrow, capacity, scale)
 

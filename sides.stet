@@ -28,6 +28,7 @@ spec fn Side.is_same_as(self, other: Side) -> Bool {
 spec fn Side.is_at(self, scale: Scale) -> Bool {
   @spans_its_extent(scale)
     and @counters.sum() == @magnitudes.size
+    and @magnitudes.size <= Int.max_value()
     and @covers_its_magnitudes()
     and every index: Index { @counters.get(index) == count_in(@magnitudes, scale, index) }
 }
@@ -66,6 +67,10 @@ spec fn extent_fits(extent: Extent?, capacity: Int, scale: Scale) -> Bool {
   if extent is some(ends) {
     bucket_of(ends.largest, scale) - bucket_of(ends.smallest, scale) < capacity
   }
+}
+
+spec fn includes(wide: Extent?, narrow: Extent?) -> Bool {
+  if narrow is some(ends) { covers(wide, ends.smallest) and covers(wide, ends.largest) }
 }
 
 type Sides { by_sign: [Side; 2] }
@@ -120,9 +125,12 @@ fn Sides.widen(edit self, scale: Scale, sign: Sign, magnitude: Magnitude) -> Sca
         == if each == sign { buckets.extended(was.extent, magnitude) } else { was.extent }
   }
 
+  claim never panics except [exact_log]
+
+  proof coarsest_scale_fits(@of(sign), magnitude, scale)
   halvings = @of(sign).counters.halvings_to_reach(buckets.index_of(magnitude, scale))
   coarser: Scale = scale - halvings
-  proof finer_scales_dont_fit(@of(sign), magnitude, scale, coarser)
+  proof reaching_is_fitting(@of(sign), magnitude, scale)
   if halvings > 0 {
     @of(:positive).coarsen(scale, coarser)
     @of(:negative).coarsen(scale, coarser)
@@ -141,6 +149,8 @@ fn Sides.widen_to_both_ends(edit self, scale: Scale, sign: Sign, extent: Extent?
       and @of(each).extent == if each == sign { joined(was.extent, extent) } else { was.extent }
   }
 
+  claim never panics except [exact_log]
+
   ends = extent else return scale
   halfway = @widen(scale, sign, ends.smallest)
   @widen(halfway, sign, ends.largest)
@@ -155,6 +165,7 @@ fn Side.coarsen(edit self, from: Scale, to: Scale) {
   proved require @is_at(from), to <= from
   claim @is_at(to) and @counters.capacity() == (old self).counters.capacity()
   claim @extent == old @extent and @magnitudes == old @magnitudes
+  claim never panics
 
   for scale in reverse to..from {
     invariant @is_at(scale) and @counters.capacity() == (old self).counters.capacity()
@@ -167,9 +178,12 @@ fn Side.coarsen(edit self, from: Scale, to: Scale) {
 
 fn Side.reach(edit self, magnitude: Magnitude, scale: Scale) {
   proved require @is_at(scale)
+  proved require extent_fits(buckets.extended(@extent, magnitude), @counters.capacity(), scale)
   claim @is_at(scale) and @counters.capacity() == (old self).counters.capacity()
   claim @extent == buckets.extended(old @extent, magnitude) and @magnitudes == old @magnitudes
+  claim never panics except [exact_log]
 
+  proof buckets.bucket_is_in_range(magnitude, scale)
   proof buckets.all_are_in_order_around(magnitude, scale)
   @counters.reach(buckets.index_of(magnitude, scale))
   @extent = buckets.extended(@extent, magnitude)
@@ -178,9 +192,12 @@ fn Side.reach(edit self, magnitude: Magnitude, scale: Scale) {
 // Counts a magnitude that the side has been widened to.
 inline fn Side.add(edit self, scale: Scale, magnitude: Magnitude, times: Count) {
   proved require @is_at(scale), covers(@extent, magnitude)
+  proved require @magnitudes.size + times <= Int.max_value()
   claim @is_at(scale) and @counters.capacity() == (old self).counters.capacity()
   claim @extent == old @extent and @magnitudes == old @magnitudes + repeated(magnitude, times)
+  claim never panics except [exact_log]
 
+  proof buckets.all_are_in_order_around(magnitude, scale)
   @counters.add(buckets.index_of(magnitude, scale), times)
   @magnitudes = proof_only(@magnitudes + repeated(magnitude, times))
   proof adding_to_a_bucket(
@@ -195,9 +212,11 @@ inline fn Side.add(edit self, scale: Scale, magnitude: Magnitude, times: Count) 
 // Adds the counts of a side that's no coarser, so each of its buckets lies within one of ours.
 fn Side.add_all(edit self, scale: Scale, source: Side, source_scale: Scale) {
   proved require @is_at(scale), source.is_at(source_scale), scale <= source_scale
-  proved require every magnitude in source.magnitudes { covers(@extent, magnitude) }
+  proved require includes(@extent, source.extent)
+  proved require @magnitudes.size + source.magnitudes.size <= Int.max_value()
   claim @is_at(scale) and @counters.capacity() == (old self).counters.capacity()
   claim @extent == old @extent and @magnitudes == old @magnitudes + source.magnitudes
+  claim never panics
 
   halvings = source_scale - scale
   from = source.counters
@@ -213,6 +232,9 @@ fn Side.add_all(edit self, scale: Scale, source: Side, source_scale: Scale) {
         == (old self).counters.get(i) + moved(source.magnitudes, source_scale, scale, index, i)
     }
 
+    proof running_totals(source, source_scale, index + 1)
+    proof running_totals(source, source_scale, index)
+    proof lands_in_the_run(@extent, scale, source, source_scale, index)
     proof one_more_is_moved(source.magnitudes, source_scale, scale, index)
     @counters.add(index >> halvings, from.get(index))
   }

@@ -54,6 +54,8 @@ fn Side.run(self) -> Run? {
 // any capacity, so `max_capacity` limits how much memory its sender can make this allocate.
 pub fn Histogram.from_snapshot(snapshot: Snapshot, max_capacity: Int) -> Histogram
     fails SnapshotError {
+  claim never panics except [exact_log]
+
   if snapshot.capacity > max_capacity { fail :capacity_too_large }
 
   var sides = Sides(snapshot.capacity), scale = snapshot.max_scale
@@ -91,6 +93,8 @@ fn Side.fill(edit self, scale: Scale, run: Run, edit total: Count) fails Snapsho
   claim if succeeds {
     @is_at(scale) and @has_its_extremes() and total == old total + @magnitudes.size
   }
+
+  claim never panics except [exact_log]
 
   first = @counters.first
   size = @counters.end - first

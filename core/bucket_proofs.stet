@@ -84,6 +84,25 @@ pub proof fn all_in_coarser_buckets(scale: Scale, coarser: Scale) {
   }
 }
 
+pub proof fn bucket_is_in_range(magnitude: Magnitude, scale: Scale) {
+  claim -(1 << (scale - coarsest_scale))
+    <= bucket_of(magnitude, scale)
+    < 1 << (scale - coarsest_scale)
+  claim -(1 << 31) < bucket_of(magnitude, scale) < 1 << 31
+
+  subnormal_split(1, 52)
+  normal_split(max_magnitude)
+  bucket_of_split(1, -1074, 0, finest_scale)
+  bucket_of_split(max_magnitude, 1023, (1 << 52) - 1, finest_scale)
+  logs.log_of_power_of_two(52, finest_scale)
+  logs.log_of_power_of_two(53, finest_scale)
+  logs.log_grows((1 << 53) - 1, 1 << 53, finest_scale)
+  buckets_are_in_order(1, magnitude, finest_scale)
+  buckets_are_in_order(magnitude, max_magnitude, finest_scale)
+  coarser_bucket(magnitude, finest_scale, scale)
+  cases scale
+}
+
 // No bucket is narrower than the gap between two normal floats.
 pub proof fn next_float_skips_no_bucket(magnitude: Magnitude, scale: Scale) {
   require 1 << 52 <= magnitude < max_magnitude

@@ -4,7 +4,7 @@ part bucket_proofs
 
 import ./logarithm { coarse_places }
 import ./logs
-import ./squaring { Fraction, Places }
+import ./squaring { Fraction, Places, exact_log }
 
 // At this scale, two buckets hold every positive float: one up to 1, and one above it.
 pub const coarsest_scale = -11
@@ -75,6 +75,7 @@ spec fn finest_bucket(magnitude: Magnitude) -> Int {
 // Returns the i for which 2^(i / 2^scale) < value <= 2^((i + 1) / 2^scale).
 pub inline fn index_of(magnitude: Magnitude, scale: Scale) -> Int {
   claim result == bucket_of(magnitude, scale)
+  claim never panics except [exact_log]
 
   (exponent, fraction) = normalize(magnitude)
   proof bucket_of_split(magnitude, exponent, fraction, max(scale, coarse_places))
@@ -111,6 +112,8 @@ pub fn extent_of(index: Int, scale: Scale) -> Extent? {
     covers(result, magnitude) == (bucket_of(magnitude, scale) == index)
   }
 
+  claim never panics except [exact_log]
+
   proof all_are_in_order_around(1, scale)
   proof all_are_in_order_around(max_magnitude, scale)
   if index < index_of(1, scale) or index > index_of(max_magnitude, scale) { return none }
@@ -124,15 +127,17 @@ pub fn extent_of(index: Int, scale: Scale) -> Extent? {
 // looking, so its rounding has no effect on the result.
 fn count_below(index: Int, scale: Scale) -> Int {
   claim is_count_below(result, index, scale)
+  claim never panics except [exact_log]
 
   edge = F64(index).ldexp(-scale).exp2()
-  walk_to_edge(min(Int(edge.bits()), max_magnitude), index, scale)
+  walk_to_edge(Int(min(edge.bits(), max_magnitude)), index, scale)
 }
 
 fn walk_to_edge(start: Int, index: Int, scale: Scale) -> Int {
   require 0 <= start <= max_magnitude
 
   claim is_count_below(result, index, scale)
+  claim never panics except [exact_log]
 
   var count = start
   while count > 0 and index_of(count, scale) >= index { count -= 1 }

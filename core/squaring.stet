@@ -52,13 +52,13 @@ pub fn approximate_log(fraction: Fraction) -> Int {
 fn square_repeatedly(fraction: Fraction, places: Int) -> (Int, Wide) {
   require 0 <= places <= 40
 
-  claim result.0 >= 0
+  claim 0 <= result.0 < 1 << places
   claim is_close(fraction, places, result.0, result.1)
 
   var digits = 0, rest: Wide = one + (i128(fraction) << 72)
   for step in 0..places {
     // The digits and the rest together stay just below the exact power.
-    invariant digits >= 0 and is_close(fraction, step, digits, rest)
+    invariant 0 <= digits < 1 << step and is_close(fraction, step, digits, rest)
 
     square = square_rounded_down(rest)
     proof squaring_stays_close(fraction, step, digits, rest, square)
