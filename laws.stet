@@ -49,3 +49,19 @@ pub proof fn merging_is_recording(a: Histogram, b: Histogram, single: Histogram)
 
   if a.merged(b) returns total { same_values_make_equal_histograms(total, single) }
 }
+
+// So `==` overlooks nothing that a snapshot has, and a snapshot reads back as an equal histogram.
+pub proof fn equal_histograms_have_the_same_snapshot(
+  a: Histogram,
+  b: Histogram,
+  snapshot: Snapshot,
+) {
+  require snapshot.describes(a)
+
+  claim snapshot.describes(b) == (a == b)
+
+  counts_by_sign(a.values)
+  counts_by_sign(b.values)
+  same_run(a.sides.of(:positive), b.sides.of(:positive), a.scale, b.scale, snapshot.positive)
+  same_run(a.sides.of(:negative), b.sides.of(:negative), a.scale, b.scale, snapshot.negative)
+}

@@ -75,3 +75,79 @@ proof fn examples_are_in_their_bucket(ends: Extent, scale: Scale, index: Int, co
   buckets.all_are_in_order_around(ends.largest, scale)
   if 1 << 52 <= last < ends.largest { buckets.next_float_skips_no_bucket(last, scale) }
 }
+
+spec fn Side.could_send(self, run: Run, scale: Scale) -> Bool {
+  @is_at(scale) and @has_its_extremes() and @has_run(run)
+}
+
+// All that `fill` asks of a run.
+spec fn Run.is_sound(self, extent: Extent?, scale: Scale, total: Int) -> Bool {
+  extent is some(ends)
+    and @first_index == bucket_of(ends.smallest, scale)
+    and @first_index + @counts.size == bucket_of(ends.largest, scale) + 1
+    and @counts.sum() == total
+    and @counts.size > 0
+    and @counts[0] > 0
+    and @counts[@counts.size - 1] > 0
+    and (ends.smallest == ends.largest or total >= 2)
+    and every offset, count in @counts {
+      count == 0
+        or any magnitude: Magnitude { bucket_of(magnitude, scale) == @first_index + offset }
+    }
+}
+
+proof fn what_is_sent_is_sound(side: Side, run: Run, scale: Scale) {
+  require side.could_send(run, scale)
+
+  claim run.is_sound(side.extent, scale, side.magnitudes.size)
+
+  running_totals(side, scale, side.counters.end)
+  run_has_the_same_sums(side, run, run.counts.size)
+  prove every offset, count in run.counts {
+    count == 0
+      or any magnitude: Magnitude { bucket_of(magnitude, scale) == run.first_index + offset }
+  } by {
+    counted_bucket_has_a_float(side, scale, run.first_index + offset)
+  }
+}
+
+proof fn run_has_the_same_sums(side: Side, run: Run, size: Int) {
+  require side.has_run(run), 0 <= size <= run.counts.size
+
+  claim run.counts[..size].sum() == side.counters.sum_before(run.first_index + size)
+
+  if size > 0 { run_has_the_same_sums(side, run, size - 1) }
+}
+
+proof fn same_extents_need_one_scale(sent: Histogram, sides: Sides, scale: Scale) {
+  require sides.are_at(scale, sent.capacity), scale <= sent.max_scale
+  require every finer: Scale {
+    if scale < finer <= sent.max_scale { not sides.fit(finer) }
+  }
+
+  require sides.of(:positive).extent == sent.sides.of(:positive).extent
+  require sides.of(:negative).extent == sent.sides.of(:negative).extent
+
+  claim scale == sent.scale
+
+  prove sides.fit(scale) and sent.sides.fit(sent.scale)
+  prove sent.sides.fit(scale) and sides.fit(sent.scale)
+}
+
+proof fn same_run(a: Side, b: Side, scale: Scale, other_scale: Scale, run: Run?) {
+  require a.is_at(scale), b.is_at(other_scale), a.has_run(run)
+
+  claim if a.counters.capacity() == b.counters.capacity() { b.has_run(run) == a.is_same_as(b) }
+  claim if b.has_run(run) { a.magnitudes.size == b.magnitudes.size }
+
+  running_totals(a, scale, a.counters.end)
+  running_totals(b, other_scale, b.counters.end)
+  if run is some(known) and b.has_run(run) {
+    run_has_the_same_sums(a, known, known.counts.size)
+    run_has_the_same_sums(b, known, known.counts.size)
+    prove every index in a.counters.first..a.counters.end {
+      a.counters.get(index) == known.counts[index - known.first_index]
+        and b.counters.get(index) == known.counts[index - known.first_index]
+    }
+  }
+}

@@ -30,6 +30,9 @@ SnapshotError is Shown {
 }
 
 pub fn Histogram.snapshot(self) -> Snapshot {
+  claim result.describes(self)
+  claim never panics
+
   Snapshot {
     capacity: @capacity,
     max_scale: @max_scale,
@@ -40,7 +43,27 @@ pub fn Histogram.snapshot(self) -> Snapshot {
   }
 }
 
+// Whether a snapshot has a histogram's settings, its extremes and all of its counts.
+pub spec fn Snapshot.describes(self, histogram: Histogram) -> Bool {
+  @capacity == histogram.capacity
+    and @max_scale == histogram.max_scale
+    and @scale == histogram.scale
+    and @zero_count == histogram.zero_count
+    and histogram.sides.of(:positive).has_run(@positive)
+    and histogram.sides.of(:negative).has_run(@negative)
+}
+
+spec fn Side.has_run(self, run: Run?) -> Bool {
+  some(known) = run else return @extent is none
+  known.has_extent(@extent)
+    and known.first_index == @counters.first
+    and known.counts.size == @counters.end - @counters.first
+    and every offset, count in known.counts { count == @counters.get(@counters.first + offset) }
+}
+
 fn Side.run(self) -> Run? {
+  claim @has_run(result)
+
   extent = try @extent
   Run {
     smallest: buckets.to_float(extent.smallest),
@@ -54,13 +77,36 @@ fn Side.run(self) -> Run? {
 // any capacity, so `max_capacity` limits how much memory its sender can make this allocate.
 pub fn Histogram.from_snapshot(snapshot: Snapshot, max_capacity: Int) -> Histogram
     fails SnapshotError {
+  claim if succeeds {
+    snapshot.describes(result) and result.capacity <= max_capacity
+  }
+
+  claim every sent: Histogram {
+    if snapshot.describes(sent) and sent.capacity <= max_capacity { succeeds }
+  }
+
   claim never panics except [exact_log]
 
   if snapshot.capacity > max_capacity { fail :capacity_too_large }
 
+  prove every sent: Histogram {
+    sent.count
+      == sent.zero_count
+        + sent.sides.of(:positive).magnitudes.size
+        + sent.sides.of(:negative).magnitudes.size
+  } by {
+    counts_by_sign(sent.values)
+  }
+
   var sides = Sides(snapshot.capacity), scale = snapshot.max_scale
   scale = sides.widen_to_both_ends(scale, :positive, extent_of(snapshot.positive))
   scale = sides.widen_to_both_ends(scale, :negative, extent_of(snapshot.negative))
+  prove every sent: Histogram {
+    if snapshot.describes(sent) { sent.scale == scale }
+  } by {
+    same_extents_need_one_scale(sent, sides, scale)
+  }
+
   if scale != snapshot.scale { fail :inconsistent }
 
   var count: Count = snapshot.zero_count
@@ -94,7 +140,20 @@ fn Side.fill(edit self, scale: Scale, run: Run, edit total: Count) fails Snapsho
     @is_at(scale) and @has_its_extremes() and total == old total + @magnitudes.size
   }
 
+  claim if succeeds { @has_run(run) }
+  claim every sent: Side {
+    if sent.could_send(run, scale) and old total + sent.magnitudes.size <= Int.max_value() {
+      succeeds and @magnitudes.size == sent.magnitudes.size
+    }
+  }
+
   claim never panics except [exact_log]
+
+  prove every sent: Side {
+    if sent.could_send(run, scale) { run.is_sound(@extent, scale, sent.magnitudes.size) }
+  } by {
+    what_is_sent_is_sound(sent, run, scale)
+  }
 
   first = @counters.first
   size = @counters.end - first
@@ -108,6 +167,11 @@ fn Side.fill(edit self, scale: Scale, run: Run, edit total: Count) fails Snapsho
   for offset, count in run.counts {
     invariant @is_at(scale) and @counters.capacity() == (old self).counters.capacity()
     invariant total == old total + @magnitudes.size
+      and @magnitudes.size == run.counts[..offset].sum()
+    invariant every i in 0..size {
+      @counters.get(first + i) == if i < offset { run.counts[i] } else { 0 }
+    }
+
     invariant if offset > 0 { @magnitudes.has(ends.smallest) }
     invariant if offset == size { @magnitudes.has(ends.largest) }
 
