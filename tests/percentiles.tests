@@ -1,4 +1,4 @@
-import loghist { Bounds, Histogram }
+import loghist { Bounds, Count, Histogram, Percent }
 import ./samples { SmallCapacity, recorded }
 
 fn exactly(value: F64) -> Bounds { Bounds { lower: value, upper: value } }
@@ -87,4 +87,24 @@ test "a rank is exact for the largest count" {
   histogram.record(4.0, times: (1 << 62) - 1)
   expect histogram.percentile(50.0)?.upper == 2.0
   expect histogram.percentile(99.99999999999999)?.upper == 4.0
+}
+
+// The proof takes a percentage's digits from std, and doesn't show that its rank is within `count`.
+test "any percentage of a histogram that has values has bounds" (percent: Percent, count: Count) {
+  var histogram = Histogram(2)
+  histogram.record(1.0, times: count)
+  expect histogram.percentile(percent) == if count == 0 { none } else { exactly(1.0) }
+}
+
+test "a percentage with twelve decimal places gives its exact rank" (pick: u64, count: Count) {
+  if count == 0 { return }
+
+  whole = 100_000_000_000_000
+  parts = Int(pick % u64(whole + 1))
+  rank = max(Int((i128(parts) * count + whole - 1) / whole), 1)
+  var histogram = Histogram(2)
+  histogram.record(-1.0, times: rank - 1)
+  histogram.record(0.0)
+  histogram.record(1.0, times: count - rank)
+  expect histogram.percentile(F64(parts) / 1e12) == exactly(0.0)
 }
