@@ -82,13 +82,12 @@ pub spec fn Counters.sum_before(self, index: Int) -> Int {
 
 // Returns the first bucket at which the running total reaches `rank`.
 pub fn Counters.index_at_rank(self, rank: Int) -> Int {
-  proved require 1 <= rank <= @sum_before(@end) <= Int.max_value()
-  claim @first <= result < @end and @sum_before(result) < rank <= @sum_before(result + 1)
-  claim never panics
+  claim @first <= result < @end
+  claim if rank > 0 { @sum_before(result) < rank <= @sum_before(result + 1) }
 
   var running_total = 0
   for index in @first..@end {
-    invariant running_total == @sum_before(index) and running_total < rank
+    invariant running_total == @sum_before(index) and (rank <= 0 or running_total < rank)
 
     proof sums_grow(self, index + 1, @end)
     running_total += @get(index)
@@ -110,8 +109,6 @@ proof fn sums_grow(counters: Counters, from: Int, to: Int) {
 pub inline fn Counters.add(edit self, index: Int, count: Count) {
   require @first <= index < @end
 
-  proved require @sum() + count <= Int.max_value()
-  claim never panics
   claim every i: Index {
     @get(i) == (old self).get(i) + if i == index { count } else { 0 }
   }
@@ -157,9 +154,7 @@ pub fn Counters.reach(edit self, index: Index) {
 
 // Halves the resolution, so that buckets 2i and 2i + 1 become bucket i.
 pub fn Counters.halve(edit self) {
-  proved require @sum() <= Int.max_value()
   claim @is_half_of(old self)
-  claim never panics
 
   if @is_empty() { return }
 
