@@ -6,15 +6,8 @@
 
 pub module
 
-part laws
-part percentiles
-part sides
-part snapshots
-part values
-part listing_proofs
-part rank_proofs
-part side_proofs
-part snapshot_proofs
+part laws, percentiles, sides, snapshots, values
+part proofs/listing, proofs/ranks, proofs/sides, proofs/snapshots, proofs/values
 
 import bytes { Bytes }
 import json { Json }
@@ -65,18 +58,6 @@ pub fn bucket_bounds(index: Int, scale: Scale) -> Bounds? {
 
   proof all_buckets_are_between_edges(index, scale)
   bounds_of(:positive, try buckets.extent_of(index, scale))
-}
-
-proof fn all_buckets_are_between_edges(index: Int, scale: Scale) {
-  claim every value: F64 {
-    is_in_bucket(value, index, scale)
-      == (buckets.to_magnitude(value) is some(magnitude) and bucket_of(magnitude, scale) == index)
-  } by {
-    if buckets.to_magnitude(value) is some(magnitude) {
-      buckets.bucket_is_between_edges(magnitude, scale, index)
-      buckets.bucket_is_between_edges(magnitude, scale, index + 1)
-    }
-  }
 }
 
 // Why values were refused. A call that fails changes nothing.

@@ -61,6 +61,12 @@ spec fn Side.has_run(self, run: Run?) -> Bool {
     and every offset, count in known.counts { count == @counters.get(@counters.first + offset) }
 }
 
+spec fn Run.has_extent(self, extent: Extent?) -> Bool {
+  extent is some(ends)
+    and buckets.to_magnitude(@smallest) == ends.smallest
+    and buckets.to_magnitude(@largest) == ends.largest
+}
+
 fn Side.run(self) -> Run? {
   claim @has_run(result)
 

@@ -66,3 +66,15 @@ proof fn count_within_bounds(values: [F64], sign: Sign, scale: Scale, index: Int
     bounds_have_their_extent(sign, extent, last)
   }
 }
+
+proof fn all_buckets_are_between_edges(index: Int, scale: Scale) {
+  claim every value: F64 {
+    is_in_bucket(value, index, scale)
+      == (buckets.to_magnitude(value) is some(magnitude) and bucket_of(magnitude, scale) == index)
+  } by {
+    if buckets.to_magnitude(value) is some(magnitude) {
+      buckets.bucket_is_between_edges(magnitude, scale, index)
+      buckets.bucket_is_between_edges(magnitude, scale, index + 1)
+    }
+  }
+}

@@ -1,12 +1,7 @@
-// Why some values could have led to any snapshot that's accepted. The proof makes up such values.
+// Why a snapshot is accepted exactly when some values could have led to it. For one that's
+// accepted, the proof makes up such values.
 
 part of loghist
-
-spec fn Run.has_extent(self, extent: Extent?) -> Bool {
-  extent is some(ends)
-    and buckets.to_magnitude(@smallest) == ends.smallest
-    and buckets.to_magnitude(@largest) == ends.largest
-}
 
 spec fn example_values(sides: Sides, zero_count: Int) -> [F64] {
   opaque
