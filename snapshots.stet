@@ -95,15 +95,7 @@ pub fn Histogram.from_snapshot(snapshot: Snapshot, max_capacity: Int) -> Histogr
 
   if snapshot.capacity > max_capacity { fail :capacity_too_large }
 
-  prove every sent: Histogram {
-    sent.count
-      == sent.zero_count
-        + sent.sides.of(:positive).magnitudes.size
-        + sent.sides.of(:negative).magnitudes.size
-  } by {
-    counts_by_sign(sent.values)
-  }
-
+  proof counts_add_up()
   var sides = Sides(snapshot.capacity), scale = snapshot.max_scale
   scale = sides.widen_to_both_ends(scale, :positive, extent_of(snapshot.positive))
   scale = sides.widen_to_both_ends(scale, :negative, extent_of(snapshot.negative))

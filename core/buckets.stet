@@ -18,7 +18,12 @@ pub const max_magnitude = 0x7fef_ffff_ffff_ffff
 pub type Magnitude = Int where 1 <= it <= max_magnitude
 
 // Returns none unless the value is positive and finite.
-pub fn to_magnitude(value: F64) -> Magnitude? { Magnitude.of(Int.wrap(value.bits())) }
+pub fn to_magnitude(value: F64) -> Magnitude? {
+  claim (result is not none) == (value > 0.0 and value.is_finite())
+  claim if result is some(magnitude) { magnitude == value.bits() }
+
+  Magnitude.of(Int.wrap(value.bits()))
+}
 
 pub fn to_float(magnitude: Magnitude) -> F64 { F64.from_bits(u64(magnitude)) }
 

@@ -146,3 +146,13 @@ proof fn same_run(a: Side, b: Side, scale: Scale, other_scale: Scale, run: Run?)
     }
   }
 }
+
+proof fn counts_add_up() {
+  claim every histogram: Histogram {
+    spec negatives = histogram.sides.of(:negative).magnitudes.size
+    spec positives = histogram.sides.of(:positive).magnitudes.size
+    histogram.count == negatives + histogram.zero_count + positives
+  } by {
+    counts_by_sign(histogram.values)
+  }
+}
