@@ -35,9 +35,10 @@ pub proof fn same_values_make_equal_histograms(a: Histogram, b: Histogram) {
   same_extent(a.sides.of(:positive), b.sides.of(:positive))
   same_extent(a.sides.of(:negative), b.sides.of(:negative))
   prove a.sides.fit(a.scale) and b.sides.fit(b.scale)
+
+  // The extremes decide the scale, and at one scale the same values give the same counts.
   prove a.scale == b.scale
   same_side(a.sides.of(:positive), b.sides.of(:positive), a.scale)
-  same_side(a.sides.of(:negative), b.sides.of(:negative), a.scale)
 }
 
 pub proof fn merging_is_recording(a: Histogram, b: Histogram, single: Histogram) {

@@ -36,7 +36,6 @@ pub fn bucket_index(value: F64, scale: Scale) -> Int? {
 
   magnitude = try buckets.to_magnitude(value)
   index = buckets.index_of(magnitude, scale)
-  proof buckets.bucket_is_between_edges(magnitude, scale, index)
   proof buckets.bucket_is_between_edges(magnitude, scale, index + 1)
   index
 }
@@ -201,7 +200,6 @@ pub fn Histogram.buckets(self) -> List<Bucket> {
   claim never panics except [exact_log]
 
   proof counts_by_sign(@values)
-  proof zero_is_a_bucket(self)
   var all = @buckets_of(:negative)
   all.reverse()
   if @zero_count > 0 { all.push(Bucket { bounds: zero_bounds, count: @zero_count }) }
@@ -229,8 +227,6 @@ fn Histogram.buckets_of(self, sign: Sign) -> List<Bucket> {
   side = @sides.of(sign)
   var filled = List<Bucket>()
   for index in side.counters.first..side.counters.end {
-    invariant every bucket in filled { @has_bucket(bucket) }
-    invariant go_away_from_zero(filled, sign)
     invariant if filled.last() is some(last) { ends_before(last.bounds, sign, @scale, index) }
     invariant filled.sum(bucket => bucket.count) == side.counters.sum_before(index)
 

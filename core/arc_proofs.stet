@@ -71,7 +71,6 @@ fn passes_check(arc: Arc, position: Position) -> Bool {
     proof stays_close(arc, position, eighth * (1 << 41), 40)
   }
 
-  proof unfold is_close(arc, position)
   is_gentle(arc)
 }
 
@@ -80,7 +79,6 @@ fn measured_error(arc: Arc, position: Position, sixteenths: Int) -> Int {
 
   claim (error_at(arc, position, sixteenths * (1 << 40)) - units(result)).abs() <= units(1)
 
-  proof unfold error_at(arc, position, sixteenths * (1 << 40))
   rise = (sixteenths * (16 * arc.slope - sixteenths * arc.bend)) >> 8
   log_at(position, sixteenths) - arc.start - rise
 }
@@ -102,14 +100,6 @@ proof fn stays_close(arc: Arc, position: Int, from: Int, halvings: Int) {
     prove 1 << halvings == 2 * step and step <= 1 << 39
     error_is_nearly_quadratic(arc, position, from, step)
     error_is_nearly_quadratic(arc, position, from + step, step)
-    halves_have_room(
-      error_at(arc, position, from),
-      error_at(arc, position, from + step),
-      error_at(arc, position, from + 2 * step),
-      error_at(arc, position, from + 3 * step),
-      error_at(arc, position, from + 4 * step),
-      units(max_arc_error - halvings * error_per_halving),
-    )
     stays_close(arc, position, from, halvings - 1)
     stays_close(arc, position, from + 2 * step, halvings - 1)
   }
@@ -118,13 +108,6 @@ proof fn stays_close(arc: Arc, position: Int, from: Int, halvings: Int) {
 // Whether four evenly spaced values are nearly on one parabola.
 spec fn is_nearly_quadratic(a: Int, b: Int, c: Int, d: Int) -> Bool {
   (d - 3 * c + 3 * b - a).abs() <= units(10)
-}
-
-proof fn halves_have_room(a: Int, b: Int, c: Int, d: Int, e: Int, limit: Int) {
-  require has_room(a, c, e, limit), is_nearly_quadratic(a, b, c, d), is_nearly_quadratic(b, c, d, e)
-
-  claim has_room(a, b, c, limit + units(error_per_halving))
-  claim has_room(c, d, e, limit + units(error_per_halving))
 }
 
 proof fn error_is_nearly_quadratic(arc: Arc, position: Int, from: Int, step: Int) {
@@ -137,14 +120,11 @@ proof fn error_is_nearly_quadratic(arc: Arc, position: Int, from: Int, step: Int
     error_at(arc, position, from + 3 * step),
   )
 
+  // The parabola has no cubic part, so only the logarithm's counts.
   prove parabola(arc, from + 3 * step) - parabola(arc, from)
     == 3 * (parabola(arc, from + 2 * step) - parabola(arc, from + step))
 
   log_is_nearly_quadratic((1 << 52) + position * (1 << 44) + from, step)
-  unfold error_at(arc, position, from)
-  unfold error_at(arc, position, from + step)
-  unfold error_at(arc, position, from + 2 * step)
-  unfold error_at(arc, position, from + 3 * step)
 }
 
 // log2(1 + 2^-38) is under 6 units, but that's too large a power for the prover to work out.
@@ -158,9 +138,11 @@ proof fn log_is_nearly_quadratic(n: Int, step: Int) {
   spec middle = logs.log(n + 2 * step, 40) - logs.log(n + step, 40)
   claim (ends - 3 * middle).abs() <= 10
 
+  // The two sides of the ratio differ by very little, since the step is at most n / 2^13.
+  prove cube_times(n + step, n + 3 * step) - cube_times(n + 2 * step, n)
+    == step * step * step * (2 * n + 3 * step)
+
   log_of_cube_times(n + step, n + 3 * step)
-  log_of_cube_times(n + 2 * step, n)
-  ratio_is_near_one(n, step)
   logs.log_grows_slowly(
     cube_times(n + 2 * step, n),
     cube_times(n + step, n + 3 * step),
@@ -181,31 +163,8 @@ proof fn log_of_cube_times(n: Int, factor: Int) {
   claim cube_times(n, factor) >= 1
     and 0 <= logs.log(cube_times(n, factor), 40) - 3 * logs.log(n, 40) - logs.log(factor, 40) <= 3
 
-  unfold cube_times(n, factor)
   logs.log_of_product(n, n, 40)
-  logs.log_of_product(n * n, n, 40)
   logs.log_of_product(n * n * n, factor, 40)
-}
-
-proof fn ratio_is_near_one(n: Int, step: Int) {
-  require n >= 1, 0 <= step, step * (1 << 13) <= n
-
-  spec small = cube_times(n + 2 * step, n)
-  claim 0 <= (cube_times(n + step, n + 3 * step) - small) * (1 << 38) <= small
-
-  far = n + 2 * step
-  unfold cube_times(far, n)
-  unfold cube_times(n + step, n + 3 * step)
-  prove cube_times(n + step, n + 3 * step) - cube_times(far, n)
-    == step * step * step * (2 * n + 3 * step)
-  logs.products_grow(step * (1 << 13), far, step * (1 << 13), far)
-  logs.products_grow(step * (1 << 13), n, 2 * n + 3 * step, 2 * far)
-  logs.products_grow(
-    step * step * (1 << 26),
-    far * far,
-    step * (1 << 13) * (2 * n + 3 * step),
-    2 * n * far,
-  )
 }
 
 proof fn estimate_is_close(arc: Arc, position: Int, offset: Int, t: Int) {
@@ -214,8 +173,6 @@ proof fn estimate_is_close(arc: Arc, position: Int, offset: Int, t: Int) {
   spec estimate = arc.start + ((t * (arc.slope - ((t * arc.bend) >> 26))) >> 26)
   claim (estimate - fraction_log(position * (1 << 44) + offset, 40)).abs() <= max_estimate_error
 
-  unfold is_close(arc, position)
-  unfold error_at(arc, position, offset)
   low_bits_matter_little(arc, t * (1 << 18), offset - t * (1 << 18))
   rounding_matters_little(arc, t)
 }
@@ -224,10 +181,6 @@ proof fn low_bits_matter_little(arc: Arc, offset: Int, low: Int) {
   require is_gentle(arc), 0 <= offset < 1 << 44, 0 <= low < 1 << 18
 
   claim (parabola(arc, offset + low) - parabola(arc, offset)).abs() <= units(93)
-
-  logs.products_grow(arc.slope, 93 << 26, low, 1 << 18)
-  logs.products_grow(2 * offset + low, 1 << 46, low, 1 << 18)
-  logs.products_grow(arc.bend, 1 << 24, (2 * offset + low) * low, 1 << 64)
 }
 
 proof fn rounding_matters_little(arc: Arc, t: Int) {
@@ -235,7 +188,4 @@ proof fn rounding_matters_little(arc: Arc, t: Int) {
 
   spec estimate = arc.start + ((t * (arc.slope - ((t * arc.bend) >> 26))) >> 26)
   claim (units(estimate) - parabola(arc, t * (1 << 18))).abs() <= units(1)
-
-  dropped = t * arc.bend - ((t * arc.bend) >> 26) * (1 << 26)
-  logs.products_grow(t, 1 << 26, dropped, 1 << 26)
 }

@@ -9,11 +9,6 @@ pub proof fn bucket_is_between_edges(magnitude: Magnitude, scale: Scale, index: 
   edge = index * (1 << (finest_scale - scale))
   exponent = edge + 1074 * (1 << finest_scale)
   unfold finest_bucket(magnitude)
-  unfold is_above_edge(magnitude, index, scale)
-  unfold bucket_of(magnitude, scale)
-  prove (bucket_of(magnitude, scale) >= index) == (finest_bucket(magnitude) >= edge) by {
-    cases scale
-  }
 
   if exponent >= 0 { logs.log_exceeds(n, finest_scale, exponent) }
 }
@@ -23,13 +18,11 @@ pub proof fn buckets_are_in_order(small: Magnitude, large: Magnitude, scale: Sca
 
   claim bucket_of(small, scale) <= bucket_of(large, scale)
 
-  multiples_are_in_order(small, large)
   power_grows_with_base(multiple_of_least(small), multiple_of_least(large), 1 << finest_scale)
   index = bucket_of(small, scale)
   unfold is_above_edge(small, index, scale)
   unfold is_above_edge(large, index, scale)
   bucket_is_between_edges(small, scale, index)
-  bucket_is_between_edges(large, scale, index)
 }
 
 pub proof fn all_are_in_order_around(pivot: Magnitude, scale: Scale) {
@@ -44,33 +37,11 @@ pub proof fn all_are_in_order_around(pivot: Magnitude, scale: Scale) {
   }
 }
 
-proof fn multiples_are_in_order(small: Magnitude, large: Magnitude) {
-  require small <= large
-
-  claim multiple_of_least(small) <= multiple_of_least(large)
-
-  unfold multiple_of_least(small)
-  unfold multiple_of_least(large)
-  low = max((small >> 52) - 1, 0)
-  high = max((large >> 52) - 1, 0)
-  if low == high {
-    scaling_keeps_order(small - low * (1 << 52), large - low * (1 << 52), 1 << low)
-  } else {
-    pow2_is_shift(low)
-    pow2_is_shift(high)
-    pow2_grows(low, high)
-    scaling_keeps_order(small - low * (1 << 52), 1 << 53, 1 << low)
-    scaling_keeps_order(1 << 52, large - high * (1 << 52), 1 << high)
-  }
-}
-
 pub proof fn coarser_bucket(magnitude: Magnitude, scale: Scale, coarser: Scale) {
   require coarser <= scale
 
   claim bucket_of(magnitude, coarser) == bucket_of(magnitude, scale) >> (scale - coarser)
 
-  unfold bucket_of(magnitude, scale)
-  unfold bucket_of(magnitude, coarser)
   logs.shifts_add(finest_bucket(magnitude), finest_scale - scale, scale - coarser)
 }
 
@@ -111,15 +82,8 @@ pub proof fn next_float_skips_no_bucket(magnitude: Magnitude, scale: Scale) {
 
   exponent = (magnitude >> 52) - 1023
   fraction = magnitude % (1 << 52)
-  normal_split(magnitude)
   normal_split(magnitude + 1)
   bucket_of_split(magnitude, exponent, fraction, finest_scale)
-  bucket_of_split(
-    magnitude + 1,
-    ((magnitude + 1) >> 52) - 1023,
-    (magnitude + 1) % (1 << 52),
-    finest_scale,
-  )
   logs.last_bit_is_negligible(finest_scale)
   logs.log_grows_slowly((1 << 52) + fraction, (1 << 52) + fraction + 1, 1, finest_scale)
   logs.log_of_power_of_two(52, finest_scale)
@@ -143,20 +107,12 @@ proof fn normal_split(magnitude: Magnitude) {
   require magnitude >= 1 << 52
 
   claim is_split(magnitude, (magnitude >> 52) - 1023, magnitude % (1 << 52))
-
-  unfold is_split(magnitude, (magnitude >> 52) - 1023, magnitude % (1 << 52))
-  unfold multiple_of_least(magnitude)
-  shift_of_sum((magnitude >> 52) - 1, 52)
 }
 
 proof fn subnormal_split(magnitude: Magnitude, shift: Int) {
   require magnitude < 1 << 52, 1 <= shift <= 52
 
   claim is_split(magnitude, -1022 - shift, (magnitude << shift) - (1 << 52))
-
-  unfold is_split(magnitude, -1022 - shift, (magnitude << shift) - (1 << 52))
-  unfold multiple_of_least(magnitude)
-  cases shift
 }
 
 proof fn bucket_of_split(magnitude: Magnitude, exponent: Int, fraction: Fraction, places: Places) {
@@ -184,10 +140,4 @@ proof fn finest_bucket_of_split(magnitude: Magnitude, exponent: Int, fraction: F
   unfold is_split(magnitude, exponent, fraction)
   logs.log_of_shifted(n, 52, finest_scale)
   logs.log_of_shifted(significand, exponent + 1074, finest_scale)
-  logs.shifted_power_of_two(n, 52)
-  logs.shifted_power_of_two(significand, exponent + 1074)
-  logs.log_reaches(significand, 0, 52)
-  logs.log_reaches(significand, 0, 53)
-  unfold logs.log(significand, 0)
-  prove logs.is_power_of_two(significand) == (fraction == 0)
 }

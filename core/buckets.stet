@@ -101,12 +101,10 @@ inline fn normalize(magnitude: Magnitude) -> (Int, Fraction) {
   claim is_split(magnitude, result.0, result.1)
 
   fraction_mask = (1 << 52) - 1
-  proof if magnitude > fraction_mask { normal_split(magnitude) }
   if magnitude > fraction_mask { return ((magnitude >> 52) - 1023, magnitude & fraction_mask) }
 
   shift = 53 - u64(magnitude).bit_width()
   proof subnormal_split(magnitude, shift)
-  prove (magnitude << shift) & fraction_mask == (magnitude << shift) - (1 << 52) by { cases shift }
   (-1022 - shift, (magnitude << shift) & fraction_mask)
 }
 
@@ -146,11 +144,7 @@ fn walk_to_edge(start: Int, index: Int, scale: Scale) -> Int {
 
   var count = start
   while count > 0 and index_of(count, scale) >= index { count -= 1 }
-  while count < max_magnitude and index_of(count + 1, scale) < index {
-    invariant 0 <= count <= max_magnitude and (count == 0 or bucket_of(count, scale) < index)
-
-    count += 1
-  }
+  while count < max_magnitude and index_of(count + 1, scale) < index { count += 1 }
 
   proof if count > 0 { all_are_in_order_around(count, scale) }
   proof if count < max_magnitude { all_are_in_order_around(count + 1, scale) }

@@ -26,7 +26,6 @@ const coarse: CoarseTable = coarse_table()
 pub inline fn coarse_log(fraction: Fraction) -> Int {
   claim result == fraction_log(fraction, coarse_places)
 
-  prove is_exact(coarse.cells[fraction >> cell_bits], (fraction >> cell_bits) * cell_width)
   (coarse.cells[fraction >> cell_bits] + (fraction & (cell_width - 1))) >> cell_bits
 }
 

@@ -35,5 +35,4 @@ proof fn has_fewer_places(fraction: Int, places: Int) {
   logs.fewer_places((1 << 52) + fraction, places, 40 - places)
   logs.log_of_power_of_two(52, 40)
   logs.log_grows(1 << 52, (1 << 52) + fraction, 40)
-  cases places
 }

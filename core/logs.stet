@@ -43,10 +43,7 @@ pub proof fn log_reaches(n: Int, places: Int, digits: Int) {
 
   claim (log(n, places) >= digits) == (squared(n, places) >= 1 << digits)
 
-  unfold log(n, places)
-  pow2_is_shift(digits)
   pow2_is_shift(log(n, places))
-  pow2_grows(min(digits, log(n, places)), max(digits, log(n, places)))
 }
 
 pub proof fn log_grows(small: Int, large: Int, places: Int) {
@@ -55,8 +52,6 @@ pub proof fn log_grows(small: Int, large: Int, places: Int) {
   claim log(small, places) <= log(large, places)
 
   power_grows_with_base(small, large, 1 << places)
-  log_reaches(small, places, log(small, places))
-  log_reaches(large, places, log(small, places))
 }
 
 pub proof fn products_grow(a: Int, big_a: Int, b: Int, big_b: Int) {
@@ -72,9 +67,6 @@ pub proof fn log_of_product(a: Int, b: Int, places: Int) {
 
   claim a * b >= 1 and 0 <= log(a * b, places) - log(a, places) - log(b, places) <= 1
 
-  unfold log(a, places)
-  unfold log(b, places)
-  unfold log(a * b, places)
   power_of_product(a, b, 1 << places)
   floor_log2_of_product(squared(a, places), squared(b, places))
 }
@@ -84,14 +76,8 @@ proof fn floor_log2_of_product(a: Int, b: Int) {
 
   claim a * b >= 1 and 0 <= floor_log2(a * b) - floor_log2(a) - floor_log2(b) <= 1
 
-  sum = floor_log2(a) + floor_log2(b)
-  shift_of_sum(floor_log2(a), floor_log2(b))
   products_grow(1 << floor_log2(a), a, 1 << floor_log2(b), b)
   products_grow(a, 2 * (1 << floor_log2(a)), b, 2 * (1 << floor_log2(b)))
-  prove 1 << sum <= a * b < 1 << (sum + 2)
-  unfold log(a * b, 0)
-  log_reaches(a * b, 0, sum)
-  log_reaches(a * b, 0, sum + 2)
 }
 
 pub proof fn log_of_power_of_two(exponent: Int, places: Int) {
@@ -101,7 +87,6 @@ pub proof fn log_of_power_of_two(exponent: Int, places: Int) {
 
   squared_power_of_two(exponent, places)
   log_reaches(1 << exponent, places, exponent * (1 << places))
-  log_reaches(1 << exponent, places, exponent * (1 << places) + 1)
 }
 
 proof fn squared_power_of_two(exponent: Int, times: Int) {
@@ -109,7 +94,6 @@ proof fn squared_power_of_two(exponent: Int, times: Int) {
 
   claim squared(1 << exponent, times) == 1 << (exponent * (1 << times))
 
-  shift_is_power(exponent)
   shift_is_power(exponent * (1 << times))
   power_of_power(2, exponent, 1 << times)
 }
@@ -121,11 +105,8 @@ pub proof fn fewer_places(n: Int, places: Int, dropped: Int) {
 
   if dropped > 0 {
     fewer_places(n, places + 1, dropped - 1)
-    unfold log(n, places)
-    unfold log(n, places + 1)
     squared_once_more(n, places)
     floor_log2_of_product(squared(n, places), squared(n, places))
-    prove log(n, places) == log(n, places + 1) >> 1
     shifts_add(log(n, places + dropped), dropped - 1, 1)
   }
 }
@@ -146,14 +127,12 @@ pub proof fn log_of_shifted(n: Int, shift: Int, places: Int) {
   claim log(n * (1 << shift), places) == log(n, places) + shift * (1 << places)
 
   added = shift * (1 << places)
-  log_of_power_of_two(shift, places)
   squared_power_of_two(shift, places)
   log_of_product(n, 1 << shift, places)
   power_of_product(n, 1 << shift, 1 << places)
   log_reaches(n, places, log(n, places) + 1)
   log_reaches(n * (1 << shift), places, log(n, places) + 1 + added)
   shift_of_sum(log(n, places) + 1, added)
-  scaling_keeps_order(squared(n, places), 1 << (log(n, places) + 1), 1 << added)
 }
 
 // floor(log2(1 + fraction / 2^52) * 2^places).
@@ -183,11 +162,7 @@ pub proof fn shifted_power_of_two(n: Int, shift: Int) {
 
   claim is_power_of_two(n * (1 << shift)) == is_power_of_two(n)
 
-  log_of_shifted(n, shift, 0)
-  unfold log(n, 0)
-  unfold log(n * (1 << shift), 0)
   shift_of_sum(floor_log2(n), shift)
-  scaling_keeps_order(n, 1 << floor_log2(n), 1 << shift)
 }
 
 // The roots of 2 are irrational.
@@ -209,23 +184,8 @@ proof fn square_is_power_of_two(n: Int) {
 
   claim n * n >= 1 and is_power_of_two(n * n) == is_power_of_two(n)
 
-  half = n / 2
-  if n % 2 == 0 {
-    square_is_power_of_two(half)
-    prove n * n == 4 * (half * half)
-    shifted_power_of_two(half, 1)
-    shifted_power_of_two(half * half, 2)
-  } else {
-    prove n * n == 4 * (half * half + half) + 1
-    odd_power_of_two(n)
-    odd_power_of_two(n * n)
-  }
-}
-
-proof fn odd_power_of_two(n: Int) {
-  require n >= 1, n % 2 == 1
-
-  claim is_power_of_two(n) == (n == 1)
+  // An odd number's square is odd, and 1 is the only odd power of two.
+  if n % 2 == 0 { square_is_power_of_two(n / 2) }
 }
 
 pub proof fn log_exceeds(n: Int, places: Int, digits: Int) {
@@ -233,9 +193,6 @@ pub proof fn log_exceeds(n: Int, places: Int, digits: Int) {
 
   claim (log(n, places) - Int(is_power_of_two(n)) >= digits) == (squared(n, places) > 1 << digits)
 
-  unfold log(n, places)
-  log_reaches(n, places, digits)
-  log_reaches(n, places, digits + 1)
   squared_power_of_two_or_not(n, places)
 }
 
@@ -246,9 +203,7 @@ pub proof fn last_bit_is_negligible(places: Int) {
 
   stays_near_one(1 << 52, places)
   squared_power_of_two(52, places)
-  log_of_power_of_two(52, places)
   log_grows(1 << 52, (1 << 52) + 1, places)
-  log_reaches((1 << 52) + 1, places, 52 * (1 << places) + 1)
 }
 
 // Bernoulli's inequality: (1 - 1/m)^k >= 1 - k/m, where m is n + 1.

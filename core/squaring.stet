@@ -42,8 +42,6 @@ pub fn approximate_log(fraction: Fraction) -> Int {
   claim result <= fraction_log(fraction, 40) <= result + 1
 
   (digits, _rest) = square_repeatedly(fraction, 40)
-  proof digits_of_log(fraction, 40, digits)
-  proof digits_of_log(fraction, 40, digits + 1)
   proof loses_one_at_most(fraction, 40, digits, _rest)
   digits
 }

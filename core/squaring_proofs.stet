@@ -20,7 +20,6 @@ proof fn digits_of_log(fraction: Int, places: Int, digits: Int) {
   claim (fraction_log(fraction, places) <= digits) == (power < 2 * unit(digits, places))
 
   logs.log_reaches((1 << 52) + fraction, places, 52 * (1 << places) + digits)
-  logs.log_reaches((1 << 52) + fraction, places, 52 * (1 << places) + digits + 1)
 }
 
 proof fn loses_one_at_most(fraction: Int, places: Int, digits: Int, rest: Int) {
@@ -31,7 +30,6 @@ proof fn loses_one_at_most(fraction: Int, places: Int, digits: Int, rest: Int) {
 
   prove unit(digits + 1, places) == 2 * unit(digits, places)
 
-  scaling_keeps_order(one, rest, unit(digits, places))
   scaling_keeps_order(rest + (1 << (3 * places)), 4 * one, unit(digits, places))
 }
 

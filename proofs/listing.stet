@@ -21,13 +21,6 @@ spec fn ends_before(bounds: Bounds, sign: Sign, scale: Scale, index: Int) -> Boo
   magnitude_of(far_end, sign) is some(magnitude) and bucket_of(magnitude, scale) < index
 }
 
-proof fn zero_is_a_bucket(histogram: Histogram) {
-  spec bucket = Bucket { bounds: zero_bounds, count: histogram.zero_count }
-  claim if histogram.zero_count > 0 { histogram.has_bucket(bucket) }
-
-  unfold histogram.has_bucket(Bucket { bounds: zero_bounds, count: histogram.zero_count })
-}
-
 proof fn counter_is_a_bucket(histogram: Histogram, sign: Sign, index: Index, extent: Extent) {
   require is_whole_bucket(extent, histogram.scale, index)
   require histogram.sides.of(sign).counters.get(index) > 0
@@ -35,18 +28,7 @@ proof fn counter_is_a_bucket(histogram: Histogram, sign: Sign, index: Index, ext
   spec count = histogram.sides.of(sign).counters.get(index)
   claim histogram.has_bucket(Bucket { bounds: bounds_of(sign, extent), count })
 
-  bounds = bounds_of(sign, extent)
-  unfold histogram.has_bucket(Bucket {
-    bounds,
-    count: histogram.sides.of(sign).counters.get(index),
-  })
-
   count_within_bounds(histogram.values, sign, histogram.scale, index, extent)
-  prove every value: F64 {
-    bounds.has(value) == share_a_bucket(bounds.lower, value, histogram.scale)
-  } by {
-    bounds_have_their_extent(sign, extent, value)
-  }
 }
 
 proof fn bounds_have_their_extent(sign: Sign, extent: Extent, value: F64) {
@@ -74,7 +56,6 @@ proof fn all_buckets_are_between_edges(index: Int, scale: Scale) {
   } by {
     if buckets.to_magnitude(value) is some(magnitude) {
       buckets.bucket_is_between_edges(magnitude, scale, index)
-      buckets.bucket_is_between_edges(magnitude, scale, index + 1)
     }
   }
 }

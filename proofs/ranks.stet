@@ -50,13 +50,10 @@ proof fn counts_around_bucket(magnitudes: [Magnitude], scale: Scale, index: Int,
   claim count_under(magnitudes, bucket.largest + 1) == count_before(magnitudes, scale, index + 1)
 
   buckets.all_are_in_order_around(bucket.smallest, scale)
-  buckets.all_are_in_order_around(bucket.largest, scale)
 }
 
 proof fn is_rounded_up(quotient: Int, dividend: Int, divisor: Int) {
   require divisor >= 1, (quotient - 1) * divisor < dividend <= quotient * divisor
 
   claim quotient == dividend.ceil_div(divisor)
-
-  scaling_keeps_order(quotient, dividend.ceil_div(divisor), divisor)
 }

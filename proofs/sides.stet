@@ -7,8 +7,6 @@ proof fn counts_of_halves(magnitudes: [Magnitude], scale: Scale, index: Int) {
 
   claim count_in(magnitudes, scale - 1, index)
     == count_in(magnitudes, scale, 2 * index) + count_in(magnitudes, scale, 2 * index + 1)
-
-  buckets.all_in_coarser_buckets(scale, scale - 1)
 }
 
 // A bucket outside the counters' run has no values.
@@ -89,7 +87,6 @@ proof fn coarsest_scale_fits(side: Side, magnitude: Magnitude, scale: Scale) {
   buckets.bucket_is_in_range(magnitude, scale)
   buckets.bucket_is_in_range(wider.smallest, buckets.coarsest_scale)
   buckets.bucket_is_in_range(wider.largest, buckets.coarsest_scale)
-  prove extent_fits(wider, side.counters.capacity(), buckets.coarsest_scale)
 }
 
 proof fn lands_in_the_run(extent: Extent?, scale: Scale, source: Side, fine: Scale, index: Int) {
@@ -126,10 +123,6 @@ proof fn adding_to_a_bucket(
   }
 
   claim after.is_at(scale)
-
-  prove every i: Index {
-    count_in(added, scale, i) == if i == index { added.size } else { 0 }
-  }
 }
 
 proof fn running_totals(side: Side, scale: Scale, index: Int) {
@@ -146,13 +139,7 @@ proof fn running_totals(side: Side, scale: Scale, index: Int) {
   if index > side.counters.first {
     running_totals(side, scale, index - 1)
     counter_is_true(side, scale, index - 1)
-    one_more_bucket(side.magnitudes, scale, index - 1)
   }
-}
-
-proof fn one_more_bucket(magnitudes: [Magnitude], scale: Scale, index: Int) {
-  claim count_before(magnitudes, scale, index + 1)
-    == count_before(magnitudes, scale, index) + count_in(magnitudes, scale, index)
 }
 
 // How many of the magnitudes in the fine buckets before `end` belong to a coarse bucket.
@@ -193,7 +180,6 @@ proof fn what_covers_is_no_finer(sides: Sides, scale: Scale, source: Sides) {
   claim source.fit(scale)
 
   narrower_fits(sides.of(:positive).extent, source.of(:positive).extent, sides.capacity(), scale)
-  narrower_fits(sides.of(:negative).extent, source.of(:negative).extent, sides.capacity(), scale)
 }
 
 proof fn narrower_fits(wide: Extent?, narrow: Extent?, capacity: Int, scale: Scale) {

@@ -23,9 +23,7 @@ proof fn example_values_match(sides: Sides, zero_count: Int) {
 
   positives = floats_of(sides.of(:positive).magnitudes, :positive)
   negatives = floats_of(sides.of(:negative).magnitudes, :negative)
-  unfold example_values(sides, zero_count)
   magnitudes_of_both(positives, negatives, :positive)
-  magnitudes_of_both(positives, negatives, :negative)
   recording(positives + negatives, 0.0, zero_count)
 }
 
@@ -65,7 +63,6 @@ proof fn examples_are_in_their_bucket(ends: Extent, scale: Scale, index: Int, co
   }
 
   last = last_up_to(ends.largest, scale, index)
-  prove last >= ends.smallest
   buckets.all_are_in_order_around(last, scale)
   buckets.all_are_in_order_around(ends.largest, scale)
   if 1 << 52 <= last < ends.largest { buckets.next_float_skips_no_bucket(last, scale) }
@@ -125,7 +122,6 @@ proof fn same_extents_need_one_scale(sent: Histogram, sides: Sides, scale: Scale
 
   claim scale == sent.scale
 
-  prove sides.fit(scale) and sent.sides.fit(sent.scale)
   prove sent.sides.fit(scale) and sides.fit(sent.scale)
 }
 
@@ -140,10 +136,6 @@ proof fn same_run(a: Side, b: Side, scale: Scale, other_scale: Scale, run: Run?)
   if run is some(known) and b.has_run(run) {
     run_has_the_same_sums(a, known, known.counts.size)
     run_has_the_same_sums(b, known, known.counts.size)
-    prove every index in a.counters.first..a.counters.end {
-      a.counters.get(index) == known.counts[index - known.first_index]
-        and b.counters.get(index) == known.counts[index - known.first_index]
-    }
   }
 }
 

@@ -56,7 +56,6 @@ proof fn permuted_magnitudes(a: [F64], b: [F64], sign: Sign) {
     magnitudes_of(a, sign).count_of(magnitude) == magnitudes_of(b, sign).count_of(magnitude)
   } by {
     count_of_magnitude(a, sign, magnitude)
-    count_of_magnitude(b, sign, magnitude)
   }
 }
 
