@@ -57,18 +57,30 @@ These are the best times from bench/main.stet on a shared x86-64 machine. Counti
 | A merge, with 160 counters | 580 ns |
 
 ## What's proved
+Each histogram has a list of the values that it was given, which only proofs can see and which a build leaves out. `record` adds to that list, and `merged` joins two of them. The claims on the type `Histogram` tie the counters and the scale to it, so any code that's added later has to keep them too.
+
 These hold for every call that returns.
-- Settling a close call by squaring gives the same answer as working out the whole power with no rounding. That relies on a check, made on every such call, that 125 bits were enough. It would panic if they weren't, and the tests show that they are for the floats on both sides of every edge.
-- Halving a sign's counters gives each bucket exactly the sum of the two that it replaces. Extending their range changes no count, and adding to one bucket changes no other.
-- The number of halvings that's chosen to make room for a bucket is the least that does so.
-- `record` refuses a value only if it isn't finite or the total would overflow, and then changes nothing. Otherwise `count` goes up by `times`. It never allocates.
-- A merge is refused only if the total would overflow, and otherwise its `count` is the sum of the two.
+- **Every value lands in its exact bucket.** `bucket_index` meets the inequality above, with no rounding, for every positive, finite float and every scale. That covers both tables, the squaring and subnormal values. `bucket_bounds` encloses exactly the floats in a bucket, whatever `exp2` returns.
+- **No value is lost or counted twice.** `buckets()` lists whole buckets in order, each with the number of values in it, and those add up to `count`.
+- **The scale is the finest that fits.** The values of each sign span no more than `capacity` buckets, and at each finer scale up to `max_scale`, those of one sign would span more.
+- **Merging equals recording in one histogram, in any order.** Histograms with the same settings and the same values are equal, and equal histograms have the same snapshot. laws.stet states these rules and the one before.
+- **A percentile is within its bounds.** `value_at_rank` answers for every rank from 1 to `count`. Its bounds enclose the value at that rank, lie within one bucket, and are exact for the minimum and the maximum. `percentile` gives such bounds for the rank that the percentage's decimal digits call for.
+- **A snapshot is accepted exactly when some histogram could have sent it** and its capacity is allowed. It then reads back as an equal histogram.
+- **Only what has to be is refused.** `record` fails only if the value isn't finite or the total would overflow, and then changes nothing. A merge fails only if the total would overflow.
+- **Recording never allocates.**
+- **No index or sum goes out of range** in `record`, `merged`, `value_at_rank`, `buckets`, `snapshot`, `from_snapshot`, `bucket_index` or `bucket_bounds`. Given arguments in range and enough memory, they can only panic at the check of precision below.
+
+## Where the proofs stop
+- **The squaring's precision is checked on every close call.** If 125 bits weren't enough, the call would panic, and not give a wrong bucket. That they always are enough is only tested: test/every_edge.stet tries the floats on both sides of every edge in a doubling, at scales 1 to 20.
+- **The fine table is checked as it's built.** The build measures each of its 256 arcs at 17 points, and stops if one is too far off. The proof covers all the values between those points.
+- **A float's exact value is defined from its bits,** by `multiple_of_least` in core/buckets.stet, which follows IEEE 754. Tests compare the buckets with two big-integer versions that don't share that definition.
+- **Arguments are checked at run time.** A percentage outside 0 to 100, a capacity under 2, a scale out of range or a negative `times` panics.
+- Nothing is proved about how long a call takes, or that it ends.
 
 ## What's only tested
-- **That every value lands in its exact bucket.** The tables and the handling of exponents aren't proved. test/every_edge.stet checks the floats on both sides of every edge in a doubling, at scales 1 to 20, against square roots of big integers. Other exponents, subnormal values and the coarser scales are compared with a plain big-integer version.
-- **That a whole histogram has the right counts and the finest scale that fits,** by comparing it with a list of its values.
-- **That merging in any order equals recording in one histogram,** on generated cases, and on 10 million values from 1,000 machines.
-- **That a percentile is within its bounds,** by comparing with the sorted values.
-- **That a snapshot reads back unchanged,** and an inconsistent one is refused.
+- That a percentage's digits, which come from std, give a rank no higher than `count`, and that working out the rank doesn't overflow. So it's only tested that `percentile` always has an answer for a histogram with values.
+- That a percentile's bounds are narrowed to the extremes of its sign, and are exact at the two of those that are next to zero.
+- That a snapshot survives JSON or bytes, and which error a refusal gives.
+- Real sizes: test/large.stet merges 10 million values from 1,000 machines, and fills a million counters.
 
-Indexes, sums and the ranges of arguments are checked at run time where they aren't proved. So a percentage outside 0 to 100, a capacity under 2, a scale out of range or a negative `times` panics.
+The tests also compare whole histograms with plain lists of their values, which would show a claim that says the wrong thing.
