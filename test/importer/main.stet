@@ -1,5 +1,6 @@
-// A user's program, with claims that rest on the package's. ../importer.sh releases it.
-import loghist { Histogram }
+// A user's program, whose claims rest on those of every public call and law. ../importer.sh
+// releases it.
+import loghist { Bounds, Bucket, Histogram, Percent, Scale, Snapshot }
 
 fn of_one(value: F64) -> Histogram {
   claim if succeeds { result.count == 1 }
@@ -9,4 +10,67 @@ fn of_one(value: F64) -> Histogram {
   histogram
 }
 
-fn main() { Console.print("{of_one(1.5).count}") }
+fn collect(total: Histogram, snapshot: Snapshot) -> Histogram {
+  claim if succeeds { result.count >= total.count and result.capacity <= 160 }
+
+  total.merged(Histogram.from_snapshot(snapshot, 160))
+}
+
+fn resent(histogram: Histogram) -> Histogram {
+  claim succeeds and result == histogram
+
+  snapshot = histogram.snapshot()
+  received = Histogram.from_snapshot(snapshot, histogram.capacity)
+  proof loghist.equal_histograms_have_the_same_snapshot(histogram, received, snapshot)
+  received
+}
+
+fn highest(histogram: Histogram) -> Bounds? {
+  claim (result is not none) == (histogram.count > 0)
+  claim if result is some(bounds) { histogram.encloses_rank(bounds, histogram.count) }
+
+  histogram.value_at_rank(histogram.count)
+}
+
+fn reported(histogram: Histogram, percent: Percent) -> Bounds? {
+  claim if result is some(bounds) {
+    histogram.encloses_rank(bounds, loghist.exact_rank(percent, histogram.count))
+  }
+
+  histogram.percentile(percent)
+}
+
+fn bars(histogram: Histogram) -> List<Bucket> {
+  claim result.sum(bucket => bucket.count) == histogram.count
+
+  histogram.buckets()
+}
+
+fn bucket_around(value: F64, scale: Scale) -> Bounds? {
+  claim if value > 0.0 and value.is_finite() { result is some(bounds) and bounds.has(value) }
+
+  loghist.bucket_bounds(try loghist.bucket_index(value, scale), scale)
+}
+
+pub proof fn its_values_fit(histogram: Histogram) {
+  claim loghist.fits(histogram.values, histogram.capacity, histogram.scale)
+
+  loghist.scale_is_the_finest_that_fits(histogram, histogram.scale)
+}
+
+pub proof fn merging_in_nothing(histogram: Histogram, empty: Histogram) {
+  require empty.values.is_empty()
+  require empty.capacity == histogram.capacity, empty.max_scale == histogram.max_scale
+
+  claim if histogram.merged(empty) returns total { total == histogram }
+
+  loghist.merging_is_recording(histogram, empty, histogram)
+}
+
+fn main() {
+  total = resent(collect(of_one(1.5), of_one(40.0).snapshot()))
+  Console.print("{bars(total).size} buckets")
+  for answer in [highest(total), reported(total, 50.0), bucket_around(1.5, total.scale)] {
+    if answer is some(bounds) { Console.print("{bounds.lower} to {bounds.upper}") }
+  }
+}
