@@ -159,8 +159,6 @@ fn Side.fill(edit self, scale: Scale, run: Run, edit total: Count) fails Snapsho
     fail :inconsistent
   }
 
-  // Only among subnormal floats can a bucket be too narrow to have any.
-  may_have_gaps = run.smallest < F64.smallest_normal()
   spec ends = @extent else Extent.only(1)
   for offset, count in run.counts {
     invariant @is_at(scale) and @counters.capacity() == (old self).counters.capacity()
@@ -174,9 +172,7 @@ fn Side.fill(edit self, scale: Scale, run: Run, edit total: Count) fails Snapsho
     invariant if offset == size { @magnitudes.has(ends.largest) }
 
     index = first + offset
-    if may_have_gaps and count > 0 and buckets.extent_of(index, scale) is none {
-      fail :inconsistent
-    }
+    if count > 0 and run.has_gap_at(index, scale) { fail :inconsistent }
 
     total = total.checked_add(count) else fail :inconsistent
     spec before = self
@@ -193,4 +189,16 @@ fn Run.counts_its_extremes(self) -> Bool {
     [only] => only >= if @smallest == @largest { 1 } else { 2 }
     [first, .., last] => first > 0 and last > 0
   }
+}
+
+// Whether one of the run's buckets has no floats. Only among subnormal ones can it be that narrow.
+fn Run.has_gap_at(self, index: Int, scale: Scale) -> Bool {
+  spec has_a_float = any magnitude: Magnitude { bucket_of(magnitude, scale) == index }
+  claim if buckets.to_magnitude(@smallest) is some(smallest) {
+    result == (smallest < 1 << 52 and not has_a_float)
+  }
+
+  claim never panics except [exact_log]
+
+  @smallest < F64.smallest_normal() and buckets.extent_of(index, scale) is none
 }

@@ -217,4 +217,8 @@ fn move_to_half(edit slots: [Count], anchor: Index, index: Int) {
 
 // A negative offset from the anchor counts back from the end. Its sign is unpredictable, so this
 // uses a mask in place of a branch.
-inline fn slot_at(offset: Int, capacity: Size) -> Int { offset + (capacity & (offset >> 63)) }
+inline fn slot_at(offset: Int, capacity: Size) -> Int {
+  claim result == if offset < 0 { capacity + offset } else { offset }
+
+  offset + (capacity & (offset >> 63))
+}
