@@ -10,7 +10,7 @@ trap 'rm -rf "$scratch"' EXIT
 stet new "$scratch/user" tool empty
 cd "$scratch/user"
 stet add "$package" metrics/loghist
-sed 's|^import loghist|import metrics/loghist|' "$package/test/importer/main.stet" > src/main.stet
+sed 's|^import loghist|import metrics/loghist|' "$package/importer/main.stet" > src/main.stet
 stet prove
 stet release
 out/main

@@ -1,4 +1,4 @@
-// A user's program, whose claims rest on those of every public call and law. ../importer.sh
+// A user's program, whose claims rest on those of every public call and law. test/importer.sh
 // releases it.
 import loghist { Bounds, Bucket, Histogram, Percent, Scale, Snapshot }
 
