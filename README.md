@@ -64,21 +64,21 @@ These hold for every call that returns.
 - **No value is lost or counted twice.** `buckets()` lists whole buckets in order, each with the number of values in it, and those add up to `count`.
 - **The scale is the finest that fits.** The values of each sign span no more than `capacity` buckets, and at each finer scale up to `max_scale`, those of one sign would span more.
 - **Merging equals recording in one histogram, in any order.** Histograms with the same settings and the same values are equal, and equal histograms have the same snapshot. laws.stet states these rules and the one before.
-- **A percentile is within its bounds.** `value_at_rank` answers for every rank from 1 to `count`. Its bounds enclose the value at that rank, lie within one bucket, and are exact for the minimum and the maximum. `percentile` gives such bounds for the rank that the percentage's decimal digits call for.
+- **A percentile is within its bounds.** `value_at_rank` answers for every rank from 1 to `count`. Its bounds enclose the value at that rank, lie within one bucket, and are exact for the minimum and the maximum. If there are any values, `percentile` gives such bounds for the rank that the percentage's decimal digits call for.
 - **A snapshot is accepted exactly when some histogram could have sent it** and its capacity is allowed. It then reads back as an equal histogram.
 - **Only what has to be is refused.** `record` fails only if the value isn't finite or the total would overflow, and then changes nothing. A merge fails only if the total would overflow.
 - **Recording never allocates.**
-- **No index or sum goes out of range** in `record`, `merged`, `value_at_rank`, `buckets`, `snapshot`, `from_snapshot`, `bucket_index` or `bucket_bounds`. Given arguments in range and enough memory, they can only panic at the check of precision below.
+- **No index or sum goes out of range** in `record`, `merged`, `percentile`, `value_at_rank`, `buckets`, `snapshot`, `from_snapshot`, `bucket_index` or `bucket_bounds`. Given arguments in range and enough memory, they can only panic at the first two checks below.
 
 ## Where the proofs stop
 - **The squaring's precision is checked on every close call.** If 125 bits weren't enough, the call would panic, and not give a wrong bucket. That they always are enough is only tested: test/every_edge.stet tries the floats on both sides of every edge in a doubling, at scales 1 to 20.
+- **A percentage's rank is checked on every call.** Its digits come from std, which doesn't claim that they have its value. If they gave a rank above `count`, the call would panic. That they never do, and that 0 and 100 give the first and last ranks, is only tested.
 - **The fine table is checked as it's built.** The build measures each of its 256 arcs at 17 points, and stops if one is too far off. The proof covers all the values between those points.
 - **A float's exact value is defined from its bits,** by `multiple_of_least` in core/buckets.stet, which follows IEEE 754. Tests compare the buckets with two big-integer versions that don't share that definition.
 - **Arguments are checked at run time.** A percentage outside 0 to 100, a capacity under 2, a scale out of range or a negative `times` panics.
 - Nothing is proved about how long a call takes, or that it ends.
 
 ## What's only tested
-- That a percentage's digits, which come from std, give a rank no higher than `count`, and that working out the rank doesn't overflow. So it's only tested that `percentile` always has an answer for a histogram with values.
 - That a percentile's bounds are narrowed to the extremes of its sign, and are exact at the two of those that are next to zero.
 - That a snapshot survives JSON or bytes, and which error a refusal gives.
 - Real sizes: test/large.stet merges 10 million values from 1,000 machines, and fills a million counters.

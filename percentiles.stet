@@ -8,10 +8,13 @@ pub type Percent = F64 where 0.0 <= it <= 100.0
 // or none if the histogram is empty. For 0 and 100, both bounds are the exact minimum or maximum.
 pub fn Histogram.percentile(self, percent: Percent) -> Bounds? {
   spec rank = exact_rank(percent, @count)
-  claim (result is not none) == (rank <= @count)
+  claim (result is not none) == (@count > 0)
   claim if result is some(bounds) {
     @encloses_rank(bounds, rank) and share_a_bucket(bounds.lower, bounds.upper, @scale)
   }
+
+  claim if result is some(bounds) and (rank == 1 or rank == @count) { bounds.lower == bounds.upper }
+  claim never panics except [exact_log, wrong_digits]
 
   @value_at_rank(nearest_rank(percent, @count))
 }
@@ -93,9 +96,10 @@ fn Side.nth_smallest(self, scale: Scale, rank: Int) -> Extent {
 // percentage prints as. The float nearest to 99.9 is a little above it, and would give rank 1,000
 // of 1,000.
 fn nearest_rank(percent: Percent, count: Count) -> Int {
-  claim result == exact_rank(percent, count)
+  claim result == exact_rank(percent, count) and result <= max(count, 1)
+  claim never panics except [wrong_digits]
 
-  (digits, exponent) = percent.decimal_digits() else panic("a percentage is finite")
+  (digits, exponent) = percent.decimal_digits() else wrong_digits()
   var rank = i128(digits) * count
   for place in exponent..2 {
     invariant rank >= 0
@@ -105,8 +109,12 @@ fn nearest_rank(percent: Percent, count: Count) -> Int {
   }
 
   proof is_rounded_up(rank, digits * count, pow10(max(2 - exponent, 0)))
+  if rank > count { wrong_digits() }
   max(Int(rank), 1)
 }
+
+// std doesn't claim that a float's digits have its value.
+fn wrong_digits() -> never { panic("a percentage's digits are a number from 0 to 100") }
 
 // The percentage is digits * 10^exponent. It's at most 100, so the exponent is at most 2.
 pub spec fn exact_rank(percent: Percent, count: Int) -> Int {

@@ -33,6 +33,7 @@ fn highest(histogram: Histogram) -> Bounds? {
 }
 
 fn reported(histogram: Histogram, percent: Percent) -> Bounds? {
+  claim (result is not none) == (histogram.count > 0)
   claim if result is some(bounds) {
     histogram.encloses_rank(bounds, loghist.exact_rank(percent, histogram.count))
   }

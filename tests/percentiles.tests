@@ -89,7 +89,7 @@ test "a rank is exact for the largest count" {
   expect histogram.percentile(99.99999999999999)?.upper == 4.0
 }
 
-// The proof takes a percentage's digits from std, and doesn't show that its rank is within `count`.
+// A percentage's digits come from std, so only a check at run time keeps its rank within `count`.
 test "any percentage of a histogram that has values has bounds" (percent: Percent, count: Count) {
   var histogram = Histogram(2)
   histogram.record(1.0, times: count)
