@@ -60,13 +60,13 @@ These are the best times from bench/main.stet on a shared x86-64 machine. Counti
 Each histogram has a list of the values that it was given, which only proofs can see and which a build leaves out. `record` adds to that list, and `merged` joins two of them. The claims on the type `Histogram` tie the counters and the scale to it, so any code that's added later has to keep them too.
 
 These hold for every call that returns.
-- **Every value lands in its exact bucket.** `bucket_index` meets the inequality above, with no rounding, for every positive, finite float and every scale. That covers both tables, the squaring and subnormal values. `bucket_bounds` encloses exactly the floats in a bucket, whatever `exp2` returns.
+- **Every value lands in its exact bucket.** `bucket_index` meets the inequality above, with no rounding, for every positive, finite float and every scale. That covers both tables, the squaring and subnormal values. `bucket_bounds` encloses exactly the floats in a bucket, whatever `exp2` returns, and is none if there aren't any.
 - **No value is lost or counted twice.** `buckets()` lists whole buckets in order, each with the number of values in it, and those add up to `count`.
 - **The scale is the finest that fits.** The values of each sign span no more than `capacity` buckets, and at each finer scale up to `max_scale`, those of one sign would span more.
 - **Merging equals recording in one histogram, in any order.** Histograms with the same settings and the same values are equal, and equal histograms have the same snapshot. laws.stet states these rules and the one before.
 - **A percentile is within its bounds.** `value_at_rank` answers for every rank from 1 to `count`. Its bounds enclose the value at that rank, lie within one bucket, and are exact for the minimum and the maximum. If there are any values, `percentile` gives such bounds for the rank that the percentage's decimal digits call for.
 - **A snapshot is accepted exactly when some histogram could have sent it** and its capacity is allowed. It then reads back as an equal histogram.
-- **Only what has to be is refused.** `record` fails only if the value isn't finite or the total would overflow, and then changes nothing. A merge fails only if the total would overflow.
+- **Only what has to be is refused.** `record` fails only if the value isn't finite or the total would overflow, and then changes nothing. A merge fails only if the total would overflow. Their errors, and `from_snapshot`'s, name the right reason.
 - **Recording never allocates.**
 - **No index or sum goes out of range** in `record`, `merged`, `percentile`, `value_at_rank`, `buckets`, `snapshot`, `from_snapshot`, `bucket_index` or `bucket_bounds`. Given arguments in range and enough memory, they can only panic at the first two checks below.
 
@@ -80,7 +80,7 @@ These hold for every call that returns.
 
 ## What's only tested
 - That a percentile's bounds are narrowed to the extremes of its sign, and are exact at the two of those that are next to zero.
-- That a snapshot survives JSON or bytes, and which error a refusal gives.
+- That a snapshot survives JSON or bytes.
 - Real sizes: test/large.stet merges 10 million values from 1,000 machines, and fills a million counters.
 
 The tests also compare whole histograms with plain lists of their values, which would show a claim that says the wrong thing.

@@ -53,6 +53,7 @@ pub fn bucket_bounds(index: Int, scale: Scale) -> Bounds? {
     (result is some(bounds) and bounds.has(value)) == is_in_bucket(value, index, scale)
   }
 
+  claim if result is some(bounds) { bounds.lower <= bounds.upper }
   claim never panics except [exact_log]
 
   proof all_buckets_are_between_edges(index, scale)
@@ -117,6 +118,7 @@ pub fn Histogram.new(capacity: Capacity = 160, max_scale: Scale = 20) -> Histogr
 // Counts a value, after lowering the scale if that's needed to fit it.
 pub inline fn Histogram.record(edit self, value: F64, times: Count = 1) fails Error {
   claim fails == (not value.is_finite() or old @count + times > Int.max_value())
+  claim (fails :not_finite) == (not value.is_finite())
   claim if fails { identical(self, old self) } else { @count == old @count + times }
   claim if succeeds { identical(@values, old @values + repeated(value, times)) }
   claim @capacity == old @capacity and @max_scale == old @max_scale
@@ -148,7 +150,7 @@ pub inline fn Histogram.record(edit self, value: F64, times: Count = 1) fails Er
 // Returns the histogram that recording the values of both would have made. If their settings
 // differ, it has the smaller `capacity` and the lower `max_scale`.
 pub fn Histogram.merged(self, other: Histogram) -> Histogram fails Error {
-  claim fails == (@count + other.count > Int.max_value())
+  claim if @count + other.count > Int.max_value() { fails :count_overflow } else { succeeds }
   claim if succeeds { result.count == @count + other.count }
   claim if succeeds {
     identical(result.values, @values + other.values)

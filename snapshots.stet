@@ -91,6 +91,7 @@ pub fn Histogram.from_snapshot(snapshot: Snapshot, max_capacity: Int) -> Histogr
     if snapshot.describes(sent) and sent.capacity <= max_capacity { succeeds }
   }
 
+  claim (fails :capacity_too_large) == (snapshot.capacity > max_capacity)
   claim never panics except [exact_log]
 
   if snapshot.capacity > max_capacity { fail :capacity_too_large }
@@ -138,7 +139,7 @@ fn Side.fill(edit self, scale: Scale, run: Run, edit total: Count) fails Snapsho
     @is_at(scale) and @has_its_extremes() and total == old total + @magnitudes.size
   }
 
-  claim if succeeds { @has_run(run) }
+  claim if succeeds { @has_run(run) } else { fails :inconsistent }
   claim every sent: Side {
     if sent.could_send(run, scale) and old total + sent.magnitudes.size <= Int.max_value() {
       succeeds and @magnitudes.size == sent.magnitudes.size
