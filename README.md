@@ -64,7 +64,7 @@ These hold for every call that returns.
 - **No value is lost or counted twice.** `buckets()` lists whole buckets in order, each with the number of values in it, and those add up to `count`.
 - **The scale is the finest that fits.** The values of each sign span no more than `capacity` buckets, and at each finer scale up to `max_scale`, those of one sign would span more.
 - **Merging equals recording in one histogram, in any order.** Histograms with the same settings and the same values are equal, and equal histograms have the same snapshot. laws.stet states these rules and the one before.
-- **A percentile is within its bounds.** `value_at_rank` answers for every rank from 1 to `count`. Its bounds enclose the value at that rank, lie within one bucket, and are exact for the minimum and the maximum. If there are any values, `percentile` gives such bounds for the rank that the percentage's decimal digits call for.
+- **A percentile is within its bounds.** `value_at_rank` answers for every rank from 1 to `count`. Its bounds enclose the value at that rank, lie within one bucket, and don't reach past the smallest or largest value of its sign. They're exact for those two, and so for the minimum and the maximum. If there are any values, `percentile` gives such bounds for the rank that the percentage's decimal digits call for.
 - **A snapshot is accepted exactly when some histogram could have sent it** and its capacity is allowed. It then reads back as an equal histogram.
 - **Only what has to be is refused.** `record` fails only if the value isn't finite or the total would overflow, and then changes nothing. A merge fails only if the total would overflow. Their errors, and `from_snapshot`'s, name the right reason.
 - **Recording never allocates.**
@@ -79,7 +79,6 @@ These hold for every call that returns.
 - Nothing is proved about how long a call takes, or that it ends.
 
 ## What's only tested
-- That a percentile's bounds are narrowed to the extremes of its sign, and are exact at the two of those that are next to zero.
 - That a snapshot survives JSON or bytes.
 - Real sizes: test/large.stet merges 10 million values from 1,000 machines, and fills a million counters.
 

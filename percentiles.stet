@@ -9,11 +9,7 @@ pub type Percent = F64 where 0.0 <= it <= 100.0
 pub fn Histogram.percentile(self, percent: Percent) -> Bounds? {
   spec rank = exact_rank(percent, @count)
   claim (result is not none) == (@count > 0)
-  claim if result is some(bounds) {
-    @encloses_rank(bounds, rank) and share_a_bucket(bounds.lower, bounds.upper, @scale)
-  }
-
-  claim if result is some(bounds) and (rank == 1 or rank == @count) { bounds.lower == bounds.upper }
+  claim if result is some(bounds) { @encloses_rank(bounds, rank) and @is_narrow(bounds, rank) }
   claim never panics except [exact_log, wrong_digits]
 
   @value_at_rank(nearest_rank(percent, @count))
@@ -23,11 +19,7 @@ pub fn Histogram.percentile(self, percent: Percent) -> Bounds? {
 // Returns none for a rank outside that range.
 pub fn Histogram.value_at_rank(self, rank: Int) -> Bounds? {
   claim (result is not none) == (1 <= rank <= @count)
-  claim if result is some(bounds) { @encloses_rank(bounds, rank) }
-
-  // The bounds are no wider than a bucket, and are exact for the minimum and the maximum.
-  claim if result is some(bounds) { share_a_bucket(bounds.lower, bounds.upper, @scale) }
-  claim if result is some(bounds) and (rank == 1 or rank == @count) { bounds.lower == bounds.upper }
+  claim if result is some(bounds) { @encloses_rank(bounds, rank) and @is_narrow(bounds, rank) }
   claim never panics except [exact_log]
 
   if rank < 1 or rank > @count { return none }
@@ -47,14 +39,33 @@ pub spec fn Histogram.encloses_rank(self, bounds: Bounds, rank: Int) -> Bool {
     <= @values.count(value => value <= bounds.upper)
 }
 
+// Whether the bounds lie within one bucket and between the extremes of their sign, and are exact if
+// the rank is one of those extremes'.
+pub spec fn Histogram.is_narrow(self, bounds: Bounds, rank: Int) -> Bool {
+  negatives = @values.count(value => value < 0.0)
+  not_positive = @values.count(value => value <= 0.0)
+  (first, last) = if rank <= negatives {
+    (1, negatives)
+  } else if rank <= not_positive {
+    (negatives + 1, not_positive)
+  } else {
+    (not_positive + 1, @count)
+  }
+
+  share_a_bucket(bounds.lower, bounds.upper, @scale)
+    and @values.count(value => value <= bounds.lower) >= first
+    and @values.count(value => value < bounds.upper) < last
+    and if rank == first or rank == last { bounds.lower == bounds.upper }
+}
+
 fn Histogram.nth_from_zero(self, sign: Sign, rank: Int) -> Bounds {
   proved require 1 <= rank <= @sides.of(sign).magnitudes.size
 
   spec negatives = @sides.of(:negative).magnitudes.size
-  claim @encloses_rank(
-    result,
-    if sign is :negative { negatives - rank + 1 } else { negatives + @zero_count + rank },
-  )
+  spec before = if sign is :negative { 0 } else { negatives + @zero_count }
+  claim @encloses_rank(result, if sign is :negative { negatives - rank + 1 } else { before + rank })
+  claim @values.count(value => value <= result.lower) > before
+  claim @values.count(value => value < result.upper) < before + @sides.of(sign).magnitudes.size
   claim share_a_bucket(result.lower, result.upper, @scale)
   claim if rank == 1 or rank == @sides.of(sign).magnitudes.size { result.lower == result.upper }
   claim never panics except [exact_log]
@@ -70,6 +81,8 @@ fn Side.nth_smallest(self, scale: Scale, rank: Int) -> Extent {
   claim count_under(@magnitudes, result.smallest)
     < rank
     <= count_under(@magnitudes, result.largest + 1)
+  claim count_under(@magnitudes, result.smallest + 1) >= 1
+  claim count_under(@magnitudes, result.largest) < @magnitudes.size
   claim bucket_of(result.smallest, scale) == bucket_of(result.largest, scale)
   claim if rank == 1 or rank == @magnitudes.size { result.smallest == result.largest }
   claim never panics except [exact_log]

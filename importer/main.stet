@@ -28,6 +28,7 @@ fn resent(histogram: Histogram) -> Histogram {
 fn highest(histogram: Histogram) -> Bounds? {
   claim (result is not none) == (histogram.count > 0)
   claim if result is some(bounds) { histogram.encloses_rank(bounds, histogram.count) }
+  claim if result is some(bounds) { bounds.lower == bounds.upper }
 
   histogram.value_at_rank(histogram.count)
 }
