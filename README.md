@@ -65,7 +65,7 @@ These hold for every call that returns.
 - **The scale is the finest that fits.** The values of each sign span no more than `capacity` buckets, and at each finer scale up to `max_scale`, those of one sign would span more.
 - **Merging equals recording in one histogram, in any order.** Histograms with the same settings and the same values are equal, and equal histograms have the same snapshot. laws.stet states these rules and the one before.
 - **A percentile is within its bounds.** `value_at_rank` answers for every rank from 1 to `count`. Its bounds enclose the value at that rank, lie within one bucket, and don't reach past the smallest or largest value of its sign. They're exact for those two, and so for the minimum and the maximum. If there are any values, `percentile` gives such bounds for the rank that the percentage's decimal digits call for.
-- **A snapshot is accepted exactly when some histogram could have sent it** and its capacity is allowed. It then reads back as an equal histogram.
+- **A snapshot is accepted exactly when some histogram could have sent it** and its capacity is allowed. It then reads back as an equal histogram, even after a trip through JSON or bytes.
 - **Only what has to be is refused.** `record` fails only if the value isn't finite or the total would overflow, and then changes nothing. A merge fails only if the total would overflow. Their errors, and `from_snapshot`'s, name the right reason.
 - **Recording never allocates.**
 - **No index or sum goes out of range** in `record`, `merged`, `percentile`, `value_at_rank`, `buckets`, `snapshot`, `from_snapshot`, `bucket_index` or `bucket_bounds`. Given arguments in range and enough memory, they can only panic at the first two checks below.
@@ -79,7 +79,6 @@ These hold for every call that returns.
 - Nothing is proved about how long a call takes, or that it ends.
 
 ## What's only tested
-- That a snapshot survives JSON or bytes.
 - Real sizes: test/large.stet merges 10 million values from 1,000 machines, and fills a million counters.
 
 The tests also compare whole histograms with plain lists of their values, which would show a claim that says the wrong thing.

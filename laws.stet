@@ -66,3 +66,11 @@ pub proof fn equal_histograms_have_the_same_snapshot(
   same_run(a.sides.of(:positive), b.sides.of(:positive), a.scale, b.scale, snapshot.positive)
   same_run(a.sides.of(:negative), b.sides.of(:negative), a.scale, b.scale, snapshot.negative)
 }
+
+pub proof fn snapshots_survive_sending(histogram: Histogram) {
+  spec snapshot = histogram.snapshot()
+  claim bytes.try_decode<Snapshot>(bytes.encode(snapshot)) is some(received)
+    and received.describes(histogram)
+  claim json.try_decode<Snapshot>(json.encode(snapshot)) is some(received)
+    and received.describes(histogram)
+}

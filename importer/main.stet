@@ -1,5 +1,6 @@
 // A user's program, whose claims rest on those of every public call and law. test/importer.sh
 // releases it.
+import json
 import loghist { Bounds, Bucket, Histogram, Percent, Scale, Snapshot }
 
 fn of_one(value: F64) -> Histogram {
@@ -19,7 +20,9 @@ fn collect(total: Histogram, snapshot: Snapshot) -> Histogram {
 fn resent(histogram: Histogram) -> Histogram {
   claim succeeds and result == histogram
 
-  snapshot = histogram.snapshot()
+  proof loghist.snapshots_survive_sending(histogram)
+  message = json.encode(histogram.snapshot())
+  snapshot = json.try_decode<Snapshot>(message) else panic("it was just written")
   received = Histogram.from_snapshot(snapshot, histogram.capacity)
   proof loghist.equal_histograms_have_the_same_snapshot(histogram, received, snapshot)
   received
