@@ -68,7 +68,7 @@ These hold for every call that returns.
 - **A snapshot is accepted exactly when some histogram could have sent it** and its capacity is allowed. It then reads back as an equal histogram, even after a trip through JSON or bytes.
 - **Only what has to be is refused.** `record` fails only if the value isn't finite or the total would overflow, and then changes nothing. A merge fails only if the total would overflow. Their errors, and `from_snapshot`'s, name the right reason.
 - **Recording never allocates.**
-- **No index or sum goes out of range** in `record`, `merged`, `percentile`, `value_at_rank`, `buckets`, `snapshot`, `from_snapshot`, `bucket_index` or `bucket_bounds`. Given arguments in range and enough memory, they can only panic at the first two checks below.
+- **No index or sum goes out of range** in `record`, `merged`, `percentile`, `value_at_rank`, `buckets`, `snapshot`, `from_snapshot`, `bucket_index` or `bucket_bounds`. Given arguments in range and enough memory, they can only panic at the first two checks below. Each of those calls ends.
 
 ## Where the proofs stop
 - **The squaring's precision is checked on every close call.** If 125 bits weren't enough, the call would panic, and not give a wrong bucket. That they always are enough is only tested: test/every_edge.stet tries the floats on both sides of every edge in a doubling, at scales 1 to 20.
@@ -76,7 +76,7 @@ These hold for every call that returns.
 - **The fine table is checked as it's built.** The build measures each of its 256 arcs at 17 points, and stops if one is too far off. The proof covers all the values between those points.
 - **A float's exact value is defined from its bits,** by `multiple_of_least` in core/buckets.stet, which follows IEEE 754. Tests compare the buckets with two big-integer versions that don't share that definition.
 - **Arguments are checked at run time.** A percentage outside 0 to 100, a capacity under 2, a scale out of range or a negative `times` panics.
-- Nothing is proved about how long a call takes, or that it ends.
+- Nothing is proved about how long a call takes.
 
 ## What's only tested
 - Real sizes: test/large.stet merges 10 million values from 1,000 machines, and fills a million counters.

@@ -33,6 +33,7 @@ pub fn bucket_index(value: F64, scale: Scale) -> Int? {
   claim (result is not none) == (value > 0.0 and value.is_finite())
   claim if result is some(index) { is_in_bucket(value, index, scale) }
   claim never panics except [exact_log]
+  claim terminates
 
   magnitude = try buckets.to_magnitude(value)
   index = buckets.index_of(magnitude, scale)
@@ -55,6 +56,7 @@ pub fn bucket_bounds(index: Int, scale: Scale) -> Bounds? {
 
   claim if result is some(bounds) { bounds.lower <= bounds.upper }
   claim never panics except [exact_log]
+  claim terminates
 
   proof all_buckets_are_between_edges(index, scale)
   bounds_of(:positive, try buckets.extent_of(index, scale))
@@ -124,6 +126,7 @@ pub inline fn Histogram.record(edit self, value: F64, times: Count = 1) fails Er
   claim @capacity == old @capacity and @max_scale == old @max_scale
   claim never allocates
   claim never panics except [exact_log]
+  claim terminates
 
   bits = Int.wrap(value.bits())
   sign: Sign = if bits < 0 { :negative } else { :positive }
@@ -159,6 +162,7 @@ pub fn Histogram.merged(self, other: Histogram) -> Histogram fails Error {
   }
 
   claim never panics except [exact_log]
+  claim terminates
 
   if @count.checked_add(other.count) is none { fail :count_overflow }
 
@@ -200,6 +204,7 @@ pub fn Histogram.buckets(self) -> List<Bucket> {
   claim every i in 1..result.size { result[i - 1].bounds.upper < result[i].bounds.lower }
   claim result.sum(bucket => bucket.count) == @count
   claim never panics except [exact_log]
+  claim terminates
 
   proof counts_by_sign(@values)
   var all = @buckets_of(:negative)

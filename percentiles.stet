@@ -11,6 +11,7 @@ pub fn Histogram.percentile(self, percent: Percent) -> Bounds? {
   claim (result is not none) == (@count > 0)
   claim if result is some(bounds) { @encloses_rank(bounds, rank) and @is_narrow(bounds, rank) }
   claim never panics except [exact_log, wrong_digits]
+  claim terminates
 
   @value_at_rank(nearest_rank(percent, @count))
 }
@@ -21,6 +22,7 @@ pub fn Histogram.value_at_rank(self, rank: Int) -> Bounds? {
   claim (result is not none) == (1 <= rank <= @count)
   claim if result is some(bounds) { @encloses_rank(bounds, rank) and @is_narrow(bounds, rank) }
   claim never panics except [exact_log]
+  claim terminates
 
   if rank < 1 or rank > @count { return none }
 

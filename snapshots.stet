@@ -32,6 +32,7 @@ SnapshotError is Shown {
 pub fn Histogram.snapshot(self) -> Snapshot {
   claim result.describes(self)
   claim never panics
+  claim terminates
 
   Snapshot {
     capacity: @capacity,
@@ -93,6 +94,7 @@ pub fn Histogram.from_snapshot(snapshot: Snapshot, max_capacity: Int) -> Histogr
 
   claim (fails :capacity_too_large) == (snapshot.capacity > max_capacity)
   claim never panics except [exact_log]
+  claim terminates
 
   if snapshot.capacity > max_capacity { fail :capacity_too_large }
 
