@@ -1,10 +1,11 @@
 # Notes
 
 ## Open questions about the spec
-- **Which bucket has a value that is exactly on an edge?** The lower one, as in OpenTelemetry's and Prometheus's exponential histograms, whose numbering this package follows.
+- **Which bucket has a value that is exactly on an edge?** The lower one, as in OpenTelemetry's and Prometheus's exponential histograms. This package follows OpenTelemetry's numbering, and Prometheus's is higher by 1.
 - **Which resolutions are permitted?** Scales from -11 to 20, where a doubling has 2^scale buckets. A caller may set a lower ceiling. The negative scales put several doublings in a bucket, so that no finite value is ever refused for its range.
 - **May a measurement be zero or negative?** Yes, since clock skew gives such delays. Zero has its own counter, each sign has `capacity` counters, and the two signs share one scale.
-- **May histograms with different settings be merged?** Yes. The result has the smaller capacity and the lower ceiling, since detail that one of them has dropped can't be recovered.
+- **May histograms with different settings be merged?** Yes. The result has the smaller capacity and the lower ceiling, since detail that one of them has dropped can't be recovered. So one sender with a capacity of 2, even with no values, coarsens a collector's total for good, unless the collector checks its `capacity` and `max_scale` first. The alternative is to refuse such a merge.
+- **Should a snapshot carry its total, or a checksum?** It has neither, and relies on its transport. A changed count is accepted if some histogram could have it. So is JSON that misspells `positive`, if the scale is still right without those values, unless it's read by `json.decode_strict`. A total would catch both, but would change the format.
 - **Which definition of a percentile?** The nearest rank: the smallest recorded value that at least that percentage of the values don't exceed.
 
 ## Rules that must always hold

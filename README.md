@@ -17,14 +17,14 @@ fn main() {
   }
 }
 ```
-demo/main.stet goes further, and sends histograms to a collector as JSON.
+demo/main.stet goes further, and sends histograms to a collector as JSON. importer/main.stet builds claims of its own on the package's.
 
 ## Buckets and scales
 At a given *scale*, each doubling is divided into 2^scale buckets, and bucket i has the values for which
 
     2^(i / 2^scale) < value <= 2^((i + 1) / 2^scale)
 
-That's the numbering of OpenTelemetry's exponential histograms. Scales run from 20 down to -11, where two buckets cover every positive float.
+That's the numbering of OpenTelemetry's exponential histograms. Prometheus has the same edges, but calls this bucket i + 1. Scales run from 20 down to -11, where two buckets cover every positive float.
 
 A histogram has `capacity` counters for positive values, as many for negative ones, and one for zero. When the values of either sign outgrow their counters, it combines neighboring buckets, which lowers the scale by 1. With the default of 160 counters, delays from 1 ms to 900 ms get scale 4, where a bucket is 4.4% wide.
 
@@ -80,5 +80,6 @@ These hold for every call that returns.
 
 ## What's only tested
 - Real sizes: test/large.stet merges 10 million values from 1,000 machines, and fills a million counters.
+- That your own claims can rest on these. Your project proves them again, so test/importer.sh releases a program that relies on each call and law.
 
 The tests also compare whole histograms with plain lists of their values, which would show a claim that says the wrong thing.
