@@ -200,6 +200,8 @@ inline fn Side.add(edit self, scale: Scale, magnitude: Magnitude, times: Count) 
   proof buckets.all_are_in_order_around(magnitude, scale)
   @counters.add(buckets.index_of(magnitude, scale), times)
   @magnitudes = proof_only(@magnitudes + repeated(magnitude, times))
+
+  // The new magnitudes are all in one bucket, so no other counter has to change.
   proof adding_to_a_bucket(
     old self,
     self,

@@ -122,10 +122,10 @@ proof fn bucket_of_split(magnitude: Magnitude, exponent: Int, fraction: Fraction
   claim bucket_of(magnitude, places) == rounded_down - Int(fraction == 0)
 
   finest_bucket_of_split(magnitude, exponent, fraction)
-  unfold bucket_of(magnitude, places)
+  unfold bucket_of(magnitude, places)  // It's the finest bucket, shifted.
   logs.fewer_places((1 << 52) + fraction, places, finest_scale - places)
   logs.log_of_power_of_two(52, finest_scale)
-  cases places
+  cases places  // This spares each user's project a long search.
 }
 
 proof fn finest_bucket_of_split(magnitude: Magnitude, exponent: Int, fraction: Fraction) {

@@ -42,8 +42,6 @@ pub proof fn log_reaches(n: Int, places: Int, digits: Int) {
   require n >= 1, places >= 0, digits >= 0
 
   claim (log(n, places) >= digits) == (squared(n, places) >= 1 << digits)
-
-  pow2_is_shift(log(n, places))
 }
 
 pub proof fn log_grows(small: Int, large: Int, places: Int) {
@@ -76,7 +74,6 @@ proof fn floor_log2_of_product(a: Int, b: Int) {
 
   claim a * b >= 1 and 0 <= floor_log2(a * b) - floor_log2(a) - floor_log2(b) <= 1
 
-  products_grow(1 << floor_log2(a), a, 1 << floor_log2(b), b)
   products_grow(a, 2 * (1 << floor_log2(a)), b, 2 * (1 << floor_log2(b)))
 }
 
@@ -86,7 +83,6 @@ pub proof fn log_of_power_of_two(exponent: Int, places: Int) {
   claim log(1 << exponent, places) == exponent * (1 << places)
 
   squared_power_of_two(exponent, places)
-  log_reaches(1 << exponent, places, exponent * (1 << places))
 }
 
 proof fn squared_power_of_two(exponent: Int, times: Int) {
@@ -130,7 +126,6 @@ pub proof fn log_of_shifted(n: Int, shift: Int, places: Int) {
   squared_power_of_two(shift, places)
   log_of_product(n, 1 << shift, places)
   power_of_product(n, 1 << shift, 1 << places)
-  log_reaches(n, places, log(n, places) + 1)
   log_reaches(n * (1 << shift), places, log(n, places) + 1 + added)
   shift_of_sum(log(n, places) + 1, added)
 }

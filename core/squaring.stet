@@ -33,6 +33,8 @@ pub fn exact_log(fraction: Fraction, places: Places) -> Int {
 
   // Rounding down could only have cost a digit if it left the rest just short of 2.
   if rest >= 2 * one - max_rounding_error { panic("no float is this close to a bucket's edge") }
+
+  // The bounds on the exact power are what make these digits the logarithm's.
   proof digits_of_log(fraction, places, digits)
   digits
 }

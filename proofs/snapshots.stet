@@ -121,8 +121,6 @@ proof fn same_extents_need_one_scale(sent: Histogram, sides: Sides, scale: Scale
   require sides.of(:negative).extent == sent.sides.of(:negative).extent
 
   claim scale == sent.scale
-
-  prove sent.sides.fit(scale) and sides.fit(sent.scale)
 }
 
 proof fn same_run(a: Side, b: Side, scale: Scale, other_scale: Scale, run: Run?) {
@@ -133,10 +131,6 @@ proof fn same_run(a: Side, b: Side, scale: Scale, other_scale: Scale, run: Run?)
 
   running_totals(a, scale, a.counters.end)
   running_totals(b, other_scale, b.counters.end)
-  if run is some(known) and b.has_run(run) {
-    run_has_the_same_sums(a, known, known.counts.size)
-    run_has_the_same_sums(b, known, known.counts.size)
-  }
 }
 
 proof fn counts_add_up() {
