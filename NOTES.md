@@ -1,26 +1,28 @@
 # Notes
 
 ## Open questions about the spec
-- **Which bucket has a value that is exactly on an edge?** The lower one, as in OpenTelemetry's and Prometheus's exponential histograms. This package follows OpenTelemetry's numbering, and Prometheus's is higher by 1.
-- **Which resolutions are permitted?** Scales from -11 to 20, where a doubling has 2^scale buckets. A caller may set a lower ceiling. The negative scales put several doublings in a bucket, so that no finite value is ever refused for its range.
-- **May a measurement be zero or negative?** Yes, since clock skew gives such delays. Zero has its own counter, each sign has `capacity` counters, and the two signs share one scale.
-- **May histograms with different settings be merged?** Yes. The result has the smaller capacity and the lower ceiling, since detail that one of them has dropped can't be recovered. So one sender with a capacity of 2, even with no values, coarsens a collector's total for good, unless the collector checks its `capacity` and `max_scale` first. The alternative is to refuse such a merge.
-- **Should a snapshot carry its total, or a checksum?** It has neither, and relies on its transport. A changed count is accepted if some histogram could have it. So is JSON that misspells `positive`, if the scale is still right without those values, unless it's read by `json.decode_strict`. A total would catch both, but would change the format.
-- **Which definition of a percentile?** The nearest rank: the smallest recorded value that at least that percentage of the values don't exceed.
+- **Must an upgraded sender's bytes open in a collector that hasn't been upgraded?** They don't, even with a threshold of 0, since Stet's binary format writes every field and refuses one that it doesn't know. Only the JSON is the same as before. So a collector that reads bytes is upgraded before any of its senders.
 
 ## Rules that must always hold
-1. Every value lands in the bucket that its exact value belongs to, on every machine.
-2. My histogram has the finest permitted resolution that fits its data.
+1. Every ordinary value lands in the bucket that its exact value belongs to, on every machine. A value is *near zero* if its absolute value is at most the zero threshold, and *ordinary* otherwise.
+2. My histogram has the finest permitted resolution that fits its ordinary values.
 3. Merging gives the same counts as recording all the values in one histogram, in any order.
 4. No measurement is lost or counted twice, and one that is refused changes nothing.
 5. The true percentile is never outside the bounds that I'm given.
 6. Recording never takes more memory than the histogram started with.
+7. A near-zero value never costs resolution, and changes no counter but the zero count and the total.
+8. Histograms merge in every order or in none, whatever their thresholds, and every order gives the same result.
 
 ## Other rules
-- -0.0 counts as zero.
+- -0.0 counts as zero, as a value, as a threshold and in a snapshot. A histogram never gives it back.
 - A negative value goes by the bucket of its absolute value, so one that's on an edge is in the bucket nearer to zero.
-- Recording a finite value zero times changes nothing, not even the scale.
-- A percentage means the decimal that it prints as, so 99.9% of 1,000 values is rank 999.
-- A percentile's bounds are narrowed to the smallest and largest values recorded for its sign, and are exact at those two ranks. `buckets()` gives whole buckets.
+- Recording a finite value zero times changes nothing, not even the scale or the near-zero extremes.
+- A threshold is any finite float that isn't negative, and is never rounded to an edge. Any other panics, as a capacity under 2 does, and a snapshot that has one can't be decoded.
+- A percentile is the smallest recorded value that at least that percentage of the values don't exceed. A percentage means the decimal that it prints as, so 99.9% of 1,000 values is rank 999.
+- A rank's bounds are narrowed to the smallest and largest values of its group, and are exact at the group's first and last ranks. The groups are the near-zero values and the ordinary values of each sign.
+- `buckets()` gives whole buckets, except that one that the threshold cuts has only its floats beyond the threshold. The zero bucket runs from minus the threshold to the threshold.
+- A merge has the smaller capacity, the lower ceiling and the larger threshold. It's refused if that threshold would make an ordinary value of either histogram near zero. If the total would overflow too, the reason is the overflow.
+- The threshold and the near-zero extremes count toward equality.
 - A histogram keeps no sum or mean, since a sum of floats depends on their order.
-- A snapshot is accepted exactly when some values could have led to it and its capacity is allowed.
+- A snapshot has no total or checksum. It's accepted exactly when some values could have led to it and its capacity is allowed.
+- A snapshot from before there were thresholds opens with a threshold of 0. With that threshold, the JSON has neither `zero_threshold` nor `near_zero`, and a snapshot that has `near_zero` is inconsistent.
