@@ -1,4 +1,5 @@
 import bytes
+import codec
 import json
 import loghist { Count, Histogram, Run, Snapshot }
 import ../core/plain
@@ -16,6 +17,20 @@ test "the JSON form stays the same" {
   expect json.encode(recorded([0.0, 1.5, 7.0, 8.0], capacity: 4).snapshot())
     == `{"capacity":4,"max_scale":20,"scale":0,"zero_count":1,`
       + `"positive":{"smallest":1.5,"largest":8,"first_index":0,"counts":[1,0,2]}}`
+}
+
+test "a snapshot from before there were thresholds still opens" {
+  histogram = recorded([0.0, 3.0, 5.0], max_scale: 0)
+  old_json = `{"capacity":160,"max_scale":0,"scale":0,"zero_count":1,`
+    + `"positive":{"smallest":3,"largest":5,"first_index":1,"counts":[1,1]}}`
+  expect json.encode(histogram.snapshot()) == old_json
+  expect Histogram.from_snapshot(json.decode_strict<Snapshot>(old_json), 160) == histogram
+
+  old_hex = "86f443f744a978e69e91a538a80184e2624da75ac57ae2e200"
+    + "00000000001440e2000000000000084001420101e00018a000"
+  old_bytes = codec.from_hex(old_hex) else panic("it's hex")
+  snapshot = bytes.try_decode<Snapshot>(old_bytes) else panic("the old bytes don't decode")
+  expect Histogram.from_snapshot(snapshot, 160) == histogram
 }
 
 test "a sender can't ask for more memory than the receiver allows" {
