@@ -15,7 +15,8 @@ spec fn magnitudes_fit(magnitudes: [Magnitude], capacity: Int, scale: Scale) -> 
 }
 
 pub proof fn scale_is_the_finest_that_fits(histogram: Histogram, scale: Scale) {
-  spec does_fit = fits(histogram.values, histogram.capacity, scale)
+  spec does_fit =
+    fits(ordinary(histogram.values, histogram.zero_threshold), histogram.capacity, scale)
   claim histogram.scale <= histogram.max_scale
   claim if scale == histogram.scale { does_fit }
   claim if histogram.scale < scale <= histogram.max_scale { not does_fit }
@@ -26,7 +27,8 @@ pub proof fn scale_is_the_finest_that_fits(histogram: Histogram, scale: Scale) {
 
 // Only the values and the settings matter, and not the order of the recordings and merges.
 pub proof fn same_values_make_equal_histograms(a: Histogram, b: Histogram) {
-  require a.capacity == b.capacity, a.max_scale == b.max_scale, is_permutation(a.values, b.values)
+  require a.capacity == b.capacity, a.max_scale == b.max_scale, a.zero_threshold == b.zero_threshold
+  require is_permutation(a.values, b.values)
 
   claim a == b
 
@@ -61,8 +63,8 @@ pub proof fn equal_histograms_have_the_same_snapshot(
 
   claim snapshot.describes(b) == (a == b)
 
-  counts_by_sign(a.values)
-  counts_by_sign(b.values)
+  counts_by_sign(a.values, a.zero_threshold)
+  counts_by_sign(b.values, b.zero_threshold)
   same_run(a.sides.of(:positive), b.sides.of(:positive), a.scale, b.scale, snapshot.positive)
   same_run(a.sides.of(:negative), b.sides.of(:negative), a.scale, b.scale, snapshot.negative)
 }

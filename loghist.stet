@@ -6,7 +6,7 @@
 
 pub module
 
-part laws, percentiles, sides, snapshots, values
+part laws, near_zero, percentiles, sides, snapshots, values
 part proofs/listing, proofs/ranks, proofs/sides, proofs/snapshots, proofs/values
 
 import bytes { Bytes }
@@ -75,10 +75,12 @@ Error is Shown {
 }
 
 // Counts values at the finest scale, up to `max_scale`, at which those of each sign span no more
-// than `capacity` buckets. A negative value goes by the bucket of its absolute value.
+// than `capacity` buckets. A negative value goes by the bucket of its absolute value. Values that
+// are within `zero_threshold` of zero share one counter, `zero_count`, and don't affect the scale.
 pub type Histogram {
   pub readonly capacity: Capacity,
   pub readonly max_scale: Scale,
+  pub readonly zero_threshold: Threshold,
   pub readonly scale: Scale,
   pub readonly count: Count = 0,
   pub readonly zero_count: Count = 0,
@@ -88,10 +90,10 @@ pub type Histogram {
   pub readonly values: ProofOnly<List<F64>> = proof_only([]),
 }
   claim @count == @values.size and every value in @values { value.is_finite() }
-  claim @zero_count == @values.count(value => value == 0.0)
+  claim @zero_count == @values.count(value => is_near_zero(value, @zero_threshold))
 
   // Each counter has exactly the values that belong to its bucket.
-  claim @sides.are_at(@scale, @capacity) and @sides.hold(@values)
+  claim @sides.are_at(@scale, @capacity) and @sides.hold(ordinary(@values, @zero_threshold))
 
   // No finer scale that's permitted would fit.
   claim @scale <= @max_scale and every finer: Scale {
@@ -103,6 +105,7 @@ pub Histogram is Equal {
   fn equals(self, other: Histogram) -> Bool {
     @capacity == other.capacity
       and @max_scale == other.max_scale
+      and @zero_threshold == other.zero_threshold
       and @scale == other.scale
       and @count == other.count
       and @zero_count == other.zero_count
@@ -111,10 +114,21 @@ pub Histogram is Equal {
 }
 
 // Returns an empty histogram. It allocates 16 * capacity bytes, and never needs more.
-pub fn Histogram.new(capacity: Capacity = 160, max_scale: Scale = 20) -> Histogram {
+pub fn Histogram.new(
+  capacity: Capacity = 160,
+  max_scale: Scale = 20,
+  zero_threshold: Threshold = 0.0,
+) -> Histogram {
   claim result.values.is_empty() and result.capacity == capacity and result.max_scale == max_scale
+  claim result.zero_threshold == zero_threshold
 
-  Histogram { capacity, max_scale, scale: max_scale, sides: Sides(capacity) }
+  Histogram {
+    capacity,
+    max_scale,
+    zero_threshold: without_negative_zero(zero_threshold),
+    scale: max_scale,
+    sides: Sides(capacity),
+  }
 }
 
 // Counts a value, after lowering the scale if that's needed to fit it.
@@ -124,6 +138,13 @@ pub inline fn Histogram.record(edit self, value: F64, times: Count = 1) fails Er
   claim if fails { identical(self, old self) } else { @count == old @count + times }
   claim if succeeds { identical(@values, old @values + repeated(value, times)) }
   claim @capacity == old @capacity and @max_scale == old @max_scale
+  claim identical(@zero_threshold, old @zero_threshold)
+
+  // A near-zero value costs no resolution, and changes no bucket's counter.
+  claim if is_near_zero(value, @zero_threshold) {
+    @scale == old @scale and identical(@sides, old @sides)
+  }
+
   claim never allocates
   claim never panics except [exact_log]
   claim terminates
@@ -135,10 +156,10 @@ pub inline fn Histogram.record(edit self, value: F64, times: Count = 1) fails Er
   if times == 0 { return }
 
   @count = @count.checked_add(times) else fail :count_overflow
-  proof counts_by_sign(@values)
-  proof recording(@values, value, times)
+  proof counts_by_sign(@values, @zero_threshold)
+  proof recording(@values, value, times, @zero_threshold)
   @values = proof_only(@values + repeated(value, times))
-  if magnitude == 0 {
+  if value.abs() <= @zero_threshold {
     @zero_count += times
     return
   }
@@ -180,8 +201,8 @@ fn Histogram.add_all(edit self, source: Histogram) {
   claim identical(@values, old @values + source.values)
   claim @capacity == old @capacity and @max_scale == old @max_scale
 
-  proof counts_by_sign(@values)
-  proof counts_by_sign(source.values)
+  proof counts_by_sign(@values, @zero_threshold)
+  proof counts_by_sign(source.values, source.zero_threshold)
 
   // Either side may be what lowered the source's scale, so both are widened before either is added.
   @scale = @sides.widen_to_both_ends(@scale, :positive, source.sides.of(:positive).extent)
@@ -198,7 +219,8 @@ fn Histogram.add_all(edit self, source: Histogram) {
 
 pub data Bucket { bounds: Bounds, count: Count }
 
-// Returns the buckets that have values, from the lowest to the highest. Zero has its own.
+// Returns the buckets that have values, from the lowest to the highest. The near-zero values have
+// their own, and no other bucket reaches into it.
 pub fn Histogram.buckets(self) -> List<Bucket> {
   claim every bucket in result { @has_bucket(bucket) }
   claim every i in 1..result.size { result[i - 1].bounds.upper < result[i].bounds.lower }
@@ -206,10 +228,13 @@ pub fn Histogram.buckets(self) -> List<Bucket> {
   claim never panics except [exact_log]
   claim terminates
 
-  proof counts_by_sign(@values)
+  proof counts_by_sign(@values, @zero_threshold)
   var all = @buckets_of(:negative)
   all.reverse()
-  if @zero_count > 0 { all.push(Bucket { bounds: zero_bounds, count: @zero_count }) }
+  if @zero_count > 0 {
+    all.push(Bucket { bounds: zero_bucket(@zero_threshold), count: @zero_count })
+  }
+
   all + @buckets_of(:positive)
 }
 
@@ -220,14 +245,15 @@ pub spec fn Histogram.has_bucket(self, bucket: Bucket) -> Bool {
   bucket.count > 0
     and bucket.count == @values.count(value => bucket.bounds.has(value))
     and every value: F64 {
-      bucket.bounds.has(value) == share_a_bucket(bucket.bounds.lower, value, @scale)
+      bucket.bounds.has(value)
+        == share_a_counter(bucket.bounds.lower, value, @scale, @zero_threshold)
     }
 }
 
 // Lists one sign's buckets, going away from zero.
 fn Histogram.buckets_of(self, sign: Sign) -> List<Bucket> {
   claim every bucket in result { @has_bucket(bucket) }
-  claim go_away_from_zero(result, sign)
+  claim go_away_from_zero(result, sign, @zero_threshold)
   claim result.sum(bucket => bucket.count) == @sides.of(sign).magnitudes.size
   claim never panics except [exact_log]
 
@@ -243,7 +269,7 @@ fn Histogram.buckets_of(self, sign: Sign) -> List<Bucket> {
       extent = filled_extent(index, @scale)
       proof counter_is_a_bucket(self, sign, index, extent)
       proof buckets.all_are_in_order_around(extent.smallest, @scale)
-      filled.push(Bucket { bounds: bounds_of(sign, extent), count })
+      filled.push(Bucket { bounds: bounds_of(sign, ordinary_part(extent, @zero_threshold)), count })
     }
   }
 
@@ -264,8 +290,6 @@ spec fn is_whole_bucket(extent: Extent, scale: Scale, index: Int) -> Bool {
     covers(extent, magnitude) == (bucket_of(magnitude, scale) == index)
   }
 }
-
-const zero_bounds = Bounds { lower: 0.0, upper: 0.0 }
 
 fn bounds_of(sign: Sign, extent: Extent) -> Bounds {
   smallest = buckets.to_float(extent.smallest)

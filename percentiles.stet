@@ -26,10 +26,10 @@ pub fn Histogram.value_at_rank(self, rank: Int) -> Bounds? {
 
   if rank < 1 or rank > @count { return none }
 
-  proof counts_by_sign(@values)
+  proof counts_by_sign(@values, @zero_threshold)
   negatives = @sides.of(:negative).counters.total()
   if rank <= negatives { return @nth_from_zero(:negative, negatives - rank + 1) }
-  if rank - negatives <= @zero_count { return zero_bounds }
+  if rank - negatives <= @zero_count { return zero_bucket(@zero_threshold) }
   @nth_from_zero(:positive, rank - negatives - @zero_count)
 }
 

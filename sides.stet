@@ -5,7 +5,8 @@ part of loghist
 
 type Sign = positive | negative
 
-// The values of one sign. The counters run from the smallest one's bucket to the largest one's.
+// The ordinary values of one sign. The counters run from the smallest one's bucket to the largest
+// one's.
 type Side {
   counters: Counters,
   extent: Extent? = none,

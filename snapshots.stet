@@ -117,6 +117,7 @@ pub fn Histogram.from_snapshot(snapshot: Snapshot, max_capacity: Int) -> Histogr
   Histogram {
     capacity: snapshot.capacity,
     max_scale: snapshot.max_scale,
+    zero_threshold: 0.0,
     scale,
     count,
     zero_count: snapshot.zero_count,

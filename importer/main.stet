@@ -58,7 +58,8 @@ fn bucket_around(value: F64, scale: Scale) -> Bounds? {
 }
 
 pub proof fn its_values_fit(histogram: Histogram) {
-  claim loghist.fits(histogram.values, histogram.capacity, histogram.scale)
+  spec ordinary = loghist.ordinary(histogram.values, histogram.zero_threshold)
+  claim loghist.fits(ordinary, histogram.capacity, histogram.scale)
 
   loghist.scale_is_the_finest_that_fits(histogram, histogram.scale)
 }

@@ -2,14 +2,14 @@
 
 part of loghist
 
-spec fn go_away_from_zero(list: [Bucket], sign: Sign) -> Bool {
+spec fn go_away_from_zero(list: [Bucket], sign: Sign, threshold: Threshold) -> Bool {
   match sign {
     :positive => {
-      (every bucket in list { bucket.bounds.lower > 0.0 })
+      (every bucket in list { bucket.bounds.lower > threshold })
         and every i in 1..list.size { list[i - 1].bounds.upper < list[i].bounds.lower }
     }
     :negative => {
-      (every bucket in list { bucket.bounds.upper < 0.0 })
+      (every bucket in list { bucket.bounds.upper < -threshold })
         and every i in 1..list.size { list[i - 1].bounds.lower > list[i].bounds.upper }
     }
   }

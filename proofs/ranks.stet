@@ -6,16 +6,17 @@ spec fn count_under(magnitudes: [Magnitude], limit: Int) -> Int {
   magnitudes.count(magnitude => magnitude < limit)
 }
 
-proof fn counts_by_sign(values: [F64]) {
+proof fn counts_by_sign(values: [F64], threshold: Threshold) {
   require every value in values { value.is_finite() }
 
-  spec negatives = magnitudes_of(values, :negative).size
-  spec zeros = values.count(value => value == 0.0)
-  claim values.count(value => value < 0.0) == negatives
-  claim values.count(value => value <= 0.0) == negatives + zeros
-  claim values.size == negatives + zeros + magnitudes_of(values, :positive).size
+  spec negatives = magnitudes_of(ordinary(values, threshold), :negative).size
+  spec zeros = values.count(value => is_near_zero(value, threshold))
+  claim values.count(value => value < -threshold) == negatives
+  claim values.count(value => value <= threshold) == negatives + zeros
+  claim values.size
+    == negatives + zeros + magnitudes_of(ordinary(values, threshold), :positive).size
 
-  if values.size > 0 { counts_by_sign(values[..values.size - 1]) }
+  if values.size > 0 { counts_by_sign(values[..values.size - 1], threshold) }
 }
 
 proof fn counts_around(values: [F64], sign: Sign, magnitude: Magnitude) {

@@ -24,7 +24,7 @@ proof fn example_values_match(sides: Sides, zero_count: Int) {
   positives = floats_of(sides.of(:positive).magnitudes, :positive)
   negatives = floats_of(sides.of(:negative).magnitudes, :negative)
   magnitudes_of_both(positives, negatives, :positive)
-  recording(positives + negatives, 0.0, zero_count)
+  recording(positives + negatives, 0.0, zero_count, 0.0)
 }
 
 // Magnitudes for one bucket of a run. They include each of the run's extremes that's in it, if the
@@ -139,6 +139,6 @@ proof fn counts_add_up() {
     spec positives = histogram.sides.of(:positive).magnitudes.size
     histogram.count == negatives + histogram.zero_count + positives
   } by {
-    counts_by_sign(histogram.values)
+    counts_by_sign(histogram.values, histogram.zero_threshold)
   }
 }

@@ -16,11 +16,12 @@ proof fn magnitudes_of_repeated(value: F64, times: Int, sign: Sign) {
   if times > 0 { magnitudes_of_repeated(value, times - 1, sign) }
 }
 
-proof fn recording(values: [F64], value: F64, times: Int) {
+proof fn recording(values: [F64], value: F64, times: Int, threshold: Threshold) {
   require times >= 0
 
   spec added = repeated(value, times)
-  claim added.count(each => each == 0.0) == if value == 0.0 { times } else { 0 }
+  claim added.count(each => is_near_zero(each, threshold))
+    == if is_near_zero(value, threshold) { times } else { 0 }
   claim every sign: Sign {
     magnitudes_of(values + added, sign)
       == magnitudes_of(values, sign)

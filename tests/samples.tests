@@ -1,6 +1,6 @@
 // Generated measurements for the tests. Floats that are drawn one by one would nearly always span
 // so much that only the coarsest scales were tried, so these are drawn in clusters of every width.
-import loghist { Histogram, Scale }
+import loghist { Histogram, Scale, Threshold }
 import random
 
 pub type SmallCapacity = Int where 2 <= it <= 40
@@ -32,8 +32,26 @@ pub fn values(seed: u64) -> List<F64> {
   })
 }
 
-pub fn recorded(measurements: [F64], capacity: Int = 160, max_scale: Scale = 20) -> Histogram {
-  var histogram = Histogram(capacity, max_scale)
+// Returns a threshold that's usually on one of the values or next to it, so that it cuts a bucket.
+pub fn threshold_among(measurements: [F64], pick: u64) -> Threshold {
+  var rng = random.new(pick)
+  size = (rng.choice(measurements) else 1.0).abs()
+  match rng.below(8) {
+    0 => 0.0
+    1 => F64.max_value()
+    2 | 3 => size.nextafter(0.0)
+    4 => size.nextafter(F64.max_value())
+    else => size
+  }
+}
+
+pub fn recorded(
+  measurements: [F64],
+  capacity: Int = 160,
+  max_scale: Scale = 20,
+  zero_threshold: Threshold = 0.0,
+) -> Histogram {
+  var histogram = Histogram(capacity, max_scale, zero_threshold)
   for value in measurements { histogram.record(value) }
   histogram
 }

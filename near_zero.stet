@@ -1,0 +1,40 @@
+// The values that are too small to matter, which are counted together in the zero bucket.
+
+part of loghist
+
+// A value is near zero if its absolute value is at most this, and ordinary otherwise.
+pub type Threshold = F64 where 0.0 <= it <= F64.max_value()
+
+pub spec fn is_near_zero(value: F64, threshold: Threshold) -> Bool {
+  -threshold <= value <= threshold
+}
+
+pub spec fn ordinary(values: [F64], threshold: Threshold) -> [F64] {
+  values.filter(value => not is_near_zero(value, threshold))
+}
+
+// Whether two values are both near zero, or are both ordinary and in the same bucket.
+pub spec fn share_a_counter(a: F64, b: F64, scale: Scale, threshold: Threshold) -> Bool {
+  if is_near_zero(a, threshold) { return is_near_zero(b, threshold) }
+
+  not is_near_zero(b, threshold) and share_a_bucket(a, b, scale)
+}
+
+// A histogram keeps only one of the two zeros, so that no answer depends on which came first.
+fn without_negative_zero(value: F64) -> F64 {
+  if value == 0.0 { 0.0 } else { value }
+}
+
+fn zero_bucket(threshold: Threshold) -> Bounds {
+  Bounds { lower: without_negative_zero(-threshold), upper: threshold }
+}
+
+// Returns the first magnitude beyond the threshold. It's past the last float if there's none.
+fn first_ordinary(threshold: Threshold) -> Int { (buckets.to_magnitude(threshold) else 0) + 1 }
+
+// Returns the part of a bucket that's beyond the threshold.
+fn ordinary_part(bucket: Extent, threshold: Threshold) -> Extent {
+  proved require bucket.largest >= first_ordinary(threshold)
+
+  Extent { ..bucket, smallest: max(bucket.smallest, first_ordinary(threshold)) }
+}
