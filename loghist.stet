@@ -26,6 +26,8 @@ pub type Count = counters.Count
 // All the floats from `lower` to `upper`, including both.
 pub data Bounds { lower: F64, upper: F64 }
 
+fn Bounds.only(value: F64) -> Bounds { Bounds { lower: value, upper: value } }
+
 pub spec fn Bounds.has(self, value: F64) -> Bool { @lower <= value <= @upper }
 
 // Returns the bucket that a value belongs to, or none unless it's positive and finite.
@@ -84,6 +86,7 @@ pub type Histogram {
   pub readonly scale: Scale,
   pub readonly count: Count = 0,
   pub readonly zero_count: Count = 0,
+  near_zero: Bounds? = none,  // The lowest and the highest of the near-zero values.
   sides: Sides,
 
   // All the values that have been recorded. Only claims can read this, and no build stores it.
@@ -91,6 +94,7 @@ pub type Histogram {
 }
   claim @count == @values.size and every value in @values { value.is_finite() }
   claim @zero_count == @values.count(value => is_near_zero(value, @zero_threshold))
+  claim are_near_zero_extremes(@near_zero, @values, @zero_threshold)
 
   // Each counter has exactly the values that belong to its bucket.
   claim @sides.are_at(@scale, @capacity) and @sides.hold(ordinary(@values, @zero_threshold))
@@ -109,6 +113,7 @@ pub Histogram is Equal {
       and @scale == other.scale
       and @count == other.count
       and @zero_count == other.zero_count
+      and @near_zero == other.near_zero
       and @sides == other.sides
   }
 }
@@ -161,6 +166,7 @@ pub inline fn Histogram.record(edit self, value: F64, times: Count = 1) fails Er
   @values = proof_only(@values + repeated(value, times))
   if value.abs() <= @zero_threshold {
     @zero_count += times
+    @near_zero = spanning(@near_zero, Bounds.only(without_negative_zero(value)))
     return
   }
 
@@ -212,6 +218,7 @@ fn Histogram.add_all(edit self, source: Histogram) {
   @sides.of(:negative).add_all(@scale, source.sides.of(:negative), source.scale)
   @count += source.count
   @zero_count += source.zero_count
+  if source.near_zero is some(ends) { @near_zero = spanning(@near_zero, ends) }
   proof magnitudes_of_both(@values, source.values, :positive)
   proof magnitudes_of_both(@values, source.values, :negative)
   @values = proof_only(@values + source.values)

@@ -20,6 +20,24 @@ pub spec fn share_a_counter(a: F64, b: F64, scale: Scale, threshold: Threshold) 
   not is_near_zero(b, threshold) and share_a_bucket(a, b, scale)
 }
 
+// Whether these are the lowest and the highest of the near-zero values, or none if there aren't
+// any.
+spec fn are_near_zero_extremes(extremes: Bounds?, values: [F64], threshold: Threshold) -> Bool {
+  some(ends) = extremes else return every value in values { not is_near_zero(value, threshold) }
+  -threshold <= ends.lower <= ends.upper <= threshold
+    and values.has(ends.lower)
+    and values.has(ends.upper)
+    and every value in values {
+      if is_near_zero(value, threshold) { ends.has(value) }
+    }
+}
+
+// Returns the least bounds that include both of these.
+fn spanning(first: Bounds?, second: Bounds) -> Bounds {
+  known = first else return second
+  Bounds { lower: min(known.lower, second.lower), upper: max(known.upper, second.upper) }
+}
+
 // A histogram keeps only one of the two zeros, so that no answer depends on which came first.
 fn without_negative_zero(value: F64) -> F64 {
   if value == 0.0 { 0.0 } else { value }

@@ -29,7 +29,7 @@ pub fn Histogram.value_at_rank(self, rank: Int) -> Bounds? {
   proof counts_by_sign(@values, @zero_threshold)
   negatives = @sides.of(:negative).counters.total()
   if rank <= negatives { return @nth_from_zero(:negative, negatives - rank + 1) }
-  if rank - negatives <= @zero_count { return zero_bucket(@zero_threshold) }
+  if rank - negatives <= @zero_count { return @nth_near_zero(rank - negatives) }
   @nth_from_zero(:positive, rank - negatives - @zero_count)
 }
 
@@ -41,11 +41,12 @@ pub spec fn Histogram.encloses_rank(self, bounds: Bounds, rank: Int) -> Bool {
     <= @values.count(value => value <= bounds.upper)
 }
 
-// Whether the bounds lie within one bucket and between the extremes of their sign, and are exact if
-// the rank is one of those extremes'.
+// Whether the bounds lie within one bucket and between the extremes of their group, and are exact
+// if the rank is one of those extremes'. The groups are the near-zero values, and the ordinary ones
+// of each sign.
 pub spec fn Histogram.is_narrow(self, bounds: Bounds, rank: Int) -> Bool {
-  negatives = @values.count(value => value < 0.0)
-  not_positive = @values.count(value => value <= 0.0)
+  negatives = @values.count(value => value < -@zero_threshold)
+  not_positive = @values.count(value => value <= @zero_threshold)
   (first, last) = if rank <= negatives {
     (1, negatives)
   } else if rank <= not_positive {
@@ -54,10 +55,23 @@ pub spec fn Histogram.is_narrow(self, bounds: Bounds, rank: Int) -> Bool {
     (not_positive + 1, @count)
   }
 
-  share_a_bucket(bounds.lower, bounds.upper, @scale)
+  share_a_counter(bounds.lower, bounds.upper, @scale, @zero_threshold)
     and @values.count(value => value <= bounds.lower) >= first
     and @values.count(value => value < bounds.upper) < last
     and if rank == first or rank == last { bounds.lower == bounds.upper }
+}
+
+fn Histogram.nth_near_zero(self, rank: Int) -> Bounds {
+  proved require 1 <= rank <= @zero_count
+
+  spec overall = @sides.of(:negative).magnitudes.size + rank
+  claim @encloses_rank(result, overall) and @is_narrow(result, overall)
+  claim never panics
+
+  seen = @near_zero else panic("a zero bucket that has a count has extremes")
+  if rank == 1 { return Bounds.only(seen.lower) }
+  if rank == @zero_count { return Bounds.only(seen.upper) }
+  seen
 }
 
 fn Histogram.nth_from_zero(self, sign: Sign, rank: Int) -> Bounds {
@@ -68,7 +82,7 @@ fn Histogram.nth_from_zero(self, sign: Sign, rank: Int) -> Bounds {
   claim @encloses_rank(result, if sign is :negative { negatives - rank + 1 } else { before + rank })
   claim @values.count(value => value <= result.lower) > before
   claim @values.count(value => value < result.upper) < before + @sides.of(sign).magnitudes.size
-  claim share_a_bucket(result.lower, result.upper, @scale)
+  claim share_a_counter(result.lower, result.upper, @scale, @zero_threshold)
   claim if rank == 1 or rank == @sides.of(sign).magnitudes.size { result.lower == result.upper }
   claim never panics except [exact_log]
 

@@ -121,6 +121,7 @@ pub fn Histogram.from_snapshot(snapshot: Snapshot, max_capacity: Int) -> Histogr
     scale,
     count,
     zero_count: snapshot.zero_count,
+    near_zero: if snapshot.zero_count > 0 { Bounds.only(0.0) } else { none },
     sides,
     values: proof_only(example_values(sides, snapshot.zero_count)),
   }
