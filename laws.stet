@@ -46,6 +46,7 @@ pub proof fn same_values_make_equal_histograms(a: Histogram, b: Histogram) {
 pub proof fn merging_is_recording(a: Histogram, b: Histogram, single: Histogram) {
   require single.capacity == min(a.capacity, b.capacity)
   require single.max_scale == min(a.max_scale, b.max_scale)
+  require single.zero_threshold == max(a.zero_threshold, b.zero_threshold)
   require is_permutation(single.values, a.values + b.values)
 
   claim if a.merged(b) returns total { total == single }

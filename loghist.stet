@@ -65,13 +65,14 @@ pub fn bucket_bounds(index: Int, scale: Scale) -> Bounds? {
 }
 
 // Why values were refused. A call that fails changes nothing.
-pub type Error = not_finite | count_overflow
+pub type Error = not_finite | count_overflow | threshold_conflict
 
 Error is Shown {
   fn text(self) -> LogLine {
     match self {
       :not_finite => "a histogram can't record NaN or an infinity"
       :count_overflow => "a histogram can't hold more than 2^63 - 1 values"
+      :threshold_conflict => "one histogram has an ordinary value within the other's zero threshold"
     }
   }
 }
@@ -178,14 +179,25 @@ pub inline fn Histogram.record(edit self, value: F64, times: Count = 1) fails Er
 }
 
 // Returns the histogram that recording the values of both would have made. If their settings
-// differ, it has the smaller `capacity` and the lower `max_scale`.
+// differ, it has the smaller `capacity`, the lower `max_scale` and the larger `zero_threshold`. It
+// fails if that threshold would make an ordinary value near zero, since a bucket's count doesn't
+// say which of its values are within the threshold.
 pub fn Histogram.merged(self, other: Histogram) -> Histogram fails Error {
-  claim if @count + other.count > Int.max_value() { fails :count_overflow } else { succeeds }
+  spec larger = max(@zero_threshold, other.zero_threshold)
+  claim if @count + other.count > Int.max_value() {
+    fails :count_overflow
+  } else if @conflicts_with(larger) or other.conflicts_with(larger) {
+    fails :threshold_conflict
+  } else {
+    succeeds
+  }
+
   claim if succeeds { result.count == @count + other.count }
   claim if succeeds {
     identical(result.values, @values + other.values)
       and result.capacity == min(@capacity, other.capacity)
       and result.max_scale == min(@max_scale, other.max_scale)
+      and result.zero_threshold == larger
   }
 
   claim never panics except [exact_log]
@@ -193,19 +205,32 @@ pub fn Histogram.merged(self, other: Histogram) -> Histogram fails Error {
 
   if @count.checked_add(other.count) is none { fail :count_overflow }
 
-  var total = Histogram(min(@capacity, other.capacity), min(@max_scale, other.max_scale))
+  threshold = max(@zero_threshold, other.zero_threshold)
+  if @sides.reach_into(threshold) or other.sides.reach_into(threshold) { fail :threshold_conflict }
+
+  var total = Histogram(min(@capacity, other.capacity), min(@max_scale, other.max_scale), threshold)
   total.add_all(self)
   total.add_all(other)
   total
+}
+
+// Whether this threshold would make one of the ordinary values near zero.
+pub spec fn Histogram.conflicts_with(self, threshold: Threshold) -> Bool {
+  any value in @values {
+    not is_near_zero(value, @zero_threshold) and is_near_zero(value, threshold)
+  }
 }
 
 fn Histogram.add_all(edit self, source: Histogram) {
   require @capacity <= source.capacity, @max_scale <= source.max_scale
 
   proved require @count + source.count <= Int.max_value()
+  proved require @zero_threshold >= source.zero_threshold
+  proved require not source.conflicts_with(@zero_threshold)
   claim never panics except [exact_log]
   claim identical(@values, old @values + source.values)
   claim @capacity == old @capacity and @max_scale == old @max_scale
+  claim identical(@zero_threshold, old @zero_threshold)
 
   proof counts_by_sign(@values, @zero_threshold)
   proof counts_by_sign(source.values, source.zero_threshold)

@@ -107,6 +107,15 @@ spec fn Sides.fit(self, scale: Scale) -> Bool {
     and extent_fits(@of(:negative).extent, @capacity(), scale)
 }
 
+// Whether either side has a magnitude that this threshold would make near zero.
+fn Sides.reach_into(self, threshold: Threshold) -> Bool {
+  @of(:positive).reaches_into(threshold) or @of(:negative).reaches_into(threshold)
+}
+
+fn Side.reaches_into(self, threshold: Threshold) -> Bool {
+  @extent is some(ends) and ends.smallest < first_ordinary(threshold)
+}
+
 // Whether the scale was lowered only past those that don't fit, and none that didn't fit now does.
 spec fn Sides.needed_to_coarsen(self, before: Sides, from: Scale, to: Scale) -> Bool {
   to <= from and every finer: Scale {

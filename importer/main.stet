@@ -67,6 +67,7 @@ pub proof fn its_values_fit(histogram: Histogram) {
 pub proof fn merging_in_nothing(histogram: Histogram, empty: Histogram) {
   require empty.values.is_empty()
   require empty.capacity == histogram.capacity, empty.max_scale == histogram.max_scale
+  require empty.zero_threshold <= histogram.zero_threshold
 
   claim if histogram.merged(empty) returns total { total == histogram }
 

@@ -1,6 +1,6 @@
-import loghist { Histogram, Scale }
+import loghist { Bounds, Error, Histogram, Scale }
 import random
-import ./samples { SmallCapacity, recorded }
+import ./samples { SmallCapacity, recorded, threshold_among }
 
 test "any order of merges matches one histogram" (seed: u64, capacity: SmallCapacity, order: u64) {
   var values = samples.values(seed), rng = random.new(order)
@@ -71,9 +71,85 @@ test "histograms are equal exactly when their snapshots are" (seed: u64, capacit
   }
 }
 
-test "a merge is refused only if the count would overflow" {
+test "a merge with one threshold is refused only if the count would overflow" {
   var large = Histogram()
   large.record(1.0, times: Int.max_value() - 1)
   expect large.merged(recorded([1.0])).count == Int.max_value()
   expect large.merged(recorded([0.0, 2.0])) fails :count_overflow
+}
+
+test "a merge takes the larger threshold" {
+  a = recorded([0.0, 10.0, 20.0])
+  b = recorded([0.5, 40.0], zero_threshold: 1.0)
+  total = each(a.merged(b), b.merged(a))
+  expect total == recorded([0.0, 10.0, 20.0, 0.5, 40.0], zero_threshold: 1.0)
+  expect total.scale == 6 and total.zero_count == 2
+  expect total.value_at_rank(1) == Bounds { lower: 0.0, upper: 0.0 }
+  expect total.value_at_rank(2) == Bounds { lower: 0.5, upper: 0.5 }
+}
+
+test "a merge is refused if it would make an ordinary value near zero" {
+  sign = each(1.0, -1.0)
+  empty = Histogram(zero_threshold: 1.0)
+  within = recorded([-sign, 10.0], zero_threshold: 0.5)
+  expect within.merged(empty) fails :threshold_conflict
+  expect empty.merged(within) fails :threshold_conflict
+
+  beyond = recorded([-sign * 1.0000000000000002, 10.0], zero_threshold: 0.5)
+  total = each(beyond.merged(empty), empty.merged(beyond))
+  expect total.zero_threshold == 1.0 and total.zero_count == 0
+}
+
+expect "{Error.threshold_conflict}".contains("zero threshold")
+
+test "an overflow is the reason even if the thresholds conflict too" {
+  var full = Histogram(zero_threshold: 1.0)
+  full.record(0.5, times: Int.max_value())
+  expect full.merged(recorded([0.5])) fails :count_overflow
+  expect recorded([0.5]).merged(full) fails :count_overflow
+}
+
+// Merges the histograms two at a time, in a random order. Returns none if a merge is refused.
+fn merged_somehow(take machines: List<Histogram>, edit rng: random.Rng) -> Histogram? {
+  while machines.size > 1 {
+    left = machines.swap_remove(rng.below(machines.size))
+    right = machines.swap_remove(rng.below(machines.size))
+    machines.push(left.merged(right) catch :threshold_conflict { return none })
+  }
+
+  machines.pop()
+}
+
+test "histograms merge in every order or in none" (seed: u64, settings: [Settings; 4], order: u64) {
+  values = samples.values(seed)
+  var rng = random.new(order)
+  var machines = settings.map(chosen => {
+    Histogram(chosen.capacity, chosen.max_scale, threshold_among(values, u64(rng.below(1 << 32))))
+  })
+
+  threshold = machines.map(machine => machine.zero_threshold).max_by(size => size)
+    else panic("there are four")
+  capacity = settings.map(chosen => chosen.capacity).min() else panic("there are four")
+  max_scale = settings.map(chosen => chosen.max_scale).min() else panic("there are four")
+
+  // Half the time, a value that would conflict goes elsewhere, or few of these would merge.
+  avoids_conflicts = rng.below(2) == 0
+  var has_conflict = false
+  for value in values {
+    var at = rng.below(4)
+    while avoids_conflicts and machines[at].zero_threshold < value.abs() <= threshold {
+      at = (at + 1) % 4
+    }
+
+    if machines[at].zero_threshold < value.abs() <= threshold { has_conflict = true }
+    machines[at].record(value)
+  }
+
+  expected = if has_conflict {
+    none
+  } else {
+    some(recorded(values, capacity, max_scale, threshold))
+  }
+
+  for _ in 0..6 { expect merged_somehow(machines, edit rng) == expected }
 }
