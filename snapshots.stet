@@ -2,17 +2,24 @@
 
 part of loghist
 
-// All that a histogram knows. A sign that has no values has no run.
+// All that a histogram knows. A sign that has no ordinary values has no run.
 pub data Snapshot {
   capacity: Capacity,
   max_scale: Scale,
+  zero_threshold: Threshold = 0.0,
   scale: Scale,
   zero_count: Count,
+
+  // The lowest and the highest near-zero values. It's none if there aren't any, and also if the
+  // threshold is 0, since they can then only be 0.
+  near_zero: Bounds? = none,
   positive: Run?,
   negative: Run?,
 }
 
-pub Snapshot is Json, Bytes
+// With a threshold of 0, the JSON has only the fields that collectors without thresholds know.
+pub Snapshot is Json { omits_defaults = true }
+pub Snapshot is Bytes
 
 // The values of one sign: the extremes of their absolute values, and the count of each bucket from
 // the smallest one's, which is `first_index`, to the largest one's.
@@ -37,8 +44,10 @@ pub fn Histogram.snapshot(self) -> Snapshot {
   Snapshot {
     capacity: @capacity,
     max_scale: @max_scale,
+    zero_threshold: @zero_threshold,
     scale: @scale,
     zero_count: @zero_count,
+    near_zero: if @zero_threshold == 0.0 { none } else { @near_zero },
     positive: @sides.of(:positive).run(),
     negative: @sides.of(:negative).run(),
   }
@@ -48,8 +57,10 @@ pub fn Histogram.snapshot(self) -> Snapshot {
 pub spec fn Snapshot.describes(self, histogram: Histogram) -> Bool {
   @capacity == histogram.capacity
     and @max_scale == histogram.max_scale
+    and @zero_threshold == histogram.zero_threshold
     and @scale == histogram.scale
     and @zero_count == histogram.zero_count
+    and @near_zero == (if @zero_threshold == 0.0 { none } else { histogram.near_zero })
     and histogram.sides.of(:positive).has_run(@positive)
     and histogram.sides.of(:negative).has_run(@negative)
 }
@@ -99,6 +110,7 @@ pub fn Histogram.from_snapshot(snapshot: Snapshot, max_capacity: Int) -> Histogr
   if snapshot.capacity > max_capacity { fail :capacity_too_large }
 
   proof counts_add_up()
+  near_zero = snapshot.near_zero_extremes()
   var sides = Sides(snapshot.capacity), scale = snapshot.max_scale
   scale = sides.widen_to_both_ends(scale, :positive, extent_of(snapshot.positive))
   scale = sides.widen_to_both_ends(scale, :negative, extent_of(snapshot.negative))
@@ -108,7 +120,7 @@ pub fn Histogram.from_snapshot(snapshot: Snapshot, max_capacity: Int) -> Histogr
     same_extents_need_one_scale(sent, sides, scale)
   }
 
-  if scale != snapshot.scale { fail :inconsistent }
+  if scale != snapshot.scale or sides.reach_into(snapshot.zero_threshold) { fail :inconsistent }
 
   var count: Count = snapshot.zero_count
   if snapshot.positive is some(run) { sides.of(:positive).fill(scale, run, edit count) }
@@ -117,14 +129,26 @@ pub fn Histogram.from_snapshot(snapshot: Snapshot, max_capacity: Int) -> Histogr
   Histogram {
     capacity: snapshot.capacity,
     max_scale: snapshot.max_scale,
-    zero_threshold: 0.0,
+    zero_threshold: without_negative_zero(snapshot.zero_threshold),
     scale,
     count,
     zero_count: snapshot.zero_count,
-    near_zero: if snapshot.zero_count > 0 { Bounds.only(0.0) } else { none },
+    near_zero,
     sides,
     values: proof_only(example_values(sides, snapshot.zero_count)),
   }
+}
+
+fn Snapshot.near_zero_extremes(self) -> Bounds? fails SnapshotError {
+  if @zero_count == 0 or @zero_threshold == 0.0 {
+    if @near_zero is not none { fail :inconsistent }
+    return if @zero_count == 0 { none } else { Bounds.only(0.0) }
+  }
+
+  Bounds { lower, upper } = @near_zero else fail :inconsistent
+  if not (-@zero_threshold <= lower <= upper <= @zero_threshold) { fail :inconsistent }
+  if @zero_count == 1 and lower != upper { fail :inconsistent }
+  Bounds { lower: without_negative_zero(lower), upper: without_negative_zero(upper) }
 }
 
 fn extent_of(run: Run?) -> Extent? fails SnapshotError {

@@ -1,9 +1,9 @@
 import bytes
 import codec
 import json
-import loghist { Count, Histogram, Run, Snapshot }
+import loghist { Bounds, Count, Histogram, Run, Snapshot }
 import ../core/plain
-import ./samples { SmallCapacity, recorded }
+import ./samples { SmallCapacity, recorded, threshold_among }
 
 test "a histogram arrives unchanged, as JSON or as bytes" (seed: u64, capacity: SmallCapacity) {
   sent = recorded(samples.values(seed), capacity)
@@ -131,4 +131,76 @@ test "an altered snapshot is refused, or else works" (seed: u64, changes: List<(
   expect histogram.buckets().sum(bucket => bucket.count) == histogram.count
   expect histogram.percentile(50.0) is not none
   expect histogram.merged(Histogram(8)) == histogram
+}
+
+fn expect_to_arrive(sent: Histogram) {
+  snapshot = sent.snapshot()
+  expect json.decode_strict<Snapshot>(json.encode(snapshot)) == snapshot
+  expect bytes.try_decode<Snapshot>(bytes.encode(snapshot)) == snapshot
+  expect Histogram.from_snapshot(snapshot, sent.capacity) == sent
+}
+
+test "a threshold and the near-zero extremes arrive unchanged" (seed: u64, pick: u64) {
+  values = samples.values(seed)
+  expect_to_arrive(recorded(values, zero_threshold: threshold_among(values, pick)))
+}
+
+test "the JSON form of a threshold stays the same" {
+  expect json.encode(recorded([-0.0, 0.5], zero_threshold: 1.0).snapshot())
+    == `{"capacity":160,"max_scale":20,"zero_threshold":1,"scale":20,"zero_count":2,`
+      + `"near_zero":{"lower":0,"upper":0.5}}`
+  expect json.encode(Histogram(zero_threshold: each(0.0, -0.0)).snapshot())
+    == `{"capacity":160,"max_scale":20,"scale":20,"zero_count":0}`
+}
+
+test "a threshold has to lie between the near-zero values and the ordinary ones" {
+  values = [-3.5, -3.0, 0.5, 3.0, 3.0000000000000004, 4.0, 5.0]
+  sign = each(1.0, -1.0)
+  sent = recorded(values.map(value => sign * value), max_scale: 0, zero_threshold: 3.0)
+  expect_to_arrive(sent)
+
+  good = sent.snapshot()
+  expect is_inconsistent(Snapshot {
+    ..good,
+    zero_threshold: each(0.0, 2.5, 3.0000000000000004, 3.25),
+  })
+
+  expect is_inconsistent(Snapshot { ..good, zero_count: each(0, 1) })
+  expect not is_inconsistent(Snapshot { ..good, zero_count: 2 })
+}
+
+test "near-zero extremes that no values could have made are refused" {
+  good = recorded([-1.0, 1.0], zero_threshold: 1.0).snapshot()
+  (lower, upper) = each(
+    (0.5, 0.25),
+    (-1.0000000000000002, 1.0),
+    (-1.0, 1.0000000000000002),
+    (F64.nan(), 1.0),
+    (-1.0, F64.nan()),
+  )
+
+  expect is_inconsistent(Snapshot { ..good, near_zero: Bounds { lower, upper } })
+  expect is_inconsistent(Snapshot { ..good, near_zero: none })
+}
+
+test "a snapshot with a threshold of 0 has no near-zero extremes" {
+  good = recorded([0.0]).snapshot()
+  expect is_inconsistent(Snapshot { ..good, near_zero: Bounds { lower: 0.0, upper: 0.0 } })
+}
+
+test "-0.0 in a snapshot means 0" {
+  good = recorded([0.0], zero_threshold: each(0.0, 1.0)).snapshot()
+  signed = if good.zero_threshold == 0.0 {
+    Snapshot { ..good, zero_threshold: -0.0 }
+  } else {
+    Snapshot { ..good, near_zero: Bounds { lower: -0.0, upper: -0.0 } }
+  }
+
+  expect bytes.encode(Histogram.from_snapshot(signed, 160).snapshot()) == bytes.encode(good)
+}
+
+test "a threshold that's out of range can't be decoded" {
+  threshold = each("-1", `"NaN"`, `"Infinity"`, "1e999")
+  text = json.encode(Histogram(zero_threshold: 7.0).snapshot()).replace("7", threshold)
+  expect json.try_decode<Snapshot>(text) is none
 }
