@@ -1,12 +1,12 @@
 // Times the package, beside the inexact formula that it replaces.
-import loghist { Histogram, Scale }
+import loghist { Histogram, Scale, Threshold }
 import random
 import extra/timing
 
 const batch_size = 1_000_000
 
-fn record_all(values: [F64], capacity: Int) -> Histogram {
-  var histogram = Histogram(capacity)
+fn record_all(values: [F64], capacity: Int, zero_threshold: Threshold = 0.0) -> Histogram {
+  var histogram = Histogram(capacity, zero_threshold: zero_threshold)
   for value in values { histogram.record(value) }
   histogram
 }
@@ -25,8 +25,13 @@ fn time_recording(
   name: Str,
   take values: List<F64>,
   capacity: Int = 160,
+  zero_threshold: Threshold = 0.0,
 ) {
-  bench.time("1M {name}", timing.inputs([values]), batch => record_all(batch, capacity))
+  bench.time(
+    "1M {name}",
+    timing.inputs([values]),
+    batch => record_all(batch, capacity, zero_threshold),
+  )
 }
 
 fn main() {
@@ -41,6 +46,7 @@ fn main() {
     bench.time("1M by log2, inexact", timing.inputs([delays]), batch => count_by_log2(batch, 4))
     time_recording(edit bench, "at scale 4", delays)
     time_recording(edit bench, "whole numbers", delays.map(delay => delay.floor()))
+    time_recording(edit bench, "near zero", delays, zero_threshold: 256.0)
     time_recording(edit bench, "at scale 20", narrow)
     time_recording(edit bench, "close calls", edges)
     time_recording(edit bench, "falling", falling)
