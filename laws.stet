@@ -32,8 +32,12 @@ pub proof fn same_values_make_equal_histograms(a: Histogram, b: Histogram) {
 
   claim a == b
 
-  permuted_magnitudes(a.values, b.values, :positive)
-  permuted_magnitudes(a.values, b.values, :negative)
+  threshold = a.zero_threshold
+  thresholds_agree(b.values, b.zero_threshold, threshold)
+  permuted_ordinary(a.values, b.values, threshold)
+  same_extremes(a.values, a.near_zero, b.values, b.near_zero, threshold)
+  permuted_magnitudes(ordinary(a.values, threshold), ordinary(b.values, threshold), :positive)
+  permuted_magnitudes(ordinary(a.values, threshold), ordinary(b.values, threshold), :negative)
   same_extent(a.sides.of(:positive), b.sides.of(:positive))
   same_extent(a.sides.of(:negative), b.sides.of(:negative))
   prove a.sides.fit(a.scale) and b.sides.fit(b.scale)
@@ -66,6 +70,8 @@ pub proof fn equal_histograms_have_the_same_snapshot(
 
   counts_by_sign(a.values, a.zero_threshold)
   counts_by_sign(b.values, b.zero_threshold)
+  extremes_are_possible(a)
+  extremes_are_possible(b)
   same_run(a.sides.of(:positive), b.sides.of(:positive), a.scale, b.scale, snapshot.positive)
   same_run(a.sides.of(:negative), b.sides.of(:negative), a.scale, b.scale, snapshot.negative)
 }

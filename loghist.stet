@@ -7,7 +7,7 @@
 pub module
 
 part laws, near_zero, percentiles, sides, snapshots, values
-part proofs/listing, proofs/ranks, proofs/sides, proofs/snapshots, proofs/values
+part proofs/listing, proofs/near_zero, proofs/ranks, proofs/sides, proofs/snapshots, proofs/values
 
 import bytes { Bytes }
 import json { Json }
@@ -164,6 +164,7 @@ pub inline fn Histogram.record(edit self, value: F64, times: Count = 1) fails Er
   @count = @count.checked_add(times) else fail :count_overflow
   proof counts_by_sign(@values, @zero_threshold)
   proof recording(@values, value, times, @zero_threshold)
+  proof recording_keeps_the_extremes(@values, @near_zero, value, times, @zero_threshold)
   @values = proof_only(@values + repeated(value, times))
   if value.abs() <= @zero_threshold {
     @zero_count += times
@@ -206,6 +207,8 @@ pub fn Histogram.merged(self, other: Histogram) -> Histogram fails Error {
   if @count.checked_add(other.count) is none { fail :count_overflow }
 
   threshold = max(@zero_threshold, other.zero_threshold)
+  proof extents_show_a_conflict(self, threshold)
+  proof extents_show_a_conflict(other, threshold)
   if @sides.reach_into(threshold) or other.sides.reach_into(threshold) { fail :threshold_conflict }
 
   var total = Histogram(min(@capacity, other.capacity), min(@max_scale, other.max_scale), threshold)
@@ -244,8 +247,9 @@ fn Histogram.add_all(edit self, source: Histogram) {
   @count += source.count
   @zero_count += source.zero_count
   if source.near_zero is some(ends) { @near_zero = spanning(@near_zero, ends) }
-  proof magnitudes_of_both(@values, source.values, :positive)
-  proof magnitudes_of_both(@values, source.values, :negative)
+  proof thresholds_agree(source.values, source.zero_threshold, @zero_threshold)
+  proof ordinary_of_both(@values, source.values, @zero_threshold)
+  proof extremes_of_both(@values, old @near_zero, source.values, source.near_zero, @zero_threshold)
   @values = proof_only(@values + source.values)
 }
 

@@ -69,6 +69,8 @@ fn Histogram.nth_near_zero(self, rank: Int) -> Bounds {
   claim never panics
 
   seen = @near_zero else panic("a zero bucket that has a count has extremes")
+  proof counts_by_sign(@values, @zero_threshold)
+  proof counts_around_near_zero(@values, seen, @zero_threshold)
   if rank == 1 { return Bounds.only(seen.lower) }
   if rank == @zero_count { return Bounds.only(seen.upper) }
   seen
@@ -87,9 +89,17 @@ fn Histogram.nth_from_zero(self, sign: Sign, rank: Int) -> Bounds {
   claim never panics except [exact_log]
 
   extent = @sides.of(sign).nth_smallest(@scale, rank)
-  proof counts_around(@values, sign, extent.smallest)
-  proof counts_around(@values, sign, extent.largest)
-  bounds_of(sign, extent)
+  proof extent_is_ordinary(@values, sign, extent, @zero_threshold)
+  bounds = bounds_of(sign, extent)
+  proof if sign is :negative {
+    counts_around(@values, bounds.lower, :negative, extent.largest, @zero_threshold)
+    counts_around(@values, bounds.upper, :negative, extent.smallest, @zero_threshold)
+  } else {
+    counts_around(@values, bounds.lower, :positive, extent.smallest, @zero_threshold)
+    counts_around(@values, bounds.upper, :positive, extent.largest, @zero_threshold)
+  }
+
+  bounds
 }
 
 fn Side.nth_smallest(self, scale: Scale, rank: Int) -> Extent {

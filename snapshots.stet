@@ -115,8 +115,11 @@ pub fn Histogram.from_snapshot(snapshot: Snapshot, max_capacity: Int) -> Histogr
   scale = sides.widen_to_both_ends(scale, :positive, extent_of(snapshot.positive))
   scale = sides.widen_to_both_ends(scale, :negative, extent_of(snapshot.negative))
   prove every sent: Histogram {
-    if snapshot.describes(sent) { sent.scale == scale }
+    if snapshot.describes(sent) {
+      sent.scale == scale and not sides.reach_into(snapshot.zero_threshold)
+    }
   } by {
+    extents_show_a_conflict(sent, snapshot.zero_threshold)
     same_extents_need_one_scale(sent, sides, scale)
   }
 
@@ -125,7 +128,12 @@ pub fn Histogram.from_snapshot(snapshot: Snapshot, max_capacity: Int) -> Histogr
   var count: Count = snapshot.zero_count
   if snapshot.positive is some(run) { sides.of(:positive).fill(scale, run, edit count) }
   if snapshot.negative is some(run) { sides.of(:negative).fill(scale, run, edit count) }
-  proof example_values_match(sides, snapshot.zero_count)
+  proof example_values_match(
+    sides,
+    near_zero,
+    snapshot.zero_count,
+    without_negative_zero(snapshot.zero_threshold),
+  )
   Histogram {
     capacity: snapshot.capacity,
     max_scale: snapshot.max_scale,
@@ -135,11 +143,28 @@ pub fn Histogram.from_snapshot(snapshot: Snapshot, max_capacity: Int) -> Histogr
     zero_count: snapshot.zero_count,
     near_zero,
     sides,
-    values: proof_only(example_values(sides, snapshot.zero_count)),
+    values: proof_only(example_values(sides, near_zero, snapshot.zero_count)),
   }
 }
 
 fn Snapshot.near_zero_extremes(self) -> Bounds? fails SnapshotError {
+  claim if succeeds {
+    could_be_extremes(result, @zero_count, @zero_threshold)
+      and @near_zero == (if @zero_threshold == 0.0 { none } else { result })
+  } else {
+    fails :inconsistent
+  }
+
+  claim every sent: Histogram {
+    if @describes(sent) { succeeds }
+  }
+
+  prove every sent: Histogram {
+    could_be_extremes(sent.near_zero, sent.zero_count, sent.zero_threshold)
+  } by {
+    extremes_are_possible(sent)
+  }
+
   if @zero_count == 0 or @zero_threshold == 0.0 {
     if @near_zero is not none { fail :inconsistent }
     return if @zero_count == 0 { none } else { Bounds.only(0.0) }

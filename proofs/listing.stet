@@ -26,26 +26,54 @@ proof fn counter_is_a_bucket(histogram: Histogram, sign: Sign, index: Index, ext
   require histogram.sides.of(sign).counters.get(index) > 0
 
   spec count = histogram.sides.of(sign).counters.get(index)
-  claim histogram.has_bucket(Bucket { bounds: bounds_of(sign, extent), count })
+  spec threshold = histogram.zero_threshold
+  claim extent.largest >= first_ordinary(threshold)
+  claim histogram.has_bucket(Bucket {
+    bounds: bounds_of(sign, ordinary_part(extent, threshold)),
+    count,
+  })
 
-  count_within_bounds(histogram.values, sign, histogram.scale, index, extent)
+  all_are_beyond(histogram.values, sign, threshold)
+  prove extent.largest >= first_ordinary(threshold)
+  count_within_bounds(histogram.values, sign, histogram.scale, index, extent, threshold)
+  bounds = bounds_of(sign, ordinary_part(extent, threshold))
+  bounds_have_their_extent(sign, extent, bounds.lower, threshold)
+  prove every value: F64 {
+    bounds.has(value) == share_a_counter(bounds.lower, value, histogram.scale, threshold)
+  } by {
+    bounds_have_their_extent(sign, extent, value, threshold)
+  }
 }
 
-proof fn bounds_have_their_extent(sign: Sign, extent: Extent, value: F64) {
-  claim bounds_of(sign, extent).has(value)
-    == (magnitude_of(value, sign) is some(magnitude) and covers(extent, magnitude))
+proof fn bounds_have_their_extent(sign: Sign, extent: Extent, value: F64, threshold: Threshold) {
+  require extent.largest >= first_ordinary(threshold)
+
+  claim bounds_of(sign, ordinary_part(extent, threshold)).has(value)
+    == (magnitude_of(value, sign) is some(magnitude)
+      and covers(extent, magnitude)
+      and not is_near_zero(value, threshold))
+
+  ordinary_is_beyond(value, sign, threshold)
 }
 
-proof fn count_within_bounds(values: [F64], sign: Sign, scale: Scale, index: Int, extent: Extent) {
-  require is_whole_bucket(extent, scale, index)
+proof fn count_within_bounds(
+  values: [F64],
+  sign: Sign,
+  scale: Scale,
+  index: Int,
+  extent: Extent,
+  threshold: Threshold,
+) {
+  require is_whole_bucket(extent, scale, index), extent.largest >= first_ordinary(threshold)
 
-  spec bounds = bounds_of(sign, extent)
+  spec bounds = bounds_of(sign, ordinary_part(extent, threshold))
   claim values.count(value => bounds.has(value))
-    == count_in(magnitudes_of(values, sign), scale, index)
+    == count_in(magnitudes_of(ordinary(values, threshold), sign), scale, index)
 
   if values.last() is some(last) {
-    count_within_bounds(values[..values.size - 1], sign, scale, index, extent)
-    bounds_have_their_extent(sign, extent, last)
+    count_within_bounds(values[..values.size - 1], sign, scale, index, extent, threshold)
+    bounds_have_their_extent(sign, extent, last, threshold)
+    last_value(values, threshold)
   }
 }
 

@@ -16,23 +16,44 @@ proof fn counts_by_sign(values: [F64], threshold: Threshold) {
   claim values.size
     == negatives + zeros + magnitudes_of(ordinary(values, threshold), :positive).size
 
-  if values.size > 0 { counts_by_sign(values[..values.size - 1], threshold) }
+  if values.size > 0 {
+    counts_by_sign(values[..values.size - 1], threshold)
+    last_value(values, threshold)
+  }
 }
 
-proof fn counts_around(values: [F64], sign: Sign, magnitude: Magnitude) {
+proof fn counts_around(
+  values: [F64],
+  pivot: F64,
+  sign: Sign,
+  magnitude: Magnitude,
+  threshold: Threshold,
+) {
   require every value in values { value.is_finite() }
+  require magnitude_of(pivot, sign) == magnitude, not is_near_zero(pivot, threshold)
 
-  spec pivot = float_of(magnitude, sign)
-  spec nearer = count_under(magnitudes_of(values, sign), magnitude)
-  spec no_farther = count_under(magnitudes_of(values, sign), magnitude + 1)
-  spec negatives = magnitudes_of(values, :negative).size
-  spec not_positive = negatives + values.count(value => value == 0.0)
+  spec nearer = count_under(magnitudes_of(ordinary(values, threshold), sign), magnitude)
+  spec no_farther = count_under(magnitudes_of(ordinary(values, threshold), sign), magnitude + 1)
+  spec negatives = magnitudes_of(ordinary(values, threshold), :negative).size
+  spec not_positive = negatives + values.count(value => is_near_zero(value, threshold))
   claim values.count(value => value < pivot)
     == if sign is :negative { negatives - no_farther } else { not_positive + nearer }
   claim values.count(value => value <= pivot)
     == if sign is :negative { negatives - nearer } else { not_positive + no_farther }
 
-  if values.size > 0 { counts_around(values[..values.size - 1], sign, magnitude) }
+  if values.size > 0 {
+    counts_around(values[..values.size - 1], pivot, sign, magnitude, threshold)
+    last_value(values, threshold)
+  }
+}
+
+proof fn extent_is_ordinary(values: [F64], sign: Sign, extent: Extent, threshold: Threshold) {
+  require count_under(magnitudes_of(ordinary(values, threshold), sign), extent.smallest + 1) >= 1
+
+  spec bounds = bounds_of(sign, extent)
+  claim not is_near_zero(bounds.lower, threshold) and not is_near_zero(bounds.upper, threshold)
+
+  all_are_beyond(values, sign, threshold)
 }
 
 proof fn counts_around_extremes(side: Side, ends: Extent) {

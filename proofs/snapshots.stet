@@ -3,28 +3,89 @@
 
 part of loghist
 
-spec fn example_values(sides: Sides, zero_count: Int) -> [F64] {
+spec fn example_values(sides: Sides, near_zero: Bounds?, zero_count: Int) -> [F64] {
   opaque
 
   floats_of(sides.of(:positive).magnitudes, :positive)
     + floats_of(sides.of(:negative).magnitudes, :negative)
-    + repeated(0.0, zero_count)
+    + examples_near_zero(near_zero, zero_count)
 }
 
-proof fn example_values_match(sides: Sides, zero_count: Int) {
-  require zero_count >= 0
+spec fn examples_near_zero(extremes: Bounds?, count: Int) -> [F64] {
+  ends = extremes else return []
+  repeated(ends.upper, count - 1) + [ends.lower]
+}
 
-  spec values = example_values(sides, zero_count)
+// Whether this many near-zero values could have these extremes.
+spec fn could_be_extremes(extremes: Bounds?, count: Int, threshold: Threshold) -> Bool {
+  some(ends) = extremes else return count == 0
+  -threshold <= ends.lower <= ends.upper <= threshold
+    and count >= if ends.lower == ends.upper { 1 } else { 2 }
+}
+
+proof fn examples_are_near_zero(extremes: Bounds?, count: Int, threshold: Threshold) {
+  require could_be_extremes(extremes, count, threshold)
+
+  spec values = examples_near_zero(extremes, count)
+  claim values.size == count and every value in values { is_near_zero(value, threshold) }
+  claim are_near_zero_extremes(extremes, values, threshold)
+
+  if extremes is some(ends) {
+    prove values[0] == ends.upper and values[count - 1] == ends.lower
+  }
+}
+
+proof fn floats_are_ordinary(magnitudes: [Magnitude], sign: Sign, threshold: Threshold) {
+  require every magnitude in magnitudes { magnitude >= first_ordinary(threshold) }
+
+  claim every value in floats_of(magnitudes, sign) { not is_near_zero(value, threshold) }
+
+  if magnitudes.size > 0 {
+    floats_are_ordinary(magnitudes[..magnitudes.size - 1], sign, threshold)
+  }
+}
+
+proof fn example_values_match(
+  sides: Sides,
+  near_zero: Bounds?,
+  zero_count: Int,
+  threshold: Threshold,
+) {
+  require could_be_extremes(near_zero, zero_count, threshold), not sides.reach_into(threshold)
+  require sides.of(:positive).covers_its_magnitudes(), sides.of(:negative).covers_its_magnitudes()
+
+  spec values = example_values(sides, near_zero, zero_count)
   claim values.size
     == sides.of(:positive).magnitudes.size + sides.of(:negative).magnitudes.size + zero_count
-  claim values.count(value => value == 0.0) == zero_count
+  claim count_near_zero(values, threshold) == zero_count
+  claim are_near_zero_extremes(near_zero, values, threshold)
   claim every value in values { value.is_finite() }
-  claim every sign: Sign { magnitudes_of(values, sign) == sides.of(sign).magnitudes }
+  claim every sign: Sign {
+    magnitudes_of(ordinary(values, threshold), sign) == sides.of(sign).magnitudes
+  }
 
   positives = floats_of(sides.of(:positive).magnitudes, :positive)
   negatives = floats_of(sides.of(:negative).magnitudes, :negative)
+  zeros = examples_near_zero(near_zero, zero_count)
+  floats_are_ordinary(sides.of(:positive).magnitudes, :positive, threshold)
+  floats_are_ordinary(sides.of(:negative).magnitudes, :negative, threshold)
+  examples_are_near_zero(near_zero, zero_count, threshold)
+  extremes_of_both(positives + negatives, none, zeros, near_zero, threshold)
+  ordinary_of_both(positives + negatives, zeros, threshold)
+  prove identical(values, positives + negatives + zeros)
+  prove identical(ordinary(positives + negatives, threshold), positives + negatives)
+  prove ordinary(zeros, threshold).is_empty()
   magnitudes_of_both(positives, negatives, :positive)
-  recording(positives + negatives, 0.0, zero_count, 0.0)
+  magnitudes_of_both(positives, negatives, :negative)
+}
+
+proof fn extremes_are_possible(histogram: Histogram) {
+  claim could_be_extremes(histogram.near_zero, histogram.zero_count, histogram.zero_threshold)
+
+  counts_by_sign(histogram.values, histogram.zero_threshold)
+  if histogram.near_zero is some(ends) {
+    counts_around_near_zero(histogram.values, ends, histogram.zero_threshold)
+  }
 }
 
 // Magnitudes for one bucket of a run. They include each of the run's extremes that's in it, if the

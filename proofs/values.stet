@@ -23,13 +23,44 @@ proof fn recording(values: [F64], value: F64, times: Int, threshold: Threshold) 
   claim added.count(each => is_near_zero(each, threshold))
     == if is_near_zero(value, threshold) { times } else { 0 }
   claim every sign: Sign {
-    magnitudes_of(values + added, sign)
-      == magnitudes_of(values, sign)
-        + if magnitude_of(value, sign) is some(magnitude) { repeated(magnitude, times) } else { [] }
+    magnitudes_of(ordinary(values + added, threshold), sign)
+      == magnitudes_of(ordinary(values, threshold), sign)
+        + if magnitude_of(value, sign) is some(magnitude) and not is_near_zero(value, threshold) {
+          repeated(magnitude, times)
+        } else {
+          []
+        }
   } by {
-    magnitudes_of_both(values, repeated(value, times), sign)
+    prove identical(
+      ordinary(added, threshold),
+      if is_near_zero(value, threshold) { [] } else { added },
+    )
+    ordinary_of_both(values, added, threshold)
     magnitudes_of_repeated(value, times, sign)
   }
+}
+
+proof fn recording_keeps_the_extremes(
+  values: [F64],
+  ends: Bounds?,
+  value: F64,
+  times: Int,
+  threshold: Threshold,
+) {
+  require are_near_zero_extremes(ends, values, threshold), times > 0
+
+  spec only = Bounds.only(without_negative_zero(value))
+  spec wider = if is_near_zero(value, threshold) { some(spanning(ends, only)) } else { ends }
+  claim are_near_zero_extremes(wider, values + repeated(value, times), threshold)
+
+  prove identical(repeated(value, times)[0], value)
+  extremes_of_both(
+    values,
+    ends,
+    repeated(value, times),
+    if is_near_zero(value, threshold) { some(only) } else { none },
+    threshold,
+  )
 }
 
 // The floats of one sign that have these magnitudes.

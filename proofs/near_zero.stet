@@ -1,0 +1,145 @@
+// How a threshold divides a list into its near-zero values and its ordinary ones.
+
+part of loghist
+
+spec fn count_near_zero(values: [F64], threshold: Threshold) -> Int {
+  values.count(value => is_near_zero(value, threshold))
+}
+
+proof fn ordinary_of_both(first: [F64], second: [F64], threshold: Threshold) {
+  claim identical(
+    ordinary(first + second, threshold),
+    ordinary(first, threshold) + ordinary(second, threshold),
+  )
+  claim every sign: Sign {
+    magnitudes_of(ordinary(first + second, threshold), sign)
+      == magnitudes_of(ordinary(first, threshold), sign)
+        + magnitudes_of(ordinary(second, threshold), sign)
+  } by {
+    magnitudes_of_both(ordinary(first, threshold), ordinary(second, threshold), sign)
+  }
+}
+
+// The step of each induction on a histogram's values.
+proof fn last_value(values: [F64], threshold: Threshold) {
+  require values.size > 0
+
+  spec last = values[values.size - 1]
+  claim every sign: Sign {
+    magnitudes_of(ordinary(values, threshold), sign)
+      == magnitudes_of(ordinary(values[..values.size - 1], threshold), sign)
+        + if magnitude_of(last, sign) is some(magnitude) and not is_near_zero(last, threshold) {
+          [magnitude]
+        } else {
+          []
+        }
+  }
+
+  prove identical(values, values[..values.size - 1] + [last])
+  ordinary_of_both(values[..values.size - 1], [last], threshold)
+}
+
+proof fn ordinary_is_beyond(value: F64, sign: Sign, threshold: Threshold) {
+  claim if magnitude_of(value, sign) is some(magnitude) {
+    is_near_zero(value, threshold) == (magnitude < first_ordinary(threshold))
+  }
+}
+
+proof fn all_are_beyond(values: [F64], sign: Sign, threshold: Threshold) {
+  claim every magnitude in magnitudes_of(ordinary(values, threshold), sign) {
+    magnitude >= first_ordinary(threshold)
+  }
+
+  if values.last() is some(last) {
+    all_are_beyond(values[..values.size - 1], sign, threshold)
+    last_value(values, threshold)
+    ordinary_is_beyond(last, sign, threshold)
+  }
+}
+
+proof fn count_between(values: [F64], own: Threshold, other: Threshold) {
+  require every value in values { value.is_finite() }
+
+  claim values.count(value => not is_near_zero(value, own) and is_near_zero(value, other))
+    == count_under(magnitudes_of(ordinary(values, own), :positive), first_ordinary(other))
+      + count_under(magnitudes_of(ordinary(values, own), :negative), first_ordinary(other))
+
+  if values.last() is some(last) {
+    count_between(values[..values.size - 1], own, other)
+    last_value(values, own)
+    ordinary_is_beyond(last, :positive, other)
+    ordinary_is_beyond(last, :negative, other)
+  }
+}
+
+proof fn extents_show_a_conflict(histogram: Histogram, threshold: Threshold) {
+  claim histogram.sides.reach_into(threshold) == histogram.conflicts_with(threshold)
+
+  count_between(histogram.values, histogram.zero_threshold, threshold)
+  any_is_a_count(histogram.values, histogram.zero_threshold, threshold)
+  extent_shows_the_least(histogram.sides.of(:positive), threshold)
+  extent_shows_the_least(histogram.sides.of(:negative), threshold)
+}
+
+proof fn any_is_a_count(values: [F64], own: Threshold, other: Threshold) {
+  claim (any value in values { not is_near_zero(value, own) and is_near_zero(value, other) })
+    == (values.count(value => not is_near_zero(value, own) and is_near_zero(value, other)) > 0)
+}
+
+proof fn extent_shows_the_least(side: Side, threshold: Threshold) {
+  require side.covers_its_magnitudes(), side.has_its_extremes()
+
+  claim side.reaches_into(threshold)
+    == (count_under(side.magnitudes, first_ordinary(threshold)) > 0)
+}
+
+proof fn thresholds_agree(values: [F64], first: Threshold, second: Threshold) {
+  require every value in values { is_near_zero(value, first) == is_near_zero(value, second) }
+
+  claim identical(ordinary(values, first), ordinary(values, second))
+  claim count_near_zero(values, first) == count_near_zero(values, second)
+}
+
+proof fn extremes_of_both(
+  first: [F64],
+  first_ends: Bounds?,
+  second: [F64],
+  second_ends: Bounds?,
+  threshold: Threshold,
+) {
+  require are_near_zero_extremes(first_ends, first, threshold)
+  require are_near_zero_extremes(second_ends, second, threshold)
+
+  spec ends = if second_ends is some(known) {
+    some(spanning(first_ends, known))
+  } else {
+    first_ends
+  }
+
+  claim are_near_zero_extremes(ends, first + second, threshold)
+}
+
+proof fn counts_around_near_zero(values: [F64], ends: Bounds, threshold: Threshold) {
+  require are_near_zero_extremes(ends, values, threshold)
+
+  spec below = values.count(value => value < -threshold)
+  spec not_above = values.count(value => value <= threshold)
+  claim values.count(value => value < ends.lower) == below
+  claim values.count(value => value <= ends.lower) > below
+  claim values.count(value => value < ends.upper) < not_above
+  claim values.count(value => value <= ends.upper) == not_above
+}
+
+proof fn permuted_ordinary(a: [F64], b: [F64], threshold: Threshold) {
+  require is_permutation(a, b)
+
+  claim is_permutation(ordinary(a, threshold), ordinary(b, threshold))
+  claim count_near_zero(a, threshold) == count_near_zero(b, threshold)
+}
+
+proof fn same_extremes(a: [F64], a_ends: Bounds?, b: [F64], b_ends: Bounds?, threshold: Threshold) {
+  require are_near_zero_extremes(a_ends, a, threshold), are_near_zero_extremes(b_ends, b, threshold)
+  require is_permutation(a, b)
+
+  claim a_ends == b_ends
+}
