@@ -21,6 +21,15 @@ pub proof fn scale_is_the_finest_that_fits(histogram: Histogram, scale: Scale) {
   claim if scale == histogram.scale { does_fit }
   claim if histogram.scale < scale <= histogram.max_scale { not does_fit }
 
+  // With no threshold, only zeros are left out, and they don't affect the fit.
+  claim if histogram.zero_threshold == 0.0 {
+    does_fit == fits(histogram.values, histogram.capacity, scale)
+  }
+
+  if histogram.zero_threshold == 0.0 {
+    only_zeros_are_left_out(histogram.values, histogram.zero_threshold)
+  }
+
   extremes_decide_the_fit(histogram.sides.of(:positive), histogram.capacity, scale)
   extremes_decide_the_fit(histogram.sides.of(:negative), histogram.capacity, scale)
 }
@@ -56,6 +65,37 @@ pub proof fn merging_is_recording(a: Histogram, b: Histogram, single: Histogram)
   claim if a.merged(b) returns total { total == single }
 
   if a.merged(b) returns total { same_values_make_equal_histograms(total, single) }
+}
+
+// Any order of merges can be turned into any other by these two laws. So histograms merge in every
+// order or in none, and every order gives the same result.
+pub proof fn merges_can_be_swapped(a: Histogram, b: Histogram) {
+  claim if a.merged(b) returns total {
+    b.can_merge_with(a) and if b.merged(a) returns swapped { swapped == total }
+  }
+
+  if a.merged(b) returns total and b.merged(a) returns swapped {
+    same_values_make_equal_histograms(swapped, total)
+  }
+}
+
+pub proof fn merges_can_be_regrouped(a: Histogram, b: Histogram, c: Histogram) {
+  claim if a.merged(b) returns ab and ab.merged(c) returns total {
+    b.can_merge_with(c)
+      and if b.merged(c) returns bc {
+        a.can_merge_with(bc) and if a.merged(bc) returns regrouped { regrouped == total }
+      }
+  }
+
+  if a.merged(b) returns ab and ab.merged(c) returns total {
+    conflicts_carry_over(a, b, ab, c.zero_threshold)
+    conflicts_with_the_larger(c, a.zero_threshold, b.zero_threshold, ab.zero_threshold)
+    if b.merged(c) returns bc {
+      conflicts_carry_over(b, c, bc, a.zero_threshold)
+      conflicts_with_the_larger(a, b.zero_threshold, c.zero_threshold, bc.zero_threshold)
+      if a.merged(bc) returns regrouped { same_values_make_equal_histograms(regrouped, total) }
+    }
+  }
 }
 
 // So `==` overlooks nothing that a snapshot has, and a snapshot reads back as an equal histogram.

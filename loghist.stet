@@ -126,7 +126,7 @@ pub fn Histogram.new(
   zero_threshold: Threshold = 0.0,
 ) -> Histogram {
   claim result.values.is_empty() and result.capacity == capacity and result.max_scale == max_scale
-  claim result.zero_threshold == zero_threshold
+  claim result.zero_threshold == zero_threshold and result.scale == max_scale
 
   Histogram {
     capacity,
@@ -184,13 +184,10 @@ pub inline fn Histogram.record(edit self, value: F64, times: Count = 1) fails Er
 // fails if that threshold would make an ordinary value near zero, since a bucket's count doesn't
 // say which of its values are within the threshold.
 pub fn Histogram.merged(self, other: Histogram) -> Histogram fails Error {
-  spec larger = max(@zero_threshold, other.zero_threshold)
-  claim if @count + other.count > Int.max_value() {
-    fails :count_overflow
-  } else if @conflicts_with(larger) or other.conflicts_with(larger) {
-    fails :threshold_conflict
-  } else {
-    succeeds
+  spec overflows = @count + other.count > Int.max_value()
+  claim succeeds == @can_merge_with(other)
+  claim if fails {
+    if overflows { fails :count_overflow } else { fails :threshold_conflict }
   }
 
   claim if succeeds { result.count == @count + other.count }
@@ -198,7 +195,7 @@ pub fn Histogram.merged(self, other: Histogram) -> Histogram fails Error {
     identical(result.values, @values + other.values)
       and result.capacity == min(@capacity, other.capacity)
       and result.max_scale == min(@max_scale, other.max_scale)
-      and result.zero_threshold == larger
+      and result.zero_threshold == max(@zero_threshold, other.zero_threshold)
   }
 
   claim never panics except [exact_log]
@@ -206,15 +203,26 @@ pub fn Histogram.merged(self, other: Histogram) -> Histogram fails Error {
 
   if @count.checked_add(other.count) is none { fail :count_overflow }
 
-  threshold = max(@zero_threshold, other.zero_threshold)
-  proof extents_show_a_conflict(self, threshold)
-  proof extents_show_a_conflict(other, threshold)
-  if @sides.reach_into(threshold) or other.sides.reach_into(threshold) { fail :threshold_conflict }
+  proof extents_show_a_conflict(self, other.zero_threshold)
+  proof extents_show_a_conflict(other, @zero_threshold)
+  if @sides.reach_into(other.zero_threshold) or other.sides.reach_into(@zero_threshold) {
+    fail :threshold_conflict
+  }
 
-  var total = Histogram(min(@capacity, other.capacity), min(@max_scale, other.max_scale), threshold)
+  var total = Histogram(
+    min(@capacity, other.capacity),
+    min(@max_scale, other.max_scale),
+    max(@zero_threshold, other.zero_threshold),
+  )
   total.add_all(self)
   total.add_all(other)
   total
+}
+
+pub spec fn Histogram.can_merge_with(self, other: Histogram) -> Bool {
+  @count + other.count <= Int.max_value()
+    and not @conflicts_with(other.zero_threshold)
+    and not other.conflicts_with(@zero_threshold)
 }
 
 // Whether this threshold would make one of the ordinary values near zero.

@@ -11,6 +11,14 @@ fn of_one(value: F64) -> Histogram {
   histogram
 }
 
+fn of_a_stray() -> Histogram {
+  claim succeeds and result.zero_count == 1 and result.scale == 20
+
+  var histogram = Histogram(zero_threshold: 0.001)
+  histogram.record(1e-13)
+  histogram
+}
+
 fn collect(total: Histogram, snapshot: Snapshot) -> Histogram {
   claim if succeeds { result.count >= total.count and result.capacity <= 160 }
 
@@ -74,8 +82,17 @@ pub proof fn merging_in_nothing(histogram: Histogram, empty: Histogram) {
   loghist.merging_is_recording(histogram, empty, histogram)
 }
 
+pub proof fn merging_in_reverse(a: Histogram, b: Histogram, c: Histogram) {
+  claim if a.merged(b) returns ab and ab.merged(c) returns _ and b.merged(c) returns bc {
+    bc.can_merge_with(a)
+  }
+
+  loghist.merges_can_be_regrouped(a, b, c)
+  if b.merged(c) returns bc { loghist.merges_can_be_swapped(bc, a) }
+}
+
 fn main() {
-  total = resent(collect(of_one(1.5), of_one(40.0).snapshot()))
+  total = resent(collect(of_one(1.5).merged(of_a_stray()), of_one(40.0).snapshot()))
   Console.print("{bars(total).size} buckets")
   for answer in [highest(total), reported(total, 50.0), bucket_around(1.5, total.scale)] {
     if answer is some(bounds) { Console.print("{bounds.lower} to {bounds.upper}") }

@@ -143,3 +143,38 @@ proof fn same_extremes(a: [F64], a_ends: Bounds?, b: [F64], b_ends: Bounds?, thr
 
   claim a_ends == b_ends
 }
+
+proof fn only_zeros_are_left_out(values: [F64], threshold: Threshold) {
+  require threshold == 0.0
+
+  claim every sign: Sign {
+    magnitudes_of(ordinary(values, threshold), sign) == magnitudes_of(values, sign)
+  }
+
+  if values.size > 0 {
+    only_zeros_are_left_out(values[..values.size - 1], threshold)
+    last_value(values, threshold)
+  }
+}
+
+// A merge leaves each ordinary value ordinary, so it neither hides a conflict nor makes one.
+proof fn conflicts_carry_over(a: Histogram, b: Histogram, total: Histogram, threshold: Threshold) {
+  require identical(total.values, a.values + b.values)
+  require total.zero_threshold == max(a.zero_threshold, b.zero_threshold)
+  require not a.conflicts_with(b.zero_threshold), not b.conflicts_with(a.zero_threshold)
+
+  claim total.conflicts_with(threshold)
+    == (a.conflicts_with(threshold) or b.conflicts_with(threshold))
+}
+
+proof fn conflicts_with_the_larger(
+  histogram: Histogram,
+  first: Threshold,
+  second: Threshold,
+  larger: Threshold,
+) {
+  require larger == max(first, second)
+
+  claim histogram.conflicts_with(larger)
+    == (histogram.conflicts_with(first) or histogram.conflicts_with(second))
+}
