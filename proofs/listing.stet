@@ -33,14 +33,42 @@ proof fn counter_is_a_bucket(histogram: Histogram, sign: Sign, index: Index, ext
     count,
   })
 
-  all_are_beyond(histogram.values, sign, threshold)
-  prove extent.largest >= first_ordinary(threshold)
+  counter_is_true(histogram.sides.of(sign), histogram.scale, index)
+  counted_bucket_reaches_beyond(histogram.values, sign, histogram.scale, index, extent, threshold)
   count_within_bounds(histogram.values, sign, histogram.scale, index, extent, threshold)
-  bounds = bounds_of(sign, ordinary_part(extent, threshold))
-  bounds_have_their_extent(sign, extent, bounds.lower, threshold)
-  prove every value: F64 {
-    bounds.has(value) == share_a_counter(bounds.lower, value, histogram.scale, threshold)
+  bounds_share_a_counter(sign, histogram.scale, index, extent, threshold)
+}
+
+proof fn counted_bucket_reaches_beyond(
+  values: [F64],
+  sign: Sign,
+  scale: Scale,
+  index: Int,
+  extent: Extent,
+  threshold: Threshold,
+) {
+  require is_whole_bucket(extent, scale, index)
+  require count_in(magnitudes_of(ordinary(values, threshold), sign), scale, index) > 0
+
+  claim extent.largest >= first_ordinary(threshold)
+
+  all_are_beyond(values, sign, threshold)
+}
+
+proof fn bounds_share_a_counter(
+  sign: Sign,
+  scale: Scale,
+  index: Int,
+  extent: Extent,
+  threshold: Threshold,
+) {
+  require is_whole_bucket(extent, scale, index), extent.largest >= first_ordinary(threshold)
+
+  spec bounds = bounds_of(sign, ordinary_part(extent, threshold))
+  claim every value: F64 {
+    bounds.has(value) == share_a_counter(bounds.lower, value, scale, threshold)
   } by {
+    bounds_have_their_extent(sign, extent, bounds.lower, threshold)
     bounds_have_their_extent(sign, extent, value, threshold)
   }
 }

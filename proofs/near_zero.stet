@@ -20,6 +20,14 @@ proof fn ordinary_of_both(first: [F64], second: [F64], threshold: Threshold) {
   }
 }
 
+proof fn already_divided(far: [F64], near: [F64], threshold: Threshold) {
+  require every value in far { not is_near_zero(value, threshold) }
+  require every value in near { is_near_zero(value, threshold) }
+
+  claim identical(ordinary(far + near, threshold), far)
+  claim count_near_zero(far + near, threshold) == near.size
+}
+
 // The step of each induction on a histogram's values.
 proof fn last_value(values: [F64], threshold: Threshold) {
   require values.size > 0

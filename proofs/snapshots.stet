@@ -71,10 +71,8 @@ proof fn example_values_match(
   floats_are_ordinary(sides.of(:negative).magnitudes, :negative, threshold)
   examples_are_near_zero(near_zero, zero_count, threshold)
   extremes_of_both(positives + negatives, none, zeros, near_zero, threshold)
-  ordinary_of_both(positives + negatives, zeros, threshold)
-  prove identical(values, positives + negatives + zeros)
-  prove identical(ordinary(positives + negatives, threshold), positives + negatives)
-  prove ordinary(zeros, threshold).is_empty()
+  unfold example_values(sides, near_zero, zero_count)
+  already_divided(positives + negatives, zeros, threshold)
   magnitudes_of_both(positives, negatives, :positive)
   magnitudes_of_both(positives, negatives, :negative)
 }
