@@ -26,21 +26,36 @@ At a given *scale*, each doubling is divided into 2^scale buckets, and bucket i 
 
 That's the numbering of OpenTelemetry's exponential histograms. Prometheus has the same edges, but calls this bucket i + 1. Scales run from 20 down to -11, where two buckets cover every positive float.
 
-A histogram has `capacity` counters for positive values, as many for negative ones, and one for zero. When the values of either sign outgrow their counters, it combines neighboring buckets, which lowers the scale by 1. With the default of 160 counters, delays from 1 ms to 900 ms get scale 4, where a bucket is 4.4% wide.
+A histogram has `capacity` counters for positive values, as many for negative ones, and one for zero and the values near it. When the values of either sign outgrow their counters, it combines neighboring buckets, which lowers the scale by 1. With the default of 160 counters, delays from 1 ms to 900 ms get scale 4, where a bucket is 4.4% wide.
 
 | Call | What it does |
 |-|-|
-| `Histogram(capacity: 160, max_scale: 20)` | Makes an empty histogram, which takes 16 bytes for each unit of capacity. |
+| `Histogram(capacity: 160, max_scale: 20, zero_threshold: 0.0)` | Makes an empty histogram, which takes 16 bytes for each unit of capacity. |
 | `record(value, times: 1)` | Counts a value. It fails for NaN, an infinity, or a total above 2^63 - 1. |
-| `merged(other)` | Returns the histogram of both sets of values, with the smaller `capacity` and the lower `max_scale`. |
+| `merged(other)` | Returns the histogram of both sets of values, with the smaller `capacity`, the lower `max_scale` and the larger `zero_threshold`. It fails if the total would overflow, or else if that threshold would make an ordinary value near zero. |
 | `percentile(percent)` | Returns inclusive bounds on the nearest-rank percentile, or none if there are no values. 0 and 100 give the exact minimum and maximum. |
 | `value_at_rank(rank)` | Does the same for the value at a rank from 1 to `count`. |
 | `buckets()` | Lists the bounds and counts of the buckets that have values. |
-| `count`, `zero_count`, `scale` | Are fields that you can read. |
+| `count`, `zero_count`, `scale` and the three settings | Are fields that you can read. |
 | `snapshot()` | Returns plain data, which `json.encode` or `bytes.encode` can write. |
 | `Histogram.from_snapshot(snapshot, max_capacity)` | Rebuilds a histogram. It fails if the snapshot is inconsistent or its capacity is above `max_capacity`. |
 | `bucket_index(value, scale)` | Returns a positive float's bucket, with no histogram. |
 | `bucket_bounds(index, scale)` | Returns the first and last floats in a bucket, if it has any. |
+
+## Choosing a zero threshold
+One stray tiny value, such as 1e-13 left over from subtracting two clock readings, stretches a histogram's range and lowers its scale for good. `Histogram(zero_threshold: 0.001)` prevents that. A value whose absolute value is at most the threshold is *near zero*, and goes in the zero bucket, which runs from -0.001 to 0.001. Only the others, the *ordinary* values, decide the scale.
+
+- **Choose the largest size that you'd treat as zero,** such as your clock's resolution, in the unit that you record. A percentile that falls among the near-zero values is only bounded by the lowest and highest of them.
+- **Don't make it needlessly small.** A stray value just beyond the threshold still counts, and each doubling between there and your real values uses up counters.
+- **Give every machine the same one, if you can.** Thresholds may differ while you change them, but a merge fails with `:threshold_conflict` if one histogram has an ordinary value within the other's threshold. A histogram's threshold can't be lowered, so start a new total when you change it.
+
+## Collecting from other machines
+- **Upgrade collectors before any sender uses a threshold.** An older collector that reads JSON with `json.decode` would skip the threshold, and take the near-zero values for exact zeros. With a threshold of 0, the JSON is the same as before.
+- **If you send bytes, upgrade collectors before senders,** whatever the threshold. An older collector can't decode this version's bytes. This version opens older snapshots in both forms, with a threshold of 0.
+- **Check a sender's settings before you merge.** One with a smaller `capacity`, a lower `max_scale` or a larger `zero_threshold` changes your total for good, even if it has no values. A larger threshold can also make later merges fail.
+- **Read JSON with `json.decode_strict`.** A snapshot has no total or checksum, so `json.decode` can silently lose the values under a misspelled name. Rely on your transport to catch other damage.
+
+demo/main.stet does the last two.
 
 ## How it works
 A float's exponent says which doubling it's in. Up to scale 8, a 4 KB table of exact edges gives the rest. At finer scales, a 6 KB table estimates the logarithm to within 2^-29, and a value that's as close as that to an edge is settled by squaring a 125-bit integer up to 20 times. The build works out both tables by the same squaring.
@@ -51,6 +66,7 @@ These are the best times from bench/main.stet on a shared x86-64 machine. Counti
 |-|-:|
 | Recording at scale 4 | 5 ns |
 | Recording at scale 20 | 8 ns |
+| Recording a near-zero value | 4 ns |
 | Recording a new minimum | 12 ns |
 | Recording a close call at scale 20, which 1 random value in 256 is | 140 ns |
 | A percentile, with 160 counters | 220 ns |
@@ -59,14 +75,15 @@ These are the best times from bench/main.stet on a shared x86-64 machine. Counti
 ## What's proved
 Each histogram has a list of the values that it was given, which only proofs can see and which a build leaves out. `record` adds to that list, and `merged` joins two of them. The claims on the type `Histogram` tie the counters and the scale to it, so any code that's added later has to keep them too.
 
-These hold for every call that returns.
-- **Every value lands in its exact bucket.** `bucket_index` meets the inequality above, with no rounding, for every positive, finite float and every scale. That covers both tables, the squaring and subnormal values. `bucket_bounds` encloses exactly the floats in a bucket, whatever `exp2` returns, and is none if there aren't any.
-- **No value is lost or counted twice.** `buckets()` lists whole buckets in order, each with the number of values in it, and those add up to `count`.
-- **The scale is the finest that fits.** The values of each sign span no more than `capacity` buckets, and at each finer scale up to `max_scale`, those of one sign would span more.
-- **Merging equals recording in one histogram, in any order.** Histograms with the same settings and the same values are equal, and equal histograms have the same snapshot. laws.stet states these rules and the one before.
-- **A percentile is within its bounds.** `value_at_rank` answers for every rank from 1 to `count`. Its bounds enclose the value at that rank, lie within one bucket, and don't reach past the smallest or largest value of its sign. They're exact for those two, and so for the minimum and the maximum. If there are any values, `percentile` gives such bounds for the rank that the percentage's decimal digits call for.
+These hold at every threshold, for every call that returns.
+- **Every ordinary value lands in its exact bucket.** `bucket_index` meets the inequality above, with no rounding, for every positive, finite float and every scale. That covers both tables, the squaring and subnormal values. `bucket_bounds` encloses exactly the floats in a bucket, whatever `exp2` returns, and is none if there aren't any.
+- **No value is lost or counted twice.** `buckets()` lists buckets in order and without overlap, each with the number of values in it, and those add up to `count`. The zero bucket has just the floats within the threshold, and any other has all of its floats beyond the threshold.
+- **A near-zero value costs no resolution.** Recording one leaves the scale and every other bucket's counter as they were.
+- **The scale is the finest that fits.** The ordinary values of each sign span no more than `capacity` buckets, and at each finer scale up to `max_scale`, those of one sign would span more.
+- **Merging equals recording in one histogram, in any order.** Histograms with the same settings and the same values are equal, and equal histograms have the same snapshot. If a merge succeeds, so does the one with its histograms swapped or regrouped, and their results are equal. So histograms merge in every order or in none. laws.stet states these rules and the one before.
+- **A percentile is within its bounds.** `value_at_rank` answers for every rank from 1 to `count`. Its bounds enclose the value at that rank, lie within one bucket, and don't reach past the smallest or largest value of its group: the near-zero values, or the ordinary ones of its sign. They're exact for those two, and so for the minimum and the maximum. If there are any values, `percentile` gives such bounds for the rank that the percentage's decimal digits call for.
 - **A snapshot is accepted exactly when some histogram could have sent it** and its capacity is allowed. It then reads back as an equal histogram, even after a trip through JSON or bytes.
-- **Only what has to be is refused.** `record` fails only if the value isn't finite or the total would overflow, and then changes nothing. A merge fails only if the total would overflow. Their errors, and `from_snapshot`'s, name the right reason.
+- **Only what has to be is refused.** `record` fails only if the value isn't finite or the total would overflow, and then changes nothing. A merge fails exactly when the total would overflow or the larger threshold would make an ordinary value near zero. Their errors, and `from_snapshot`'s, name the right reason.
 - **Recording never allocates.**
 - **No index or sum goes out of range** in `record`, `merged`, `percentile`, `value_at_rank`, `buckets`, `snapshot`, `from_snapshot`, `bucket_index` or `bucket_bounds`. Given arguments in range and enough memory, they can only panic at the first two checks below. Each of those calls ends.
 
@@ -75,11 +92,13 @@ These hold for every call that returns.
 - **A percentage's rank is checked on every call.** Its digits come from std, which doesn't claim that they have its value. If they gave a rank above `count`, the call would panic. That they never do, and that 0 and 100 give the first and last ranks, is only tested.
 - **The fine table is checked as it's built.** The build measures each of its 256 arcs at 17 points, and stops if one is too far off. The proof covers all the values between those points.
 - **A float's exact value is defined from its bits,** by `multiple_of_least` in core/buckets.stet, which follows IEEE 754. Tests compare the buckets with two big-integer versions that don't share that definition.
-- **Arguments are checked at run time.** A percentage outside 0 to 100, a capacity under 2, a scale out of range or a negative `times` panics.
+- **Arguments are checked at run time.** A percentage outside 0 to 100, a capacity under 2, a scale out of range, a threshold that's negative or not finite, or a negative `times` panics.
 - Nothing is proved about how long a call takes.
 
 ## What's only tested
-- Real sizes: test/large.stet merges 10 million values from 1,000 machines, and fills a million counters.
+- That older snapshots open, and that the JSON is unchanged with a threshold of 0.
+- That a zero in an answer or a snapshot is never -0.0. The claims treat the two as equal.
+- Real sizes: test/large.stet merges 10 million values from 1,000 machines, with and without a threshold, and fills a million counters.
 - That your own claims can rest on these. Your project proves them again, so test/importer.sh releases a program that relies on each call and law.
 
 The tests also compare whole histograms with plain lists of their values, which would show a claim that says the wrong thing.

@@ -12,13 +12,25 @@ const machines: List<Machine> = [
   Machine { name: "satellite", base_delay_ms: 580.0, jitter_ms: 10.0 },
 ]
 
+// No clock here can measure a delay under a microsecond.
+const zero_threshold_ms = 0.001
+
+data WrongSettings { machine: Text }
+
 fn report_from(machine: Machine, edit rng: random.Rng) -> Text {
-  var delays = Histogram()
+  var delays = Histogram(zero_threshold: zero_threshold_ms)
   for _ in 0..100_000 {
     delays.record(machine.base_delay_ms - machine.jitter_ms * (1.0 - rng.float()).ln())
   }
 
   json.encode(delays.snapshot())
+}
+
+// A merge takes the coarser of each setting, so one sender could coarsen the total for good.
+fn would_coarsen(total: Histogram, sent: Histogram) -> Bool {
+  sent.capacity < total.capacity
+    or sent.max_scale < total.max_scale
+    or sent.zero_threshold > total.zero_threshold
 }
 
 fn print_summary(name: Str, delays: Histogram) {
@@ -31,10 +43,12 @@ fn print_summary(name: Str, delays: Histogram) {
 }
 
 fn main() {
-  var rng = random.new(1), network = Histogram()
+  var rng = random.new(1), network = Histogram(zero_threshold: zero_threshold_ms)
   for machine in machines {
     message = report_from(machine, edit rng)
-    delays = Histogram.from_snapshot(json.decode<Snapshot>(message), max_capacity: 160)
+    delays = Histogram.from_snapshot(json.decode_strict<Snapshot>(message), max_capacity: 160)
+    if would_coarsen(network, delays) { fail WrongSettings { machine: machine.name } }
+
     print_summary(machine.name, delays)
     network = network.merged(delays)
   }

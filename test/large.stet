@@ -1,13 +1,13 @@
 // Merges 1,000 machines' histograms of 10,000 values each, and fills a ring of a million counters.
-import loghist { Histogram }
+import loghist { Histogram, Threshold }
 import random
 
 data Mismatch { what: Text }
 
-fn check_many_machines() {
-  var rng = random.new(1), merged = Histogram(), single = Histogram()
+fn check_many_machines(threshold: Threshold) {
+  var rng = random.new(1), merged = Histogram(), single = Histogram(zero_threshold: threshold)
   for machine in 0..1000 {
-    var local = Histogram()
+    var local = Histogram(zero_threshold: threshold)
     for _ in 0..10_000 {
       value = (rng.float() * F64(machine) / 50.0).exp2() - 1.5
       local.record(value)
@@ -37,6 +37,7 @@ fn check_large_capacity() {
 }
 
 fn main() {
-  check_many_machines()
+  check_many_machines(0.0)
+  check_many_machines(0.001)
   check_large_capacity()
 }
