@@ -43,7 +43,6 @@ pub proof fn same_values_make_equal_histograms(a: Histogram, b: Histogram) {
 
   threshold = a.zero_threshold
   thresholds_agree(b.values, b.zero_threshold, threshold)
-  permuted_ordinary(a.values, b.values, threshold)
   same_extremes(a.values, a.near_zero, b.values, b.near_zero, threshold)
   permuted_magnitudes(ordinary(a.values, threshold), ordinary(b.values, threshold), :positive)
   permuted_magnitudes(ordinary(a.values, threshold), ordinary(b.values, threshold), :negative)

@@ -88,6 +88,8 @@ pub proof fn merging_in_reverse(a: Histogram, b: Histogram, c: Histogram) {
   }
 
   loghist.merges_can_be_regrouped(a, b, c)
+
+  // That gives a.merged(bc), and this turns it around.
   if b.merged(c) returns bc { loghist.merges_can_be_swapped(bc, a) }
 }
 

@@ -33,10 +33,9 @@ proof fn counter_is_a_bucket(histogram: Histogram, sign: Sign, index: Index, ext
     count,
   })
 
-  counter_is_true(histogram.sides.of(sign), histogram.scale, index)
+  // The counter is for a whole bucket, but none of its values are in the part that's cut off.
   counted_bucket_reaches_beyond(histogram.values, sign, histogram.scale, index, extent, threshold)
   count_within_bounds(histogram.values, sign, histogram.scale, index, extent, threshold)
-  bounds_share_a_counter(sign, histogram.scale, index, extent, threshold)
 }
 
 proof fn counted_bucket_reaches_beyond(
@@ -55,24 +54,6 @@ proof fn counted_bucket_reaches_beyond(
   all_are_beyond(values, sign, threshold)
 }
 
-proof fn bounds_share_a_counter(
-  sign: Sign,
-  scale: Scale,
-  index: Int,
-  extent: Extent,
-  threshold: Threshold,
-) {
-  require is_whole_bucket(extent, scale, index), extent.largest >= first_ordinary(threshold)
-
-  spec bounds = bounds_of(sign, ordinary_part(extent, threshold))
-  claim every value: F64 {
-    bounds.has(value) == share_a_counter(bounds.lower, value, scale, threshold)
-  } by {
-    bounds_have_their_extent(sign, extent, bounds.lower, threshold)
-    bounds_have_their_extent(sign, extent, value, threshold)
-  }
-}
-
 proof fn bounds_have_their_extent(sign: Sign, extent: Extent, value: F64, threshold: Threshold) {
   require extent.largest >= first_ordinary(threshold)
 
@@ -80,8 +61,6 @@ proof fn bounds_have_their_extent(sign: Sign, extent: Extent, value: F64, thresh
     == (magnitude_of(value, sign) is some(magnitude)
       and covers(extent, magnitude)
       and not is_near_zero(value, threshold))
-
-  ordinary_is_beyond(value, sign, threshold)
 }
 
 proof fn count_within_bounds(

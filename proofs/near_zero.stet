@@ -42,9 +42,6 @@ proof fn last_value(values: [F64], threshold: Threshold) {
           []
         }
   }
-
-  prove identical(values, values[..values.size - 1] + [last])
-  ordinary_of_both(values[..values.size - 1], [last], threshold)
 }
 
 proof fn ordinary_is_beyond(value: F64, sign: Sign, threshold: Threshold) {
@@ -58,11 +55,7 @@ proof fn all_are_beyond(values: [F64], sign: Sign, threshold: Threshold) {
     magnitude >= first_ordinary(threshold)
   }
 
-  if values.last() is some(last) {
-    all_are_beyond(values[..values.size - 1], sign, threshold)
-    last_value(values, threshold)
-    ordinary_is_beyond(last, sign, threshold)
-  }
+  if values.last() is some(last) { all_are_beyond(values[..values.size - 1], sign, threshold) }
 }
 
 proof fn count_between(values: [F64], own: Threshold, other: Threshold) {
@@ -84,14 +77,10 @@ proof fn extents_show_a_conflict(histogram: Histogram, threshold: Threshold) {
   claim histogram.sides.reach_into(threshold) == histogram.conflicts_with(threshold)
 
   count_between(histogram.values, histogram.zero_threshold, threshold)
-  any_is_a_count(histogram.values, histogram.zero_threshold, threshold)
-  extent_shows_the_least(histogram.sides.of(:positive), threshold)
-  extent_shows_the_least(histogram.sides.of(:negative), threshold)
-}
 
-proof fn any_is_a_count(values: [F64], own: Threshold, other: Threshold) {
-  claim (any value in values { not is_near_zero(value, own) and is_near_zero(value, other) })
-    == (values.count(value => not is_near_zero(value, own) and is_near_zero(value, other)) > 0)
+  // A side has a value within the threshold exactly when its smallest one is.
+  extent_shows_the_least(histogram.sides.of(:positive), threshold)
+  extent_shows_the_least(histogram.sides.of(:negative), threshold)  // The same goes for this side.
 }
 
 proof fn extent_shows_the_least(side: Side, threshold: Threshold) {
@@ -138,13 +127,6 @@ proof fn counts_around_near_zero(values: [F64], ends: Bounds, threshold: Thresho
   claim values.count(value => value <= ends.upper) == not_above
 }
 
-proof fn permuted_ordinary(a: [F64], b: [F64], threshold: Threshold) {
-  require is_permutation(a, b)
-
-  claim is_permutation(ordinary(a, threshold), ordinary(b, threshold))
-  claim count_near_zero(a, threshold) == count_near_zero(b, threshold)
-}
-
 proof fn same_extremes(a: [F64], a_ends: Bounds?, b: [F64], b_ends: Bounds?, threshold: Threshold) {
   require are_near_zero_extremes(a_ends, a, threshold), are_near_zero_extremes(b_ends, b, threshold)
   require is_permutation(a, b)
@@ -161,7 +143,6 @@ proof fn only_zeros_are_left_out(values: [F64], threshold: Threshold) {
 
   if values.size > 0 {
     only_zeros_are_left_out(values[..values.size - 1], threshold)
-    last_value(values, threshold)
   }
 }
 

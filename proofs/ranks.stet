@@ -52,8 +52,6 @@ proof fn extent_is_ordinary(values: [F64], sign: Sign, extent: Extent, threshold
 
   spec bounds = bounds_of(sign, extent)
   claim not is_near_zero(bounds.lower, threshold) and not is_near_zero(bounds.upper, threshold)
-
-  all_are_beyond(values, sign, threshold)
 }
 
 proof fn counts_around_extremes(side: Side, ends: Extent) {

@@ -29,10 +29,6 @@ proof fn examples_are_near_zero(extremes: Bounds?, count: Int, threshold: Thresh
   spec values = examples_near_zero(extremes, count)
   claim values.size == count and every value in values { is_near_zero(value, threshold) }
   claim are_near_zero_extremes(extremes, values, threshold)
-
-  if extremes is some(ends) {
-    prove values[0] == ends.upper and values[count - 1] == ends.lower
-  }
 }
 
 proof fn floats_are_ordinary(magnitudes: [Magnitude], sign: Sign, threshold: Threshold) {
@@ -70,7 +66,6 @@ proof fn example_values_match(
   floats_are_ordinary(sides.of(:positive).magnitudes, :positive, threshold)
   floats_are_ordinary(sides.of(:negative).magnitudes, :negative, threshold)
   examples_are_near_zero(near_zero, zero_count, threshold)
-  extremes_of_both(positives + negatives, none, zeros, near_zero, threshold)
   unfold example_values(sides, near_zero, zero_count)
   already_divided(positives + negatives, zeros, threshold)
   magnitudes_of_both(positives, negatives, :positive)

@@ -52,15 +52,6 @@ proof fn recording_keeps_the_extremes(
   spec only = Bounds.only(without_negative_zero(value))
   spec wider = if is_near_zero(value, threshold) { some(spanning(ends, only)) } else { ends }
   claim are_near_zero_extremes(wider, values + repeated(value, times), threshold)
-
-  prove identical(repeated(value, times)[0], value)
-  extremes_of_both(
-    values,
-    ends,
-    repeated(value, times),
-    if is_near_zero(value, threshold) { some(only) } else { none },
-    threshold,
-  )
 }
 
 // The floats of one sign that have these magnitudes.
