@@ -1,7 +1,7 @@
 # Notes
 
 ## Open questions about the spec
-- **Must an upgraded sender's bytes open in a collector that hasn't been upgraded?** They don't, even with a threshold of 0, since Stet's binary format writes every field and refuses one that it doesn't know. Only the JSON is the same as before. So a collector that reads bytes is upgraded before any of its senders.
+- **What should a total do with a report that's too coarse for it?** The ticket says that it gains the other's values whatever the other's settings are. But a report with a capacity of 2 and the values 10, 20 and 40 only knows that its middle value is above 16 and at most 40, and a default total needs it at scale 6. Guessing would break rule 1, and lowering the total's scale would break rule 2. The same goes for near-zero values that are ordinary to the total. So just those reports are refused, with a third reason, `:too_coarse`. If they should be accepted, rule 2 and what a snapshot may hold have to change, and near-zero values still couldn't be placed.
 
 ## Rules that must always hold
 1. Every ordinary value lands in the bucket that its exact value belongs to, on every machine. A value is *near zero* if its absolute value is at most the zero threshold, and *ordinary* otherwise.
@@ -12,6 +12,9 @@
 6. Recording never takes more memory than the histogram started with.
 7. A near-zero value never costs resolution, and changes no counter but the zero count and the total.
 8. Histograms merge in every order or in none, whatever their thresholds, and every order gives the same result.
+9. Taking in a histogram never changes my total's settings.
+10. Taking in a histogram never takes more memory than the total started with.
+11. If taking in is refused, my total is just as it was.
 
 ## Other rules
 - -0.0 counts as zero, as a value, as a threshold and in a snapshot. A histogram never gives it back.
@@ -22,7 +25,10 @@
 - A rank's bounds are narrowed to the smallest and largest values of its group, and are exact at the group's first and last ranks. The groups are the near-zero values and the ordinary values of each sign.
 - `buckets()` gives whole buckets, except that one that the threshold cuts has only its floats beyond the threshold. The zero bucket runs from minus the threshold to the threshold.
 - A merge has the smaller capacity, the lower ceiling and the larger threshold. It's refused if that threshold would make an ordinary value of either histogram near zero. If the total would overflow too, the reason is the overflow.
+- A total that takes in a histogram ends up as if it had recorded that histogram's values itself. Taking in an empty one always succeeds, and changes nothing.
+- Taking in is refused for the first of these that applies: the count would overflow, the total's threshold would make one of the other's ordinary values near zero, or the other is too coarse. It's too coarse only if different values could have made it, and they'd give different totals.
 - The threshold and the near-zero extremes count toward equality.
 - A histogram keeps no sum or mean, since a sum of floats depends on their order.
 - A snapshot has no total or checksum. It's accepted exactly when some values could have led to it and its capacity is allowed.
 - A snapshot from before there were thresholds opens with a threshold of 0. With that threshold, the JSON has neither `zero_threshold` nor `near_zero`, and a snapshot that has `near_zero` is inconsistent.
+- An upgraded sender's bytes needn't open in a collector that hasn't been upgraded.
