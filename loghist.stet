@@ -6,7 +6,7 @@
 
 pub module
 
-part laws, near_zero, percentiles, sides, snapshots, values
+part laws, near_zero, percentiles, sides, snapshots, taking_in, values
 part proofs/listing, proofs/near_zero, proofs/ranks, proofs/sides, proofs/snapshots, proofs/values
 
 import bytes { Bytes }
@@ -65,7 +65,7 @@ pub fn bucket_bounds(index: Int, scale: Scale) -> Bounds? {
 }
 
 // Why values were refused. A call that fails changes nothing.
-pub type Error = not_finite | count_overflow | threshold_conflict
+pub type Error = not_finite | count_overflow | threshold_conflict | too_coarse
 
 Error is Shown {
   fn text(self) -> LogLine {
@@ -73,6 +73,7 @@ Error is Shown {
       :not_finite => "a histogram can't record NaN or an infinity"
       :count_overflow => "a histogram can't hold more than 2^63 - 1 values"
       :threshold_conflict => "one histogram has an ordinary value within the other's zero threshold"
+      :too_coarse => "a histogram is too coarse to place its values in the total's buckets"
     }
   }
 }

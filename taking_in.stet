@@ -1,0 +1,69 @@
+// Adds one histogram to another in place, under the settings of the one that's added to.
+
+part of loghist
+
+// Adds the values of `other`, as if they had been recorded here, so no setting changes. It fails if
+// the count would overflow, or else if this histogram's threshold would make an ordinary value of
+// `other` near zero, or else if `other` is too coarse to say which counter each value belongs to.
+pub fn Histogram.take_in(edit self, other: Histogram) fails Error {
+  claim @capacity == old @capacity and @max_scale == old @max_scale
+  claim identical(@zero_threshold, old @zero_threshold)
+  claim if fails { identical(self, old self) } else { @count == old @count + other.count }
+  claim never allocates
+
+  if @count.checked_add(other.count) is none { fail :count_overflow }
+  if other.sides.reach_into(@zero_threshold) { fail :threshold_conflict }
+  if not other.can_be_placed(@scale_with(other), @zero_threshold) { fail :too_coarse }
+
+  if other.near_zero is some(ends) {
+    @record(ends.lower, times: other.zero_count - 1)
+    @record(ends.upper)
+  }
+
+  @scale = @sides.widen_to_both_ends(@scale, :positive, other.sides.of(:positive).extent)
+  @scale = @sides.widen_to_both_ends(@scale, :negative, other.sides.of(:negative).extent)
+  @sides.of(:positive).take_in(@scale, other.sides.of(:positive), other.scale)
+  @sides.of(:negative).take_in(@scale, other.sides.of(:negative), other.scale)
+  @count += other.count - other.zero_count
+}
+
+// Returns the scale that taking in `other` would lead to. Halving can't be undone, so a refusal has
+// to be decided before any counter changes.
+fn Histogram.scale_with(self, other: Histogram) -> Scale {
+  positive = @extent_with(other, :positive)
+  negative = @extent_with(other, :negative)
+  var scale = @scale
+  while max(span(positive, scale), span(negative, scale)) > @capacity { scale -= 1 }
+  scale
+}
+
+fn Histogram.extent_with(self, other: Histogram, sign: Sign) -> Extent? {
+  own = @sides.of(sign).extent
+  ends = other.sides.of(sign).extent else return own
+  buckets.extended(buckets.extended(own, ends.smallest), ends.largest)
+}
+
+// How many counters an extent takes up.
+fn span(extent: Extent?, scale: Scale) -> Int {
+  ends = extent else return 0
+  buckets.index_of(ends.largest, scale) - buckets.index_of(ends.smallest, scale) + 1
+}
+
+// Whether it's known which counter each value would have at this scale and threshold.
+fn Histogram.can_be_placed(self, scale: Scale, threshold: Threshold) -> Bool {
+  if @near_zero is some(ends) and (ends.lower < -threshold or ends.upper > threshold) {
+    return false
+  }
+
+  @sides.of(:positive).can_be_placed(@scale, scale)
+    and @sides.of(:negative).can_be_placed(@scale, scale)
+}
+
+fn Side.can_be_placed(self, own_scale: Scale, scale: Scale) -> Bool {
+  scale <= own_scale or @extent is none
+}
+
+// Adds the counts of a side that can be placed at this scale, and that this one was widened to.
+fn Side.take_in(edit self, scale: Scale, source: Side, source_scale: Scale) {
+  if scale <= source_scale { @add_all(scale, source, source_scale) }
+}

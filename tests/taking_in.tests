@@ -1,0 +1,112 @@
+import loghist { Bounds, Bucket, Error, Histogram, Scale }
+import ./samples { SmallCapacity, recorded }
+
+fn exactly(value: F64) -> Bounds { Bounds { lower: value, upper: value } }
+
+test "with the same settings, the total equals the merge" {
+  var total = recorded([10.0, 20.0])
+  other = recorded([40.0])
+  merge = total.merged(other)
+  total.take_in(other)
+  expect total.count == 3 and total.scale == 6 and total == merge
+  expect other == recorded([40.0]) and other.scale == 20
+}
+
+test "an empty histogram changes nothing, whatever its settings" {
+  var total = recorded([10.0, 20.0, 40.0])
+  before = total
+  total.take_in(Histogram(2, -11, 100.0))
+  expect total == before
+}
+
+test "a smaller capacity doesn't carry over" {
+  var total = recorded([10.0, 20.0])
+  other = recorded([40.0, 40.0, 40.0], capacity: 2)
+  merge = total.merged(other)
+  total.take_in(other)
+  expect total.capacity == 160 and total.count == 5 and total.scale == 6
+  expect total.value_at_rank(2) == Bounds { lower: 19.869724993175748, upper: 20.086092112395054 }
+  expect merge.capacity == 2 and merge.scale == -1
+}
+
+test "a small total stays small" {
+  var total = recorded([3.0], capacity: 2, max_scale: 0)
+  total.take_in(recorded([5.0, 9.0]))
+  expect total.capacity == 2 and total.max_scale == 0 and total.scale == -1
+  expect total.buckets() == [
+    Bucket { bounds: Bounds { lower: 1.0000000000000002, upper: 4.0 }, count: 1 },
+    Bucket { bounds: Bounds { lower: 4.000000000000001, upper: 16.0 }, count: 2 },
+  ]
+}
+
+test "a larger threshold doesn't carry over" {
+  var total = recorded([0.5, 10.0], zero_threshold: 0.001)
+  total.take_in(recorded([0.0005, 40.0], zero_threshold: 1.0))
+  expect total.zero_threshold == 0.001
+  expect total.count == 4 and total.zero_count == 1 and total.scale == 4
+  expect total.value_at_rank(1) == exactly(0.0005) and total.value_at_rank(2) == exactly(0.5)
+}
+
+test "a conflict of thresholds is refused, and an overflow is named first" {
+  (times, reason) = each((1, Error.threshold_conflict), (Int.max_value(), Error.count_overflow))
+  var total = Histogram(zero_threshold: 1.0)
+  total.record(10.0, times)
+  before = total
+  expect refusal(edit total, recorded([0.5, 40.0])) == reason
+  expect total == before
+}
+
+fn refusal(edit total: Histogram, other: Histogram) -> Error? {
+  total.take_in(other) catch reason { return reason }
+  none
+}
+
+test "a lower ceiling doesn't carry over, and the total goes on as any other" {
+  var total = recorded([10.0])
+  total.take_in(recorded([10.0, 20.0, 40.0], max_scale: 10))
+  expect total.max_scale == 20 and total.count == 4 and total.scale == 6
+  total.record(80.0)
+  expect total.scale == 5 and Histogram.from_snapshot(total.snapshot(), 160) == total
+}
+
+test "a histogram that can't say which buckets its values are in is refused" {
+  sign = each(1.0, -1.0)
+  values = [10.0, 20.0, 40.0].map(value => sign * value)
+  other = each(
+    recorded(values, capacity: 2),
+    recorded(values, max_scale: 5),
+    recorded(values, zero_threshold: 40.0),
+  )
+
+  var total = recorded([15.0])
+  before = total
+  expect total.take_in(other) fails :too_coarse
+  expect total == before and total.scale == 20
+}
+
+expect "{Error.too_coarse}".contains("too coarse")
+
+test "being too coarse is the last reason to be named" {
+  other = recorded([10.0, 20.0, 40.0], capacity: 2)
+  var total = Histogram(zero_threshold: 10.0)
+  expect total.take_in(other) fails :threshold_conflict
+
+  total = Histogram()
+  total.record(1.0, times: Int.max_value() - 2)
+  expect total.take_in(other) fails :count_overflow
+}
+
+test "a total can fill up to the largest count" {
+  var total = recorded([3.0]), other = Histogram()
+  other.record(each(0.0, 5.0), times: Int.max_value() - 1)
+  total.take_in(other)
+  total.take_in(Histogram())
+  expect total.count == Int.max_value()
+}
+
+test "a total can take in itself" (seed: u64, capacity: SmallCapacity, max_scale: Scale) {
+  values = samples.values(seed)
+  var total = recorded(values, capacity, max_scale)
+  total.take_in(total)
+  expect total == recorded(values + values, capacity, max_scale)
+}
