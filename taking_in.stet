@@ -59,11 +59,44 @@ fn Histogram.can_be_placed(self, scale: Scale, threshold: Threshold) -> Bool {
     and @sides.of(:negative).can_be_placed(@scale, scale)
 }
 
+// A bucket that's wider than those at `scale` can still be placed if it has nothing but the side's
+// extremes, which are known exactly, or if those confine its values to one of the finer buckets.
 fn Side.can_be_placed(self, own_scale: Scale, scale: Scale) -> Bool {
-  scale <= own_scale or @extent is none
+  if scale <= own_scale { return true }
+
+  for index in @counters.first..@counters.end {
+    extremes = Int(index == @counters.first) + Int(index == @counters.end - 1)
+    if @counters.get(index) > extremes and span(@part_in(index, own_scale), scale) > 1 {
+      return false
+    }
+  }
+
+  true
+}
+
+// Returns the part of the side's extent that's in a bucket which has values.
+fn Side.part_in(self, index: Int, scale: Scale) -> Extent {
+  seen = @extent else panic("a side that has a count has an extent")
+  bucket = filled_extent(index, scale)
+  Extent {
+    smallest: max(bucket.smallest, seen.smallest),
+    largest: min(bucket.largest, seen.largest),
+  }
 }
 
 // Adds the counts of a side that can be placed at this scale, and that this one was widened to.
 fn Side.take_in(edit self, scale: Scale, source: Side, source_scale: Scale) {
-  if scale <= source_scale { @add_all(scale, source, source_scale) }
+  if scale <= source_scale { return @add_all(scale, source, source_scale) }
+
+  from = source.counters
+  for index in from.first..from.end {
+    count = from.get(index)
+    if count > 0 {
+      // Apart from the side's largest value, a bucket's values all go where its least one would.
+      part = source.part_in(index, source_scale)
+      at_the_top = Int(index == from.end - 1)
+      @counters.add(buckets.index_of(part.smallest, scale), count - at_the_top)
+      @counters.add(buckets.index_of(part.largest, scale), at_the_top)
+    }
+  }
 }

@@ -84,6 +84,26 @@ test "a histogram that can't say which buckets its values are in is refused" {
   expect total == before and total.scale == 20
 }
 
+test "a coarser histogram is taken in if it shows where each value belongs" {
+  sign = each(1.0, -1.0)
+  sizes: List<F64> = each(
+    [40.0, 40.0, 40.0],
+    [10.0, 40.0],  // The extremes are known exactly, in two buckets or in one.
+    [10.0, 11.0],
+    [39.9, 39.92, 39.95],  // The one in the middle has to share their bucket at scale 6.
+    [10.0, 32.1, 32.2],    // The same goes for one between an edge and an extreme.
+    [15.9, 15.95, 40.0],
+    [5e-324, 1e-323, 1e-323, 1.5e-323],  // The second bucket has only one float.
+  )
+
+  values = sizes.map(size => sign * size)
+  own = if sizes[0] < 1.0 { [values[0], values[1]] } else { [sign * 10.0, sign * 40.0] }
+  var total = recorded(own)
+  other = recorded(values, max_scale: 0)
+  total.take_in(other)
+  expect total == recorded(own + values) and total.scale > other.scale
+}
+
 expect "{Error.too_coarse}".contains("too coarse")
 
 test "being too coarse is the last reason to be named" {
