@@ -15,6 +15,8 @@ pub fn Histogram.take_in(edit self, other: Histogram) fails Error {
   if other.sides.reach_into(@zero_threshold) { fail :threshold_conflict }
   if not other.can_be_placed(@scale_with(other), @zero_threshold) { fail :too_coarse }
 
+  // Any near-zero values between the extremes share their counter, so the lowest stands in for
+  // them.
   if other.near_zero is some(ends) {
     @record(ends.lower, times: other.zero_count - 1)
     @record(ends.upper)
@@ -37,10 +39,22 @@ fn Histogram.scale_with(self, other: Histogram) -> Scale {
   scale
 }
 
+// The near-zero values of `other` may be ordinary here, so their extremes count too.
 fn Histogram.extent_with(self, other: Histogram, sign: Sign) -> Extent? {
-  own = @sides.of(sign).extent
-  ends = other.sides.of(sign).extent else return own
-  buckets.extended(buckets.extended(own, ends.smallest), ends.largest)
+  var extent = @sides.of(sign).extent
+  if other.near_zero is some(ends) {
+    extent = with_value(extent, sign, ends.lower, @zero_threshold)
+    extent = with_value(extent, sign, ends.upper, @zero_threshold)
+  }
+
+  joined(extent, other.sides.of(sign).extent)
+}
+
+// Returns what one sign's extent becomes when a value is recorded.
+fn with_value(extent: Extent?, sign: Sign, value: F64, threshold: Threshold) -> Extent? {
+  if value.abs() <= threshold { return extent }
+
+  buckets.extended(extent, magnitude_of(value, sign) else return extent)
 }
 
 // How many counters an extent takes up.
@@ -51,12 +65,27 @@ fn span(extent: Extent?, scale: Scale) -> Int {
 
 // Whether it's known which counter each value would have at this scale and threshold.
 fn Histogram.can_be_placed(self, scale: Scale, threshold: Threshold) -> Bool {
-  if @near_zero is some(ends) and (ends.lower < -threshold or ends.upper > threshold) {
+  // Two near-zero values are known exactly, and any more are somewhere between them.
+  if @zero_count > 2
+      and @near_zero is some(ends)
+      and not ends.are_in_one_counter(scale, threshold) {
     return false
   }
 
   @sides.of(:positive).can_be_placed(@scale, scale)
     and @sides.of(:negative).can_be_placed(@scale, scale)
+}
+
+fn Bounds.are_in_one_counter(self, scale: Scale, threshold: Threshold) -> Bool {
+  if @lower > threshold {
+    return bucket_index(@lower, scale) == bucket_index(@upper, scale)
+  }
+
+  if @upper < -threshold {
+    return bucket_index(-@lower, scale) == bucket_index(-@upper, scale)
+  }
+
+  -threshold <= @lower and @upper <= threshold
 }
 
 // A bucket that's wider than those at `scale` can still be placed if it has nothing but the side's

@@ -1,5 +1,6 @@
 import loghist { Bounds, Bucket, Error, Histogram, Scale }
-import ./samples { SmallCapacity, recorded }
+import random
+import ./samples { SmallCapacity, recorded, threshold_among }
 
 fn exactly(value: F64) -> Bounds { Bounds { lower: value, upper: value } }
 
@@ -104,6 +105,23 @@ test "a coarser histogram is taken in if it shows where each value belongs" {
   expect total == recorded(own + values) and total.scale > other.scale
 }
 
+test "near-zero values become ordinary if it's known where they belong" {
+  sign = each(1.0, -1.0)
+  sizes: List<F64> = each([0.5], [0.5, 0.5, 0.5], [0.0, 0.5], [-0.25, 0.5], [0.51, 0.511, 0.512])
+  values = sizes.map(size => sign * size) + [sign * 40.0]
+  var total = recorded([10.0], zero_threshold: 0.001)
+  total.take_in(recorded(values, zero_threshold: 1.0))
+  expect total == recorded([10.0] + values, zero_threshold: 0.001)
+}
+
+test "near-zero values that might or might not be ordinary are refused" {
+  var total = recorded([10.0], capacity: 2, max_scale: -11, zero_threshold: 0.001)
+  before = total
+  values = each([0.0, 0.0, 0.5], [-0.5, 0.0, 0.0], [-0.5, 0.5, 0.5])
+  expect total.take_in(recorded(values, zero_threshold: 1.0)) fails :too_coarse
+  expect total == before
+}
+
 expect "{Error.too_coarse}".contains("too coarse")
 
 test "being too coarse is the last reason to be named" {
@@ -129,4 +147,91 @@ test "a total can take in itself" (seed: u64, capacity: SmallCapacity, max_scale
   var total = recorded(values, capacity, max_scale)
   total.take_in(total)
   expect total == recorded(values + values, capacity, max_scale)
+}
+
+// A machine's settings and the values that it recorded.
+data Machine { capacity: Int, max_scale: Scale, threshold: F64, values: List<F64> }
+
+fn Machine.with_values(self, values: [F64]) -> Histogram {
+  recorded(values, @capacity, @max_scale, @threshold)
+}
+
+// Shares out one cluster of values. The other gets few enough that they're often all known.
+fn two_machines(seed: u64) -> (Machine, Machine) {
+  values = samples.values(seed)
+  var rng = random.new(~seed)
+  cut = min(rng.below(9), values.size)
+  (machine(values[cut..], values, edit rng), machine(values[..cut], values, edit rng))
+}
+
+fn machine(own: [F64], all: [F64], edit rng: random.Rng) -> Machine {
+  Machine {
+    capacity: 2 + rng.below(1 << rng.below(7)),
+    max_scale: if rng.below(2) == 0 { 20 } else { rng.below(32) - 11 },
+    threshold: if rng.below(2) == 0 { 0.0 } else { threshold_among(all, u64(rng.below(1 << 32))) },
+    values: own,
+  }
+}
+
+// Whether other values would have made the same report, and yet a different total. Then no way of
+// taking it in could be right for both.
+fn is_ambiguous(total: Machine, other: Machine) -> Bool {
+  report = other.with_values(other.values)
+  sorted = other.values.sorted_by(value => value)
+  expected = total.with_values(total.values + sorted)
+  for at in 0..sorted.size {
+    bounds = report.value_at_rank(at + 1) else panic("the rank is in range")
+    for end in [bounds.lower, bounds.upper] {
+      var moved = copy sorted
+      moved[at] = end
+      if other.with_values(moved) == report
+          and total.with_values(total.values + moved) != expected {
+        return true
+      }
+    }
+  }
+
+  false
+}
+
+// Checks one call against plain lists of values, and returns its reason if it was refused.
+fn checked_refusal(mine: Machine, theirs: Machine) -> Error? {
+  var total = mine.with_values(mine.values)
+  reason = refusal(edit total, theirs.with_values(theirs.values))
+  if theirs.values.any(value => theirs.threshold < value.abs() <= mine.threshold) {
+    expect reason == Error.threshold_conflict
+  } else if is_ambiguous(mine, theirs) {
+    expect reason == Error.too_coarse
+  } else {
+    expect reason is none
+  }
+
+  expect total
+    == mine.with_values(if reason is none { mine.values + theirs.values } else { mine.values })
+  expect Histogram.from_snapshot(total.snapshot(), mine.capacity) == total
+  reason
+}
+
+test "taking in is recording, and is refused only when it has to be" (seed: u64) {
+  (mine, theirs) = two_machines(seed)
+  _ = checked_refusal(mine, theirs)
+}
+
+test "the generated machines often reach each way of being taken in or refused" {
+  var conflicts = 0, too_coarse = 0, coarser = 0, made_ordinary = 0
+  for seed in 0..3000 {
+    (mine, theirs) = two_machines(u64(seed))
+    total = mine.with_values(mine.values + theirs.values)
+    other = theirs.with_values(theirs.values)
+    match checked_refusal(mine, theirs) {
+      some(:too_coarse) => too_coarse += 1
+      some(_) => conflicts += 1
+      none => {
+        if other.count - other.zero_count > 2 and other.scale < total.scale { coarser += 1 }
+        if other.zero_count > max(total.zero_count, 2) { made_ordinary += 1 }
+      }
+    }
+  }
+
+  expect [conflicts, too_coarse, coarser, made_ordinary].all(times => times >= 10)
 }
