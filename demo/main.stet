@@ -1,24 +1,25 @@
-// Three machines measure delays and send their histograms as JSON to a collector, which merges
-// them.
+// Three machines measure delays and send their histograms as JSON to a collector, which adds them
+// to its total.
 import json
-import loghist { Histogram, Snapshot }
+import loghist { Capacity, Histogram, Snapshot }
 import random
 
-data Machine { name: Text, base_delay_ms: F64, jitter_ms: F64 }
+data Machine { name: Text, base_delay_ms: F64, jitter_ms: F64, capacity: Capacity }
 
 const machines: List<Machine> = [
-  Machine { name: "fiber", base_delay_ms: 2.0, jitter_ms: 0.5 },
-  Machine { name: "mobile", base_delay_ms: 25.0, jitter_ms: 40.0 },
-  Machine { name: "satellite", base_delay_ms: 580.0, jitter_ms: 10.0 },
+  Machine { name: "fiber", base_delay_ms: 2.0, jitter_ms: 0.5, capacity: 160 },
+  Machine { name: "mobile", base_delay_ms: 25.0, jitter_ms: 40.0, capacity: 320 },
+  Machine { name: "satellite", base_delay_ms: 580.0, jitter_ms: 10.0, capacity: 40 },
 ]
 
 // No clock here can measure a delay under a microsecond.
 const zero_threshold_ms = 0.001
 
-data WrongSettings { machine: Text }
+// This only limits how much memory a report can take. It needn't be the total's capacity.
+const max_capacity = 1000
 
 fn report_from(machine: Machine, edit rng: random.Rng) -> Text {
-  var delays = Histogram(zero_threshold: zero_threshold_ms)
+  var delays = Histogram(machine.capacity, zero_threshold: zero_threshold_ms)
   for _ in 0..100_000 {
     delays.record(machine.base_delay_ms - machine.jitter_ms * (1.0 - rng.float()).ln())
   }
@@ -26,11 +27,12 @@ fn report_from(machine: Machine, edit rng: random.Rng) -> Text {
   json.encode(delays.snapshot())
 }
 
-// A merge takes the coarser of each setting, so one sender could coarsen the total for good.
-fn would_coarsen(total: Histogram, sent: Histogram) -> Bool {
-  sent.capacity < total.capacity
-    or sent.max_scale < total.max_scale
-    or sent.zero_threshold > total.zero_threshold
+// The total keeps its settings, whatever the sender's are, and a refused report leaves it as it
+// was.
+fn collect(edit total: Histogram, name: Str, message: Str) {
+  delays = Histogram.from_snapshot(json.decode_strict<Snapshot>(message), max_capacity)
+  total.take_in(delays)
+  print_summary(name, delays)
 }
 
 fn print_summary(name: Str, delays: Histogram) {
@@ -42,16 +44,16 @@ fn print_summary(name: Str, delays: Histogram) {
   }
 }
 
-fn main() {
+fn main() -> u8 {
   var rng = random.new(1), network = Histogram(zero_threshold: zero_threshold_ms)
+  var is_complete = true
   for machine in machines {
-    message = report_from(machine, edit rng)
-    delays = Histogram.from_snapshot(json.decode_strict<Snapshot>(message), max_capacity: 160)
-    if would_coarsen(network, delays) { fail WrongSettings { machine: machine.name } }
-
-    print_summary(machine.name, delays)
-    network = network.merged(delays)
+    collect(edit network, machine.name, report_from(machine, edit rng)) catch problem {
+      Log.line("left out the report from {machine.name}: {problem}")
+      is_complete = false
+    }
   }
 
   print_summary("network", network)
+  if is_complete { 0 } else { 1 }
 }
