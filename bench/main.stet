@@ -52,6 +52,12 @@ fn main() {
     time_recording(edit bench, "falling", falling)
     time_recording(edit bench, "falling, 2^20 counters", falling, 1 << 20)
     bench.time("merged", full, histogram => histogram.merged(histogram))
+    var total = Histogram()
+    bench.time("take_in", full, histogram => {
+      total.take_in(histogram)
+      total.count
+    })
+
     bench.time("percentile", full, histogram => histogram.percentile(99.9))
   })
 
