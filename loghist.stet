@@ -7,7 +7,8 @@
 pub module
 
 part laws, near_zero, percentiles, sides, snapshots, taking_in, values
-part proofs/listing, proofs/near_zero, proofs/ranks, proofs/sides, proofs/snapshots, proofs/values
+part proofs/listing, proofs/near_zero, proofs/ranks, proofs/sides, proofs/snapshots
+part proofs/stand_ins, proofs/taking_in, proofs/values
 
 import bytes { Bytes }
 import json { Json }
@@ -150,6 +151,15 @@ pub inline fn Histogram.record(edit self, value: F64, times: Count = 1) fails Er
   // A near-zero value costs no resolution, and changes no bucket's counter.
   claim if is_near_zero(value, @zero_threshold) {
     @scale == old @scale and identical(@sides, old @sides)
+  }
+
+  claim if succeeds and times > 0 {
+    every sign: Sign {
+      @sides.of(sign).extent
+        == with_value((old self).sides.of(sign).extent, sign, value, @zero_threshold)
+    }
+  } else {
+    identical(@sides, old @sides)
   }
 
   claim never allocates

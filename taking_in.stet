@@ -6,48 +6,135 @@ part of loghist
 // the count would overflow, or else if this histogram's threshold would make an ordinary value of
 // `other` near zero, or else if `other` is too coarse to say which counter each value belongs to.
 pub fn Histogram.take_in(edit self, other: Histogram) fails Error {
+  spec overflows = old @count + other.count > Int.max_value()
+  claim (fails :count_overflow) == overflows
+  claim (fails :threshold_conflict) == (not overflows and other.conflicts_with(old @zero_threshold))
+  claim never (fails :not_finite)
+  claim if fails :too_coarse { other.is_coarser_than(old self) }
+  claim if fails { identical(self, old self) } else { @count == old @count + other.count }
+  claim if succeeds { identical(@values, old @values + other.values) }
+  claim if other.count == 0 { succeeds and self == old self }
   claim @capacity == old @capacity and @max_scale == old @max_scale
   claim identical(@zero_threshold, old @zero_threshold)
-  claim if fails { identical(self, old self) } else { @count == old @count + other.count }
   claim never allocates
+  claim never panics except [exact_log]
+  claim terminates
 
   if @count.checked_add(other.count) is none { fail :count_overflow }
-  if other.sides.reach_into(@zero_threshold) { fail :threshold_conflict }
-  if not other.can_be_placed(@scale_with(other), @zero_threshold) { fail :too_coarse }
 
-  // Any near-zero values between the extremes share their counter, so the lowest stands in for
-  // them.
-  if other.near_zero is some(ends) {
-    @record(ends.lower, times: other.zero_count - 1)
-    @record(ends.upper)
+  proof extents_show_a_conflict(other, @zero_threshold)
+  if other.sides.reach_into(@zero_threshold) { fail :threshold_conflict }
+
+  scale = @scale_with(other)
+  proof counts_by_sign(other.values, other.zero_threshold)
+  if not other.can_be_placed(scale, @zero_threshold) { fail :too_coarse }
+
+  @take_in_near_zero(other)
+  @take_in_ordinary(other, proof_only(scale))
+  proof stand_ins_will_do(old @values, other, scale, @zero_threshold)
+  @replace_stand_ins(proof_only(old @values + other.values))
+  proof if other.count == 0 { same_values_make_equal_histograms(self, old self) }
+}
+
+// Whether this histogram may know less about its values than `total` needs to.
+pub spec fn Histogram.is_coarser_than(self, total: Histogram) -> Bool {
+  has_a_lesser_setting = @capacity < total.capacity or @max_scale < total.max_scale
+  (has_a_lesser_setting and @scale < total.scale and @count > @zero_count) or any value in @values {
+    is_near_zero(value, @zero_threshold) and not is_near_zero(value, total.zero_threshold)
+  }
+}
+
+// Any near-zero values between the extremes share their counter, so the highest stands in for them.
+fn Histogram.take_in_near_zero(edit self, other: Histogram) fails Error {
+  proved require @count + other.zero_count <= Int.max_value()
+  claim succeeds and @count == old @count + other.zero_count
+  claim identical(@values, old @values + examples_near_zero(other.near_zero, other.zero_count))
+  claim every sign: Sign {
+    @sides.of(sign).extent
+      == with_ends((old self).sides.of(sign).extent, sign, other.near_zero, @zero_threshold)
   }
 
+  claim @capacity == old @capacity and @max_scale == old @max_scale
+  claim identical(@zero_threshold, old @zero_threshold)
+  claim never panics except [exact_log]
+
+  proof extremes_are_possible(other)
+  ends = other.near_zero else return
+  @record(ends.upper, times: other.zero_count - 1)
+  @record(ends.lower)
+}
+
+fn Histogram.take_in_ordinary(edit self, other: Histogram, scale: ProofOnly<Scale>) {
+  proved require @count + other.count - other.zero_count <= Int.max_value()
+  proved require not other.conflicts_with(@zero_threshold)
+  proved require is_finest(
+    scale,
+    joined(@sides.of(:positive).extent, other.sides.of(:positive).extent),
+    joined(@sides.of(:negative).extent, other.sides.of(:negative).extent),
+    @capacity,
+    @max_scale,
+  )
+  proved require other.sides.show_each_place(other.scale, scale)
+  claim identical(@values, old @values + ordinary(other.values, other.zero_threshold))
+  claim @scale == scale and @capacity == old @capacity and @max_scale == old @max_scale
+  claim identical(@zero_threshold, old @zero_threshold)
+  claim never panics except [exact_log]
+
+  proof counts_by_sign(@values, @zero_threshold)
+  proof counts_by_sign(other.values, other.zero_threshold)
   @scale = @sides.widen_to_both_ends(@scale, :positive, other.sides.of(:positive).extent)
   @scale = @sides.widen_to_both_ends(@scale, :negative, other.sides.of(:negative).extent)
+  prove @scale == scale
   @sides.of(:positive).take_in(@scale, other.sides.of(:positive), other.scale)
   @sides.of(:negative).take_in(@scale, other.sides.of(:negative), other.scale)
   @count += other.count - other.zero_count
+  proof adding_ordinary_values(@values, @near_zero, other, @zero_threshold)
+  @values = proof_only(@values + ordinary(other.values, other.zero_threshold))
 }
 
 // Returns the scale that taking in `other` would lead to. Halving can't be undone, so a refusal has
 // to be decided before any counter changes.
 fn Histogram.scale_with(self, other: Histogram) -> Scale {
+  claim is_finest(
+    result,
+    @extent_with(other, :positive),
+    @extent_with(other, :negative),
+    @capacity,
+    @max_scale,
+  )
+  claim result <= @scale
+  claim if other.capacity >= @capacity and other.max_scale >= @max_scale { result <= other.scale }
+  claim never panics except [exact_log]
+
   positive = @extent_with(other, :positive)
   negative = @extent_with(other, :negative)
   var scale = @scale
-  while max(span(positive, scale), span(negative, scale)) > @capacity { scale -= 1 }
+  proof narrower_never_fits_less(positive, @sides.of(:positive).extent, @capacity)
+  proof narrower_never_fits_less(negative, @sides.of(:negative).extent, @capacity)
+  proof all_fit_at_the_coarsest(positive)
+  proof all_fit_at_the_coarsest(negative)
+  while max(span(positive, scale), span(negative, scale)) > @capacity {
+    invariant scale <= @scale and every finer: Scale {
+      if scale < finer <= @max_scale { not both_fit(positive, negative, @capacity, finer) }
+    }
+
+    scale -= 1
+  }
+
+  proof narrower_fits(positive, other.sides.of(:positive).extent, @capacity, scale)
+  proof narrower_fits(negative, other.sides.of(:negative).extent, @capacity, scale)
   scale
 }
 
 // The near-zero values of `other` may be ordinary here, so their extremes count too.
 fn Histogram.extent_with(self, other: Histogram, sign: Sign) -> Extent? {
-  var extent = @sides.of(sign).extent
-  if other.near_zero is some(ends) {
-    extent = with_value(extent, sign, ends.lower, @zero_threshold)
-    extent = with_value(extent, sign, ends.upper, @zero_threshold)
-  }
+  halfway = with_ends(@sides.of(sign).extent, sign, other.near_zero, @zero_threshold)
+  joined(halfway, other.sides.of(sign).extent)
+}
 
-  joined(extent, other.sides.of(sign).extent)
+fn with_ends(extent: Extent?, sign: Sign, bounds: Bounds?, threshold: Threshold) -> Extent? {
+  ends = bounds else return extent
+  with_value(with_value(extent, sign, ends.upper, threshold), sign, ends.lower, threshold)
 }
 
 // Returns what one sign's extent becomes when a value is recorded.
@@ -59,12 +146,28 @@ fn with_value(extent: Extent?, sign: Sign, value: F64, threshold: Threshold) -> 
 
 // How many counters an extent takes up.
 fn span(extent: Extent?, scale: Scale) -> Int {
+  claim result
+    == if extent is some(ends) {
+      bucket_of(ends.largest, scale) - bucket_of(ends.smallest, scale) + 1
+    } else {
+      0
+    }
+
+  claim never panics except [exact_log]
+
   ends = extent else return 0
+  proof buckets.bucket_is_in_range(ends.smallest, scale)
+  proof buckets.bucket_is_in_range(ends.largest, scale)
   buckets.index_of(ends.largest, scale) - buckets.index_of(ends.smallest, scale) + 1
 }
 
 // Whether it's known which counter each value would have at this scale and threshold.
 fn Histogram.can_be_placed(self, scale: Scale, threshold: Threshold) -> Bool {
+  claim result
+    == (near_zero_is_known(@near_zero, @zero_count, scale, threshold)
+      and @sides.show_each_place(@scale, scale))
+  claim never panics except [exact_log]
+
   // Two near-zero values are known exactly, and any more are somewhere between them.
   if @zero_count > 2
       and @near_zero is some(ends)
@@ -77,6 +180,10 @@ fn Histogram.can_be_placed(self, scale: Scale, threshold: Threshold) -> Bool {
 }
 
 fn Bounds.are_in_one_counter(self, scale: Scale, threshold: Threshold) -> Bool {
+  proved require @lower.is_finite(), @upper.is_finite(), @lower <= @upper
+  claim result == share_a_counter(@lower, @upper, scale, threshold)
+  claim never panics except [exact_log]
+
   if @lower > threshold {
     return bucket_index(@lower, scale) == bucket_index(@upper, scale)
   }
@@ -91,11 +198,16 @@ fn Bounds.are_in_one_counter(self, scale: Scale, threshold: Threshold) -> Bool {
 // A bucket that's wider than those at `scale` can still be placed if it has nothing but the side's
 // extremes, which are known exactly, or if those confine its values to one of the finer buckets.
 fn Side.can_be_placed(self, own_scale: Scale, scale: Scale) -> Bool {
+  proved require @is_at(own_scale)
+  claim result == @shows_each_place(own_scale, scale)
+  claim never panics except [exact_log]
+
   if scale <= own_scale { return true }
 
   for index in @counters.first..@counters.end {
-    extremes = Int(index == @counters.first) + Int(index == @counters.end - 1)
-    if @counters.get(index) > extremes and span(@part_in(index, own_scale), scale) > 1 {
+    invariant every i in @counters.first..index { @shows_places_in(i, own_scale, scale) }
+
+    if @counters.get(index) > @extremes_in(index) and span(@part_in(index, own_scale), scale) > 1 {
       return false
     }
   }
@@ -103,9 +215,18 @@ fn Side.can_be_placed(self, own_scale: Scale, scale: Scale) -> Bool {
   true
 }
 
+fn Side.extremes_in(self, index: Int) -> Int {
+  Int(index == @counters.first) + Int(index == @counters.end - 1)
+}
+
 // Returns the part of the side's extent that's in a bucket which has values.
 fn Side.part_in(self, index: Int, scale: Scale) -> Extent {
+  proved require @is_at(scale), @counters.get(index) > 0
+  claim @has_part(result, index, scale)
+  claim never panics except [exact_log]
+
   seen = @extent else panic("a side that has a count has an extent")
+  proof counted_bucket_has_a_float(self, scale, index)
   bucket = filled_extent(index, scale)
   Extent {
     smallest: max(bucket.smallest, seen.smallest),
@@ -115,17 +236,48 @@ fn Side.part_in(self, index: Int, scale: Scale) -> Extent {
 
 // Adds the counts of a side that can be placed at this scale, and that this one was widened to.
 fn Side.take_in(edit self, scale: Scale, source: Side, source_scale: Scale) {
+  proved require @is_at(scale), source.is_at(source_scale), source.has_its_extremes()
+  proved require includes(@extent, source.extent), source.shows_each_place(source_scale, scale)
+  proved require @magnitudes.size + source.magnitudes.size <= Int.max_value()
+  claim @is_at(scale) and @counters.capacity() == (old self).counters.capacity()
+  claim @extent == old @extent and @magnitudes == old @magnitudes + source.magnitudes
+  claim never panics except [exact_log]
+
   if scale <= source_scale { return @add_all(scale, source, source_scale) }
 
   from = source.counters
+  proof running_totals(source, source_scale, from.first)
+  proof running_totals(source, source_scale, from.end)
+  proof none_or_all_are_moved(source.magnitudes, source_scale, scale, from.first)
+  proof none_or_all_are_moved(source.magnitudes, source_scale, scale, from.end)
   for index in from.first..from.end {
+    invariant @spans_its_extent(scale) and @counters.capacity() == (old self).counters.capacity()
+    invariant @counters.sum() == (old self).counters.sum() + from.sum_before(index)
+    invariant every i: Index {
+      @counters.get(i)
+        == (old self).counters.get(i) + moved(source.magnitudes, source_scale, scale, index, i)
+    }
+
+    proof running_totals(source, source_scale, index + 1)
+    proof running_totals(source, source_scale, index)
+    proof one_more_is_split(source.magnitudes, source_scale, scale, index)
     count = from.get(index)
     if count > 0 {
       // Apart from the side's largest value, a bucket's values all go where its least one would.
       part = source.part_in(index, source_scale)
       at_the_top = Int(index == from.end - 1)
+      proof bucket_is_placed(source, source_scale, scale, index, part)
+      proof buckets.all_are_in_order_around(part.smallest, scale)
+      proof buckets.all_are_in_order_around(part.largest, scale)
+      prove @counters.sum() + count <= Int.max_value()
+      prove @counters.first
+        <= bucket_of(part.smallest, scale)
+        <= bucket_of(part.largest, scale)
+        < @counters.end
       @counters.add(buckets.index_of(part.smallest, scale), count - at_the_top)
       @counters.add(buckets.index_of(part.largest, scale), at_the_top)
     }
   }
+
+  @magnitudes = proof_only(@magnitudes + source.magnitudes)
 }
