@@ -9,7 +9,10 @@ pub fn Histogram.take_in(edit self, other: Histogram) fails Error {
   spec overflows = old @count + other.count > Int.max_value()
   claim (fails :count_overflow) == overflows
   claim (fails :threshold_conflict) == (not overflows and other.conflicts_with(old @zero_threshold))
-  claim never (fails :not_finite)
+  claim if fails {
+    (fails :count_overflow) or (fails :threshold_conflict) or (fails :too_coarse)
+  }
+
   claim if fails :too_coarse { other.is_coarser_than(old self) }
   claim if fails { identical(self, old self) } else { @count == old @count + other.count }
   claim if succeeds { identical(@values, old @values + other.values) }

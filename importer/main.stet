@@ -25,6 +25,15 @@ fn collect(total: Histogram, snapshot: Snapshot) -> Histogram {
   total.merged(Histogram.from_snapshot(snapshot, 160))
 }
 
+fn add_report(edit total: Histogram, report: Histogram) {
+  claim total.capacity == old total.capacity and total.zero_threshold == old total.zero_threshold
+  claim total.count == old total.count + if succeeds { report.count } else { 0 }
+  claim if report.count == 0 { succeeds }
+  claim never allocates
+
+  total.take_in(report)
+}
+
 fn resent(histogram: Histogram) -> Histogram {
   claim succeeds and result == histogram
 
@@ -94,7 +103,8 @@ pub proof fn merging_in_reverse(a: Histogram, b: Histogram, c: Histogram) {
 }
 
 fn main() {
-  total = resent(collect(of_one(1.5).merged(of_a_stray()), of_one(40.0).snapshot()))
+  var total = resent(collect(of_one(1.5).merged(of_a_stray()), of_one(40.0).snapshot()))
+  add_report(edit total, of_one(20.0))
   Console.print("{bars(total).size} buckets")
   for answer in [highest(total), reported(total, 50.0), bucket_around(1.5, total.scale)] {
     if answer is some(bounds) { Console.print("{bounds.lower} to {bounds.upper}") }
