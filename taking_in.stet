@@ -208,8 +208,6 @@ fn Side.can_be_placed(self, own_scale: Scale, scale: Scale) -> Bool {
   if scale <= own_scale { return true }
 
   for index in @counters.first..@counters.end {
-    invariant every i in @counters.first..index { @shows_places_in(i, own_scale, scale) }
-
     if @counters.get(index) > @extremes_in(index) and span(@part_in(index, own_scale), scale) > 1 {
       return false
     }

@@ -132,10 +132,7 @@ proof fn found_by_value(values: [F64], sign: Sign, threshold: Threshold) {
     if ordinary_magnitude(value, sign, threshold) is some(magnitude) { magnitudes.has(magnitude) }
   }
 
-  if values.size > 0 {
-    found_by_value(values[..values.size - 1], sign, threshold)
-    last_value(values, threshold)
-  }
+  if values.size > 0 { found_by_value(values[..values.size - 1], sign, threshold) }
 }
 
 proof fn stand_ins_will_do(own: [F64], other: Histogram, scale: Scale, threshold: Threshold) {
@@ -147,8 +144,6 @@ proof fn stand_ins_will_do(own: [F64], other: Histogram, scale: Scale, threshold
   claim stand_for(all, own + other.values, scale, threshold)
 
   extremes_are_possible(other)
-  examples_are_near_zero(other.near_zero, other.zero_count, other.zero_threshold)
-  ordinary_count(other.values, other.zero_threshold)
   prove every value in all { (own + other.values).has(value) }
   prove every value in own + other.values { is_flanked(value, all, scale, threshold) } by {
     flanked_by_stand_ins(value, own, other, scale, threshold)
@@ -192,6 +187,7 @@ proof fn flanked_by_stand_ins(
       two_are_the_extremes(other.values, ends, other.zero_threshold)
     }
 
+    // So there are more than two, and then the extremes share a counter.
     flanked_by(value, ends.lower, ends.upper, all, scale, threshold)
   } else {
     flanked_by(value, value, value, all, scale, threshold)
@@ -278,12 +274,6 @@ proof fn two_are_the_extremes(values: [F64], ends: Bounds, threshold: Threshold)
 
   claim count_equal(values, ends.lower) == 1 and count_equal(values, ends.upper) == 1
   claim every value in values { not (ends.lower < value < ends.upper) }
-
-  prove count_near_zero(values, threshold)
-    >= count_equal(values, ends.lower)
-      + count_equal(values, ends.upper)
-      + values.count(value => ends.lower < value < ends.upper)
-  prove count_equal(values, ends.lower) >= 1 and count_equal(values, ends.upper) >= 1
 }
 
 proof fn extremes_go_apart(

@@ -32,6 +32,7 @@ proof fn all_fit_at_the_coarsest(extent: Extent?) {
   claim extent_fits(extent, 2, buckets.coarsest_scale)
 
   if extent is some(ends) {
+    // At that scale, each end is in bucket -1 or 0.
     buckets.bucket_is_in_range(ends.smallest, buckets.coarsest_scale)
     buckets.bucket_is_in_range(ends.largest, buckets.coarsest_scale)
   }
@@ -133,6 +134,5 @@ proof fn adding_ordinary_values(
 
   ordinary_count(other.values, other.zero_threshold)
   prove every value in added { not is_near_zero(value, threshold) }
-  prove identical(ordinary(added, threshold), added)
   ordinary_of_both(values, added, threshold)
 }
