@@ -33,6 +33,7 @@ A histogram has `capacity` counters for positive values, as many for negative on
 | `Histogram(capacity: 160, max_scale: 20, zero_threshold: 0.0)` | Makes an empty histogram, which takes 16 bytes for each unit of capacity. |
 | `record(value, times: 1)` | Counts a value. It fails for NaN, an infinity, or a total above 2^63 - 1. |
 | `merged(other)` | Returns the histogram of both sets of values, with the smaller `capacity`, the lower `max_scale` and the larger `zero_threshold`. It fails if the total would overflow, or else if that threshold would make an ordinary value near zero. |
+| `take_in(other)` | Adds the other's values to this histogram, in place, and keeps this one's settings. It fails, and changes nothing, if the count would overflow, or else if this threshold would make an ordinary value of the other near zero, or else if the other is too coarse. |
 | `percentile(percent)` | Returns inclusive bounds on the nearest-rank percentile, or none if there are no values. 0 and 100 give the exact minimum and maximum. |
 | `value_at_rank(rank)` | Does the same for the value at a rank from 1 to `count`. |
 | `buckets()` | Lists the bounds and counts of the buckets that have values. |
@@ -47,15 +48,20 @@ One stray tiny value, such as 1e-13 left over from subtracting two clock reading
 
 - **Choose the largest size that you'd treat as zero,** such as your clock's resolution, in the unit that you record. A percentile that falls among the near-zero values is only bounded by the lowest and highest of them.
 - **Don't make it needlessly small.** A stray value just beyond the threshold still counts, and each doubling between there and your real values uses up counters.
-- **Give every machine the same one, if you can.** Thresholds may differ while you change them, but a merge fails with `:threshold_conflict` if one histogram has an ordinary value within the other's threshold. A histogram's threshold can't be lowered, so start a new total when you change it.
+- **Give every machine the same one, if you can.** Thresholds may differ while you change them, but a merge fails with `:threshold_conflict` if one histogram has an ordinary value within the other's threshold, and `take_in` can be refused too. A histogram's threshold never changes, so start a new total when you change it.
 
 ## Collecting from other machines
+- **Add each report to your total with `total.take_in(report)`.** The total keeps its own settings, whatever the sender's are, so there's no need to compare them. Don't use `merged` for this, since a sender's smaller `capacity`, lower `max_scale` or larger `zero_threshold` would change your total for good, even if it had no values.
+- **Be ready for a refusal,** which leaves your total as it was. The reason is the first of these that applies:
+  - `:count_overflow`: the total would have more than 2^63 - 1 values.
+  - `:threshold_conflict`: the report has an ordinary value within your threshold.
+  - `:too_coarse`: the report can't say which of your counters each of its values belongs to. Its buckets are wider than yours would be, or its zero bucket has values beyond your threshold. It's still taken in if its exact extremes settle the matter, as they do for one or two values. The total never guesses, and never gives up resolution to make a report fit.
+- **Give senders the total's threshold, and at least its `capacity` and `max_scale`,** if you can. Then only an overflow is refused. A total's buckets widen as its range grows, so a report that's too coarse now may be taken in later.
 - **Upgrade collectors before any sender uses a threshold.** An older collector that reads JSON with `json.decode` would skip the threshold, and take the near-zero values for exact zeros. With a threshold of 0, the JSON is the same as before.
 - **If you send bytes, upgrade collectors before senders,** whatever the threshold. An older collector can't decode this version's bytes. This version opens older snapshots in both forms, with a threshold of 0.
-- **Check a sender's settings before you merge.** One with a smaller `capacity`, a lower `max_scale` or a larger `zero_threshold` changes your total for good, even if it has no values. A larger threshold can also make later merges fail.
 - **Read JSON with `json.decode_strict`.** A snapshot has no total or checksum, so `json.decode` can silently lose the values under a misspelled name. Rely on your transport to catch other damage.
 
-demo/main.stet does the last two.
+demo/main.stet reads strictly, takes each report in, and logs any that's refused.
 
 ## How it works
 A float's exponent says which doubling it's in. Up to scale 8, a 4 KB table of exact edges gives the rest. At finer scales, a 6 KB table estimates the logarithm to within 2^-29, and a value that's as close as that to an edge is settled by squaring a 125-bit integer up to 20 times. The build works out both tables by the same squaring.
@@ -72,8 +78,10 @@ These are the best times from bench/main.stet on a shared x86-64 machine. Counti
 | A percentile, with 160 counters | 220 ns |
 | A merge, with 160 counters | 580 ns |
 
+Taking in the same histogram takes about half as long as that merge.
+
 ## What's proved
-Each histogram has a list of the values that it was given, which only proofs can see and which a build leaves out. `record` adds to that list, and `merged` joins two of them. The claims on the type `Histogram` tie the counters and the scale to it, so any code that's added later has to keep them too.
+Each histogram has a list of the values that it was given, which only proofs can see and which a build leaves out. `record` adds to that list, and `merged` and `take_in` join two of them. The claims on the type `Histogram` tie the counters and the scale to it, so any code that's added later has to keep them too.
 
 These hold at every threshold, for every call that returns.
 - **Every ordinary value lands in its exact bucket.** `bucket_index` meets the inequality above, with no rounding, for every positive, finite float and every scale. That covers both tables, the squaring and subnormal values. `bucket_bounds` encloses exactly the floats in a bucket, whatever `exp2` returns, and is none if there aren't any.
@@ -81,11 +89,13 @@ These hold at every threshold, for every call that returns.
 - **A near-zero value costs no resolution.** Recording one leaves the scale and every other bucket's counter as they were.
 - **The scale is the finest that fits.** The ordinary values of each sign span no more than `capacity` buckets, and at each finer scale up to `max_scale`, those of one sign would span more.
 - **Merging equals recording in one histogram, in any order.** Histograms with the same settings and the same values are equal, and equal histograms have the same snapshot. If a merge succeeds, so does the one with its histograms swapped or regrouped, and their results are equal. So histograms merge in every order or in none. laws.stet states these rules and the one before.
+- **Taking in equals recording the other's values in the total.** It never changes the total's settings, and a refusal changes nothing. An empty histogram is always taken in, and leaves the total equal to what it was.
 - **A percentile is within its bounds.** `value_at_rank` answers for every rank from 1 to `count`. Its bounds enclose the value at that rank, lie within one bucket, and don't reach past the smallest or largest value of its group: the near-zero values, or the ordinary ones of its sign. They're exact for those two, and so for the minimum and the maximum. If there are any values, `percentile` gives such bounds for the rank that the percentage's decimal digits call for.
 - **A snapshot is accepted exactly when some histogram could have sent it** and its capacity is allowed. It then reads back as an equal histogram, even after a trip through JSON or bytes.
-- **Only what has to be is refused.** `record` fails only if the value isn't finite or the total would overflow, and then changes nothing. A merge fails exactly when the total would overflow or the larger threshold would make an ordinary value near zero. Their errors, and `from_snapshot`'s, name the right reason.
-- **Recording never allocates.**
-- **No index or sum goes out of range** in `record`, `merged`, `percentile`, `value_at_rank`, `buckets`, `snapshot`, `from_snapshot`, `bucket_index` or `bucket_bounds`. Given arguments in range and enough memory, they can only panic at the first two checks below. Each of those calls ends.
+- **Recording and merging refuse only what they have to.** `record` fails only if the value isn't finite or the total would overflow, and then changes nothing. A merge fails exactly when the total would overflow or the larger threshold would make an ordinary value near zero. Their errors, and `from_snapshot`'s, name the right reason.
+- **`take_in` names the right reason.** It reports an overflow or a threshold conflict exactly when there is one, in that order. Otherwise it can only refuse, as too coarse, a histogram that has a near-zero value beyond the total's threshold, or one whose ordinary values are at a lower scale than the total's and whose `capacity` or `max_scale` is less. Which of those it accepts is only tested.
+- **Recording and taking in never allocate.**
+- **No index or sum goes out of range** in `record`, `merged`, `take_in`, `percentile`, `value_at_rank`, `buckets`, `snapshot`, `from_snapshot`, `bucket_index` or `bucket_bounds`. Given arguments in range and enough memory, they can only panic at the first two checks below. Each of those calls ends.
 
 ## Where the proofs stop
 - **The squaring's precision is checked on every close call.** If 125 bits weren't enough, the call would panic, and not give a wrong bucket. That they always are enough is only tested: test/every_edge.stet tries the floats on both sides of every edge in a doubling, at scales 1 to 20.
@@ -97,8 +107,9 @@ These hold at every threshold, for every call that returns.
 
 ## What's only tested
 - That older snapshots open, and that the JSON is unchanged with a threshold of 0.
+- That `take_in` refuses a histogram as too coarse only when it has to, because other values would make the same histogram and a different total.
 - That a zero in an answer or a snapshot is never -0.0. The claims treat the two as equal.
-- Real sizes: test/large.stet merges 10 million values from 1,000 machines, with and without a threshold, and fills a million counters.
+- Real sizes: test/large.stet merges and takes in 10 million values from 1,000 machines, with and without a threshold, and fills and takes in a million counters.
 - That your own claims can rest on these. Your project proves them again, so test/importer.sh releases a program that relies on each call and law.
 
 The tests also compare whole histograms with plain lists of their values, which would show a claim that says the wrong thing.
