@@ -166,7 +166,7 @@ fn Sides.widen_to_both_ends(edit self, scale: Scale, sign: Sign, extent: Extent?
   @widen(halfway, sign, ends.largest)
 }
 
-fn joined(first: Extent?, second: Extent?) -> Extent? {
+spec fn joined(first: Extent?, second: Extent?) -> Extent? {
   ends = second else return first
   buckets.extended(buckets.extended(first, ends.smallest), ends.largest)
 }

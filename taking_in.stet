@@ -132,7 +132,8 @@ fn Histogram.scale_with(self, other: Histogram) -> Scale {
 // The near-zero values of `other` may be ordinary here, so their extremes count too.
 fn Histogram.extent_with(self, other: Histogram, sign: Sign) -> Extent? {
   halfway = with_ends(@sides.of(sign).extent, sign, other.near_zero, @zero_threshold)
-  joined(halfway, other.sides.of(sign).extent)
+  ends = other.sides.of(sign).extent else return halfway
+  buckets.extended(buckets.extended(halfway, ends.smallest), ends.largest)
 }
 
 fn with_ends(extent: Extent?, sign: Sign, bounds: Bounds?, threshold: Threshold) -> Extent? {
@@ -142,9 +143,9 @@ fn with_ends(extent: Extent?, sign: Sign, bounds: Bounds?, threshold: Threshold)
 
 // Returns what one sign's extent becomes when a value is recorded.
 fn with_value(extent: Extent?, sign: Sign, value: F64, threshold: Threshold) -> Extent? {
-  if value.abs() <= threshold { return extent }
+  if value.abs() <= threshold or (value < 0.0) != (sign is :negative) { return extent }
 
-  buckets.extended(extent, magnitude_of(value, sign) else return extent)
+  buckets.extended(extent, buckets.to_magnitude(value.abs()) else return extent)
 }
 
 // How many counters an extent takes up.

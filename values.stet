@@ -10,7 +10,7 @@ pub spec fn repeated<T: Exact>(item: T, times: Int) -> [T] {
 }
 
 // A value's magnitude, if it's finite and has this sign.
-fn magnitude_of(value: F64, sign: Sign) -> Magnitude? {
+spec fn magnitude_of(value: F64, sign: Sign) -> Magnitude? {
   buckets.to_magnitude(if sign is :positive { value } else { -value })
 }
 
