@@ -110,6 +110,6 @@ These hold at every threshold, for every call that returns.
 - That `take_in` refuses a histogram as too coarse only when it has to, because other values would make the same histogram and a different total.
 - That a zero in an answer or a snapshot is never -0.0. The claims treat the two as equal.
 - Real sizes: test/large.stet merges and takes in 10 million values from 1,000 machines, with and without a threshold, and fills and takes in a million counters.
-- That your own claims can rest on these. Your project proves them again, so test/importer.sh releases a program that relies on each call and law.
+- That your own claims can rest on these. Your project proves them again, so slow/importer.sh releases a program that relies on each call and law. It takes over a minute, so `stet test --scripts` leaves it out. Run `sh slow/importer.sh` after you change a claim or a proof.
 
 The tests also compare whole histograms with plain lists of their values, which would show a claim that says the wrong thing.

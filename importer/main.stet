@@ -1,4 +1,4 @@
-// A user's program, whose claims rest on those of every public call and law. test/importer.sh
+// A user's program, whose claims rest on those of every public call and law. slow/importer.sh
 // releases it.
 import json
 import loghist { Bounds, Bucket, Histogram, Percent, Scale, Snapshot }
