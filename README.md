@@ -81,19 +81,23 @@ These are the best times from bench/main.stet on a shared x86-64 machine. Counti
 Taking in the same histogram takes about half as long as that merge.
 
 ## What's proved
-Each histogram has a list of the values that it was given, which only proofs can see and which a build leaves out. `record` adds to that list, and `merged` and `take_in` join two of them. The claims on the type `Histogram` tie the counters and the scale to it, so any code that's added later has to keep them too.
+Each histogram has a list of the values that it was given, which only proofs can see and which a build leaves out. `record` adds to that list, and `merged` and `take_in` join two of them. The claims on the type `Histogram` tie the counters and the scale to it, so any code that's added later has to keep them too. A snapshot doesn't carry the list, so a histogram that's rebuilt from one has stand-in values, with the same counts and extremes.
 
 These hold at every threshold, for every call that returns.
 - **Every ordinary value lands in its exact bucket.** `bucket_index` meets the inequality above, with no rounding, for every positive, finite float and every scale. That covers both tables, the squaring and subnormal values. `bucket_bounds` encloses exactly the floats in a bucket, whatever `exp2` returns, and is none if there aren't any.
-- **No value is lost or counted twice.** `buckets()` lists buckets in order and without overlap, each with the number of values in it, and those add up to `count`. The zero bucket has just the floats within the threshold, and any other has all of its floats beyond the threshold.
+- **No value is lost or counted twice.** `buckets()` lists buckets in order and without overlap, each with the number of values in it, and those add up to `count`. The zero bucket runs from minus the threshold to the threshold. Every other bucket is listed whole, apart from any part that's within the threshold.
 - **A near-zero value costs no resolution.** Recording one leaves the scale and every other bucket's counter as they were.
 - **The scale is the finest that fits.** The ordinary values of each sign span no more than `capacity` buckets, and at each finer scale up to `max_scale`, those of one sign would span more.
 - **Merging equals recording in one histogram, in any order.** Histograms with the same settings and the same values are equal, and equal histograms have the same snapshot. If a merge succeeds, so does the one with its histograms swapped or regrouped, and their results are equal. So histograms merge in every order or in none. laws.stet states these rules and the one before.
 - **Taking in equals recording the other's values in the total.** It never changes the total's settings, and a refusal changes nothing. An empty histogram is always taken in, and leaves the total equal to what it was.
-- **A percentile is within its bounds.** `value_at_rank` answers for every rank from 1 to `count`. Its bounds enclose the value at that rank, lie within one bucket, and don't reach past the smallest or largest value of its group: the near-zero values, or the ordinary ones of its sign. They're exact for those two, and so for the minimum and the maximum. If there are any values, `percentile` gives such bounds for the rank that the percentage's decimal digits call for.
-- **A snapshot is accepted exactly when some histogram could have sent it** and its capacity is allowed. It then reads back as an equal histogram, even after a trip through JSON or bytes.
-- **Recording and merging refuse only what they have to.** `record` fails only if the value isn't finite or the total would overflow, and then changes nothing. A merge fails exactly when the total would overflow or the larger threshold would make an ordinary value near zero. Their errors, and `from_snapshot`'s, name the right reason.
-- **`take_in` names the right reason.** It reports an overflow or a threshold conflict exactly when there is one, in that order. Otherwise it can only refuse, as too coarse, a histogram that has a near-zero value beyond the total's threshold, or one whose ordinary values are at a lower scale than the total's and whose `capacity` or `max_scale` is less. Which of those it accepts is only tested.
+- **A percentile is within its bounds.** `value_at_rank` answers for every rank from 1 to `count`. Its bounds enclose the value at that rank, and lie within one bucket. If there are any values, `percentile` gives such bounds for its rank, reading the percentage as the decimal that it prints as.
+- **The extremes are exact.** Values fall into three groups: near zero, ordinary and negative, and ordinary and positive. A rank's bounds never reach past its group's lowest or highest value. They're exact at each group's first and last ranks, which include rank 1 and rank `count`.
+- **A snapshot is accepted exactly when some histogram could have sent it** and its capacity is allowed. It then reads back as an equal histogram, even after a trip through JSON or bytes. That's proved for `json.try_decode` and `bytes.try_decode`, and only tested for `json.decode_strict`.
+- **Recording and merging refuse only what they have to.** `record` fails only if the value isn't finite or the total would overflow, and then changes nothing. A merge fails exactly when the total would overflow or the larger threshold would make an ordinary value near zero.
+- **A refusal names the right reason.** That's proved for `merged`, `from_snapshot` and `record`'s `:not_finite`. That `record` names an overflow `:count_overflow` is only tested.
+- **`take_in` reports an overflow or a threshold conflict exactly when there is one,** in that order. Its only other reason is `:too_coarse`, and only two kinds of histogram can get that. Which of them do is only tested.
+  - One that has a near-zero value beyond the total's threshold.
+  - One that has ordinary values at a lower scale than the total's, and also a smaller `capacity` or a lower `max_scale`.
 - **Recording and taking in never allocate.**
 - **No index or sum goes out of range** in `record`, `merged`, `take_in`, `percentile`, `value_at_rank`, `buckets`, `snapshot`, `from_snapshot`, `bucket_index` or `bucket_bounds`. Given arguments in range and enough memory, they can only panic at the first two checks below. Each of those calls ends.
 
