@@ -27,12 +27,34 @@ fn report_from(machine: Machine, edit rng: random.Rng) -> Text {
   json.encode(delays.snapshot())
 }
 
+data Report { name: Text, delays: Histogram }
+
+type Collector { total: Histogram, is_complete: Bool = true }
+
+fn Collector.receive(edit self, name: Str, message: Str) {
+  delays = Histogram.from_snapshot(json.decode_strict<Snapshot>(message), max_capacity) catch e {
+    return @leave_out(name, "{e}")
+  }
+
+  @offer(Report { name, delays })
+}
+
 // The total keeps its settings, whatever the sender's are, and a refused report leaves it as it
 // was.
-fn collect(edit total: Histogram, name: Str, message: Str) {
-  delays = Histogram.from_snapshot(json.decode_strict<Snapshot>(message), max_capacity)
-  total.take_in(delays)
-  print_summary(name, delays)
+fn Collector.offer(edit self, report: Report) {
+  @total.take_in(report.delays) catch reason { return @leave_out(report.name, "{reason}") }
+  print_summary(report.name, report.delays)
+}
+
+fn Collector.leave_out(edit self, name: Str, reason: LogLine) {
+  Log.line("left out the report from {name}: {reason}")
+  @is_complete = false
+}
+
+// Prints the total once the last report has arrived, and returns the exit code.
+fn Collector.finish(edit self) -> u8 {
+  print_summary("network", @total)
+  if @is_complete { 0 } else { 1 }
 }
 
 fn print_summary(name: Str, delays: Histogram) {
@@ -45,15 +67,11 @@ fn print_summary(name: Str, delays: Histogram) {
 }
 
 fn main() -> u8 {
-  var rng = random.new(1), network = Histogram(zero_threshold: zero_threshold_ms)
-  var is_complete = true
+  var rng = random.new(1)
+  var collector = Collector { total: Histogram(zero_threshold: zero_threshold_ms) }
   for machine in machines {
-    collect(edit network, machine.name, report_from(machine, edit rng)) catch problem {
-      Log.line("left out the report from {machine.name}: {problem}")
-      is_complete = false
-    }
+    collector.receive(machine.name, report_from(machine, edit rng))
   }
 
-  print_summary("network", network)
-  if is_complete { 0 } else { 1 }
+  collector.finish()
 }
