@@ -1,4 +1,4 @@
-import loghist { Error }
+import loghist { Bounds, Error }
 import system { FakeLog, FakeStdout }
 
 test "the collector counts every machine's delays" {
@@ -41,4 +41,63 @@ test "the collector leaves out a report that's too coarse" {
   outcome = collected(Histogram(), [message_of("tiny", Histogram(2), [10.0, 20.0, 40.0])])
   expect outcome.logged == [left_out("tiny", :too_coarse)] and outcome.code == 1
   expect outcome.total == Histogram()
+}
+
+fn new_total() -> Histogram { Histogram(zero_threshold: 0.001) }
+
+test "the three machines give the same network in any order" {
+  order = each([0, 1, 2], [0, 2, 1], [1, 0, 2], [1, 2, 0], [2, 0, 1], [2, 1, 0])
+  var rng = random.new(1)
+  messages =
+    order.map(at => Message { name: machines[at].name, text: report_from(machines[at], edit rng) })
+  outcome = collected(new_total(), messages)
+  expect outcome.total.count == 300_000 and outcome.total.scale == 4
+  expect outcome.total.percentile(99.9)
+    == Bounds { lower: 635.8311997816239, upper: 663.9818519813169 }
+  expect outcome.logged.is_empty() and outcome.code == 0
+}
+
+table Sender | capacity: Capacity | threshold: F64 | values: List<F64> {
+  a          | 160                | 0.001          | [1.0, 900.0]
+  b          | 40                 | 0.001          | [580.0, 600.0, 700.0]
+  c          | 40                 | 0.001          | [1_000_000.0, 1_500_000.0, 2_000_000.0]
+  d          | 40                 | 0.001          | [2.0, 30.0, 900.0]
+  e          | 2                  | 0.001          | [10.0, 20.0, 40.0]
+  f          | 160                | 0.0            | [1e-13, 5.0]
+}
+
+fn Sender.message(self) -> Message {
+  message_of(@name, Histogram(@capacity, zero_threshold: @threshold), @values)
+}
+
+fn collected_from(senders: [Sender]) -> Outcome {
+  collected(new_total(), senders.map(sender => sender.message()))
+}
+
+test "a report that arrives early is counted once the total has widened" {
+  outcome = collected_from([:b, :a])
+  expect outcome.total.count == 5 and outcome.total.scale == 4
+  expect outcome.total.percentile(50.0)
+    == Bounds { lower: 583.0597809954262, upper: 608.8740428813932 }
+  expect outcome.logged.is_empty() and outcome.code == 0
+}
+
+test "a report that had to wait can let in an earlier one" {
+  outcome = collected_from([:d, :c, :a])
+  expect outcome.total.count == 8 and outcome.total.scale == 2
+  expect outcome.total.percentile(50.0) == Bounds { lower: 861.0779292198038, upper: 1024.0 }
+  expect outcome.logged.is_empty() and outcome.code == 0
+}
+
+test "each report that's left out is logged once, with its reason" {
+  outcome = collected_from([:e, :f, :b, :a])
+  expect outcome.total == collected_from([:a, :b]).total and outcome.total.count == 5
+  expect outcome.logged.sorted() == [left_out("e", :too_coarse), left_out("f", :threshold_conflict)]
+  expect outcome.code == 1
+}
+
+test "waiting doesn't help if no report gets in" {
+  outcome = collected_from([:c, :d])
+  expect outcome.logged == [left_out("c", :too_coarse), left_out("d", :too_coarse)]
+  expect outcome.total == new_total() and outcome.code == 1
 }
