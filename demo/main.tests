@@ -101,3 +101,113 @@ test "waiting doesn't help if no report gets in" {
   expect outcome.logged == [left_out("c", :too_coarse), left_out("d", :too_coarse)]
   expect outcome.total == new_total() and outcome.code == 1
 }
+
+// A drawn sender's values, and the message that it sent, which may have been cut short.
+data Sent { values: List<F64>, message: Message }
+
+fn drawn_senders(edit rng: random.Rng) -> List<Sent> {
+  List.filled_by(rng.below(16), at => drawn_sender("sender{at}", edit rng))
+}
+
+fn drawn_sender(name: Str, edit rng: random.Rng) -> Sent {
+  start = F64(1 << rng.below(7))
+  doublings = F64(rng.below(8) - 3).exp2()
+  values = List.filled_by(rng.below(12), _ => match rng.below(100) {
+    0 => 1e-13
+    1 => -3.0
+    else => (start + doublings * rng.float()).exp2()
+  })
+
+  capacity = 2 + rng.below(1 << rng.below(9))
+  max_scale = if rng.below(4) == 0 { rng.below(8) } else { 20 }
+  threshold = [0.0, 0.001, 0.001, 2.0][rng.below(4)]
+  var message = message_of(name, Histogram(capacity, max_scale, threshold), values)
+  if rng.below(20) == 0 { message.text = "[]" }
+  Sent { values, message }
+}
+
+// Tries a message, and returns the line to log if it's refused.
+fn refusal(edit total: Histogram, message: Message) -> Text? {
+  total.take_in(Histogram.from_snapshot(json.decode_strict<Snapshot>(message.text), 1000)) catch e {
+    return "left out the report from {message.name}: {e}"
+  }
+
+  none
+}
+
+fn Outcome.times_counted(self, name: Str) -> Int {
+  @printed.lines().count(line => line.starts_with("{name}: "))
+}
+
+test "each report is counted once, or logged once as the finished total refuses it" (seed: u64) {
+  var rng = random.new(seed)
+  senders = drawn_senders(edit rng)
+  outcome = collected(new_total(), senders.map(sent => sent.message))
+
+  var expected_total = new_total(), expected_log = List<Text>()
+  for sent in senders {
+    if outcome.times_counted(sent.message.name) == 1 {
+      for value in sent.values { expected_total.record(value) }
+    } else {
+      var finished = copy outcome.total
+      expect outcome.times_counted(sent.message.name) == 0
+      expected_log.push(refusal(edit finished, sent.message) else "{sent.message.name} would fit")
+    }
+  }
+
+  expect outcome.total == expected_total and outcome.logged.sorted() == expected_log.sorted()
+  expect outcome.code == if expected_log.is_empty() { 0 } else { 1 }
+}
+
+test "the order of arrival changes neither the total nor what's left out" (seed: u64) {
+  var rng = random.new(seed)
+  var messages = drawn_senders(edit rng).map(sent => sent.message)
+  first = collected(new_total(), messages)
+  for _ in 0..4 {
+    rng.shuffle(edit messages)
+    other = collected(new_total(), messages)
+    expect other.logged.sorted() == first.logged.sorted()
+    expect other.total == first.total and other.code == first.code
+  }
+}
+
+test "the drawn reports often get in at a second or a third try, or never" {
+  var taken_at_try = [0; 3], never_taken = 0
+  for seed in 0..500 {
+    var rng = random.new(u64(seed)), total = new_total()
+    var messages = drawn_senders(edit rng).map(sent => sent.message)
+    for edit taken in taken_at_try {
+      tried = messages.size
+      messages.retain(message => refusal(edit total, message) is not none)
+      taken += tried - messages.size
+    }
+
+    never_taken += messages.size
+  }
+
+  expect taken_at_try.all(taken => taken >= 10) and never_taken >= 10
+}
+
+// The reports are on either side of 1 in turn, and each is twice as many doublings from it as the
+// next. So the total only comes down to a report's ceiling once the next report is in.
+test "there's no limit to how often a report is tried" {
+  var messages = List<Message>()
+  for ceiling in -3..=20 {
+    side = if ceiling % 2 == 0 { 1.0 } else { -1.0 }
+    values = [64.1, 64.4, 64.9].map(index => (side * index.ldexp(-ceiling)).exp2())
+    messages.push(message_of("at{ceiling}", Histogram(max_scale: ceiling), values))
+  }
+
+  outcome = collected(Histogram(), messages)
+  expect outcome.total.count == 3 * 24 and outcome.logged.is_empty()
+  expect collected(Histogram(), messages[..23]).total.count == 0
+}
+
+test "a report that no longer fits the count is logged once, as an overflow" {
+  var full = new_total()
+  full.record(1.0, times: Int.max_value() - 2)
+  early = each(Sender.b, Sender.e)
+  outcome = collected(new_total(), [early.message(), message_of("full", full, [900.0])])
+  expect outcome.logged == [left_out(early.name, :count_overflow)] and outcome.code == 1
+  expect outcome.total.count == Int.max_value() - 1
+}
