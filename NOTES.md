@@ -15,6 +15,9 @@
 9. Taking in a histogram never changes my total's settings.
 10. Taking in a histogram never takes more memory than the total started with.
 11. If taking in is refused, my total is just as it was.
+12. Unless the count would overflow, the example collector gives the same total, and leaves out the same reports, in whatever order they arrive.
+13. The example collector counts each report once or logs it once, never both and never neither.
+14. What README.md tells a collector to do works as it says.
 
 ## Other rules
 - -0.0 counts as zero, as a value, as a threshold and in a snapshot. A histogram never gives it back.
@@ -27,6 +30,7 @@
 - A merge has the smaller capacity, the lower ceiling and the larger threshold. It's refused if that threshold would make an ordinary value of either histogram near zero. If the total would overflow too, the reason is the overflow.
 - A total that takes in a histogram ends up as if it had recorded that histogram's values itself. Taking in an empty one always succeeds, and changes nothing.
 - Taking in is refused for the first of these that applies: the count would overflow, the total's threshold would make one of the other's ordinary values near zero, or the other is too coarse. It's too coarse only if different values could have made it, and they'd give different totals.
+- The example collector prints a report's summary when it counts it, and logs a final refusal at once. So a report that had to wait is printed or logged after the others, and is logged as an overflow if the count has filled up by then.
 - The threshold and the near-zero extremes count toward equality.
 - A histogram keeps no sum or mean, since a sum of floats depends on their order.
 - A snapshot has no total or checksum. It's accepted exactly when some values could have led to it and its capacity is allowed.

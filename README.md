@@ -56,12 +56,13 @@ One stray tiny value, such as 1e-13 left over from subtracting two clock reading
   - `:count_overflow`: the total would have more than 2^63 - 1 values.
   - `:threshold_conflict`: the report has an ordinary value within your threshold.
   - `:too_coarse`: the report can't say which of your counters each of its values belongs to. Its buckets are wider than yours would be, or its zero bucket has values beyond your threshold. It's still taken in if its exact extremes settle the matter, as they do for one or two values. The total never guesses, and never gives up resolution to make a report fit.
-- **Give senders the total's threshold, and at least its `capacity` and `max_scale`,** if you can. Then only an overflow is refused. A total's buckets widen as its range grows, so a report that's too coarse now may be taken in later.
+- **Keep a report that's too coarse, and try it again.** A total's buckets widen as its range grows, so the report may fit once others are in. After the last report has arrived, try all the ones that you kept, and repeat that until a whole round takes none in, since one can let in another. Only then leave out the rest. Any other refusal is final. Unless the count overflows, you then get the same total, and leave out the same reports, in whatever order they arrive.
+- **Give senders the total's threshold, and at least its `capacity` and `max_scale`,** if you can. Then only an overflow is refused.
 - **Upgrade collectors before any sender uses a threshold.** An older collector that reads JSON with `json.decode` would skip the threshold, and take the near-zero values for exact zeros. With a threshold of 0, the JSON is the same as before.
 - **If you send bytes, upgrade collectors before senders,** whatever the threshold. An older collector can't decode this version's bytes. This version opens older snapshots in both forms, with a threshold of 0.
 - **Read JSON with `json.decode_strict`.** A snapshot has no total or checksum, so `json.decode` can silently lose the values under a misspelled name. Rely on your transport to catch other damage.
 
-demo/main.stet reads strictly, takes each report in, and logs any that's refused.
+demo/main.stet reads strictly, takes each report in, and tries again those that were too coarse. It logs each one that it leaves out, with the reason, and then exits with 1.
 
 ## How it works
 A float's exponent says which doubling it's in. Up to scale 8, a 4 KB table of exact edges gives the rest. At finer scales, a 6 KB table estimates the logarithm to within 2^-29, and a value that's as close as that to an edge is settled by squaring a 125-bit integer up to 20 times. The build works out both tables by the same squaring.
@@ -112,6 +113,7 @@ These hold at every threshold, for every call that returns.
 ## What's only tested
 - That older snapshots open, and that the JSON is unchanged with a threshold of 0.
 - That `take_in` refuses a histogram as too coarse only when it has to, because other values would make the same histogram and a different total.
+- That the example collector counts or logs each report once, only leaves one out as too coarse if the finished total refuses it, and gets the same result in any order.
 - That a zero in an answer or a snapshot is never -0.0. The claims treat the two as equal.
 - Real sizes: test/large.stet merges and takes in 10 million values from 1,000 machines, with and without a threshold, and fills and takes in a million counters.
 - That your own claims can rest on these. Your project proves them again, so slow/importer.sh releases a program that relies on each call and law. It takes over a minute, so `stet test --scripts` leaves it out. Run `sh slow/importer.sh` after you change a claim or a proof.

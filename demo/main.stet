@@ -1,7 +1,7 @@
 // Three machines measure delays and send their histograms as JSON to a collector, which adds them
 // to its total.
 import json
-import loghist { Capacity, Histogram, Snapshot }
+import loghist { Capacity, Error, Histogram, Snapshot }
 import random
 
 data Machine { name: Text, base_delay_ms: F64, jitter_ms: F64, capacity: Capacity }
@@ -29,7 +29,12 @@ fn report_from(machine: Machine, edit rng: random.Rng) -> Text {
 
 data Report { name: Text, delays: Histogram }
 
-type Collector { total: Histogram, is_complete: Bool = true }
+type Collector {
+  total: Histogram,
+  // These are too coarse so far, but other reports may widen the total.
+  waiting: List<Report> = [],
+  is_complete: Bool = true,
+}
 
 fn Collector.receive(edit self, name: Str, message: Str) {
   delays = Histogram.from_snapshot(json.decode_strict<Snapshot>(message), max_capacity) catch e {
@@ -41,8 +46,12 @@ fn Collector.receive(edit self, name: Str, message: Str) {
 
 // The total keeps its settings, whatever the sender's are, and a refused report leaves it as it
 // was.
-fn Collector.offer(edit self, report: Report) {
-  @total.take_in(report.delays) catch reason { return @leave_out(report.name, "{reason}") }
+fn Collector.offer(edit self, take report: Report) {
+  @total.take_in(report.delays) catch reason {
+    if reason is :too_coarse { @waiting.push(report) } else { @leave_out(report.name, "{reason}") }
+    return
+  }
+
   print_summary(report.name, report.delays)
 }
 
@@ -51,8 +60,20 @@ fn Collector.leave_out(edit self, name: Str, reason: LogLine) {
   @is_complete = false
 }
 
+// One waiting report can let in another, so this goes on until a whole round lets none in.
+fn Collector.retry_waiting(edit self) {
+  loop {
+    count_before = @total.count
+    for report in take replace(edit @waiting, []) { @offer(report) }
+    if @total.count == count_before { return }
+  }
+}
+
 // Prints the total once the last report has arrived, and returns the exit code.
 fn Collector.finish(edit self) -> u8 {
+  @retry_waiting()
+  for report in take replace(edit @waiting, []) { @leave_out(report.name, "{Error.too_coarse}") }
+
   print_summary("network", @total)
   if @is_complete { 0 } else { 1 }
 }

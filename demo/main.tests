@@ -1,4 +1,4 @@
-import loghist { Bounds, Error }
+import loghist { Bounds }
 import system { FakeLog, FakeStdout }
 
 test "the collector counts every machine's delays" {
