@@ -1,7 +1,7 @@
 # Notes
 
 ## Open questions about the spec
-- **What should a total do with a report that's too coarse for it?** The ticket says that it gains the other's values whatever the other's settings are. But a report with a capacity of 2 and the values 10, 20 and 40 only knows that its middle value is above 16 and at most 40, and a default total needs it at scale 6. Guessing would break rule 1, and lowering the total's scale would break rule 2. The same goes for near-zero values that are ordinary to the total. So just those reports are refused, with a third reason, `:too_coarse`. If they should be accepted, rule 2 and what a snapshot may hold have to change, and near-zero values still couldn't be placed.
+None.
 
 ## Rules that must always hold
 1. Every ordinary value lands in the bucket that its exact value belongs to, on every machine. A value is *near zero* if its absolute value is at most the zero threshold, and *ordinary* otherwise.
@@ -29,7 +29,7 @@
 - `buckets()` gives whole buckets, except that one that the threshold cuts has only its floats beyond the threshold. The zero bucket runs from minus the threshold to the threshold.
 - A merge has the smaller capacity, the lower ceiling and the larger threshold. It's refused if that threshold would make an ordinary value of either histogram near zero. If the total would overflow too, the reason is the overflow.
 - A total that takes in a histogram ends up as if it had recorded that histogram's values itself. Taking in an empty one always succeeds, and changes nothing.
-- Taking in is refused for the first of these that applies: the count would overflow, the total's threshold would make one of the other's ordinary values near zero, or the other is too coarse. It's too coarse only if different values could have made it, and they'd give different totals.
+- Taking in is refused for the first of these that applies: the count would overflow, the total's threshold would make one of the other's ordinary values near zero, or the other is too coarse. It's too coarse only if different values could have made it, and they'd give different totals. A total never guesses, and never gives up resolution to make a report fit, even if it then stays empty.
 - The example collector prints a report's summary when it counts it, and logs a final refusal at once. So a report that had to wait is printed or logged after the others, and is logged as an overflow if the count has filled up by then.
 - The threshold and the near-zero extremes count toward equality.
 - A histogram keeps no sum or mean, since a sum of floats depends on their order.

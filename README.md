@@ -48,16 +48,18 @@ One stray tiny value, such as 1e-13 left over from subtracting two clock reading
 
 - **Choose the largest size that you'd treat as zero,** such as your clock's resolution, in the unit that you record. A percentile that falls among the near-zero values is only bounded by the lowest and highest of them.
 - **Don't make it needlessly small.** A stray value just beyond the threshold still counts, and each doubling between there and your real values uses up counters.
-- **Give every machine the same one, if you can.** Thresholds may differ while you change them, but a merge fails with `:threshold_conflict` if one histogram has an ordinary value within the other's threshold, and `take_in` can be refused too. A histogram's threshold never changes, so start a new total when you change it.
+- **Give every machine the same one, if you can.** Thresholds may differ while you change them, but a merge fails with `:threshold_conflict` if one histogram has an ordinary value within the other's threshold, and `take_in` can be refused too. A histogram's threshold never changes, so start a new total when you change it, and keep the old one for the machines that haven't changed yet.
 
 ## Collecting from other machines
-- **Add each report to your total with `total.take_in(report)`.** The total keeps its own settings, whatever the sender's are, so there's no need to compare them. Don't use `merged` for this, since a sender's smaller `capacity`, lower `max_scale` or larger `zero_threshold` would change your total for good, even if it had no values.
+- **Add each report to your total with `total.take_in(report)`.** The total keeps its own settings, whatever the sender's are. Don't use `merged` for this, since a sender's smaller `capacity`, lower `max_scale` or larger `zero_threshold` would change your total for good, even if it had no values.
 - **Be ready for a refusal,** which leaves your total as it was. The reason is the first of these that applies:
   - `:count_overflow`: the total would have more than 2^63 - 1 values.
   - `:threshold_conflict`: the report has an ordinary value within your threshold.
   - `:too_coarse`: the report can't say which of your counters each of its values belongs to. Its buckets are wider than yours would be, or its zero bucket has values beyond your threshold. It's still taken in if its exact extremes settle the matter, as they do for one or two values. The total never guesses, and never gives up resolution to make a report fit.
 - **Keep a report that's too coarse, and try it again.** A total's buckets widen as its range grows, so the report may fit once others are in. After the last report has arrived, try all the ones that you kept, and repeat that until a whole round takes none in, since one can let in another. Only then leave out the rest. Any other refusal is final. Unless the count overflows, you then get the same total, and leave out the same reports, in whatever order they arrive.
+- **Don't count on waiting.** A refused report doesn't widen the total, so waiting only helps if other reports get in. If every sender has a smaller `capacity` than the total, it can refuse them all and stay empty for good.
 - **Give senders the total's threshold, and at least its `capacity` and `max_scale`,** if you can. Then only an overflow is refused.
+- **If you can't change the senders, fit the total to them.** Give it the smallest of their capacities and the lowest of their `max_scale`s. While their thresholds differ, keep one total for each threshold, and add each report to the total that has its `zero_threshold`. Then only an overflow is refused, though the buckets may be wider.
 - **Upgrade collectors before any sender uses a threshold.** An older collector that reads JSON with `json.decode` would skip the threshold, and take the near-zero values for exact zeros. With a threshold of 0, the JSON is the same as before.
 - **If you send bytes, upgrade collectors before senders,** whatever the threshold. An older collector can't decode this version's bytes. This version opens older snapshots in both forms, with a threshold of 0.
 - **Read JSON with `json.decode_strict`.** A snapshot has no total or checksum, so `json.decode` can silently lose the values under a misspelled name. Rely on your transport to catch other damage.
@@ -99,6 +101,7 @@ These hold at every threshold, for every call that returns.
 - **`take_in` reports an overflow or a threshold conflict exactly when there is one,** in that order. Its only other reason is `:too_coarse`, and only two kinds of histogram can get that. Which of them do is only tested.
   - One that has a near-zero value beyond the total's threshold.
   - One that has ordinary values at a lower scale than the total's, and also a smaller `capacity` or a lower `max_scale`.
+- **A report with the total's threshold, and at least its `capacity` and `max_scale`, is always taken in,** unless the count would overflow. importer/main.stet states this.
 - **Recording and taking in never allocate.**
 - **No index or sum goes out of range** in `record`, `merged`, `take_in`, `percentile`, `value_at_rank`, `buckets`, `snapshot`, `from_snapshot`, `bucket_index` or `bucket_bounds`. Given arguments in range and enough memory, they can only panic at the first two checks below. Each of those calls ends.
 

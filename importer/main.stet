@@ -34,6 +34,16 @@ fn add_report(edit total: Histogram, report: Histogram) {
   total.take_in(report)
 }
 
+// README.md tells collectors to choose their settings, or their senders', so that this applies.
+fn add_matching_report(edit total: Histogram, report: Histogram) {
+  require report.capacity >= total.capacity, report.max_scale >= total.max_scale
+  require report.zero_threshold == total.zero_threshold
+
+  claim fails == (old total.count + report.count > Int.max_value())
+
+  total.take_in(report)
+}
+
 fn resent(histogram: Histogram) -> Histogram {
   claim succeeds and result == histogram
 
@@ -105,6 +115,7 @@ pub proof fn merging_in_reverse(a: Histogram, b: Histogram, c: Histogram) {
 fn main() {
   var total = resent(collect(of_one(1.5).merged(of_a_stray()), of_one(40.0).snapshot()))
   add_report(edit total, of_one(20.0))
+  add_matching_report(edit total, of_a_stray())
   Console.print("{bars(total).size} buckets")
   for answer in [highest(total), reported(total, 50.0), bucket_around(1.5, total.scale)] {
     if answer is some(bounds) { Console.print("{bounds.lower} to {bounds.upper}") }
