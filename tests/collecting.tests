@@ -1,6 +1,7 @@
 // Follows README.md's advice to collectors.
 import loghist { Histogram }
 import random
+import tasks
 import ./samples { recorded, threshold_among }
 
 fn up_to_900() -> List<F64> { List.filled_by(900, at => F64(at + 1)) }
@@ -43,4 +44,17 @@ test "a total for each threshold, with the senders' least settings, takes in eve
     for sender in own { total.take_in(sender.report) }
     expect total == recorded(own.flat_map(sender => sender.values), capacity, max_scale, threshold)
   }
+}
+
+// The large histogram has 64 MB of counters, so the limit leaves no room for a copy of it.
+test "taking in one histogram of a list from another takes no memory" {
+  (i, j) = each((0, 1), (1, 0))
+  count = tasks.isolated(limits: tasks.Limits { memory: 70_000_000 }, () => {
+    var all = List.filled(2, Histogram())
+    all[j] = recorded([1.0, 2.0, 9.0], capacity: 4_000_000)
+    all[i].take_in(all[j])
+    all[i].count
+  })
+
+  expect count == 3
 }
