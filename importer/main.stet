@@ -34,6 +34,16 @@ fn add_report(edit total: Histogram, report: Histogram) {
   total.take_in(report)
 }
 
+// This is how README.md takes in one histogram of a list from another.
+fn add_within(edit all: [Histogram], i: Int, j: Int) {
+  require 0 <= i < all.size, 0 <= j < all.size, i != j
+
+  claim if succeeds { all[i].count == (old all)[i].count + (old all)[j].count }
+  claim never allocates
+
+  all[i].take_in(all[j])
+}
+
 // README.md tells collectors to choose their settings, or their senders', so that this applies.
 fn add_matching_report(edit total: Histogram, report: Histogram) {
   require report.capacity >= total.capacity, report.max_scale >= total.max_scale
@@ -116,6 +126,9 @@ fn main() {
   var total = resent(collect(of_one(1.5).merged(of_a_stray()), of_one(40.0).snapshot()))
   add_report(edit total, of_one(20.0))
   add_matching_report(edit total, of_a_stray())
+  var pair = [of_one(3.0), of_one(5.0)]
+  add_within(edit pair, 0, 1)
+  total.take_in(pair[0])
   Console.print("{bars(total).size} buckets")
   for answer in [highest(total), reported(total, 50.0), bucket_around(1.5, total.scale)] {
     if answer is some(bounds) { Console.print("{bounds.lower} to {bounds.upper}") }
