@@ -13,7 +13,7 @@ None.
 7. A near-zero value never costs resolution, and changes no counter but the zero count and the total.
 8. Histograms merge in every order or in none, whatever their thresholds, and every order gives the same result.
 9. Taking in a histogram never changes my total's settings.
-10. Taking in a histogram never takes more memory than the total started with.
+10. Taking in a histogram never takes more memory than the total started with, except that Stet copies it before the call if it can't tell that the two are apart. That can happen if it's the total itself, if a record's methods return them, or if both are in one list or map and I don't use `edit_two`.
 11. If taking in is refused, my total is just as it was.
 12. Unless the count would overflow, the example collector gives the same total, and leaves out the same reports, in whatever order they arrive.
 13. The example collector counts each report once or logs it once, never both and never neither.

@@ -51,7 +51,7 @@ One stray tiny value, such as 1e-13 left over from subtracting two clock reading
 - **Give every machine the same one, if you can.** Thresholds may differ while you change them, but a merge fails with `:threshold_conflict` if one histogram has an ordinary value within the other's threshold, and `take_in` can be refused too. A histogram's threshold never changes, so start a new total when you change it, and keep the old one for the machines that haven't changed yet.
 
 ## Collecting from other machines
-- **Add each report to your total with `total.take_in(report)`.** The total keeps its own settings, whatever the sender's are. Don't use `merged` for this, since a sender's smaller `capacity`, lower `max_scale` or larger `zero_threshold` would change your total for good, even if it had no values.
+- **Add each report to your total with `total.take_in(report)`.** The total keeps its own settings, whatever the sender's are. Don't use `merged` for this, since a sender's smaller `capacity`, lower `max_scale` or larger `zero_threshold` would change your total for good, even if it had no values. If the total and the report are in one list or map, use `edit_two` as [shown below](#whats-proved), or the report may be copied.
 - **Be ready for a refusal,** which leaves your total as it was. The reason is the first of these that applies:
   - `:count_overflow`: the total would have more than 2^63 - 1 values.
   - `:threshold_conflict`: the report has an ordinary value within your threshold.
@@ -102,7 +102,10 @@ These hold at every threshold, for every call that returns.
   - One that has a near-zero value beyond the total's threshold.
   - One that has ordinary values at a lower scale than the total's, and also a smaller `capacity` or a lower `max_scale`.
 - **A report with the total's threshold, and at least its `capacity` and `max_scale`, is always taken in,** unless the count would overflow. importer/main.stet states this.
-- **Recording and taking in never allocate.**
+- **`record` and `take_in` never allocate, but your call of `take_in` can.** If Stet can't tell that the report is apart from the total, it copies the report before the call, which takes 16 bytes for each unit of the report's capacity.
+  - That can happen when both are in one list or map, as in `all[i].take_in(all[j])`, even if you give `all[j]` a name first. Write `all.edit_two(i, j, (total, report) => total.take_in(report))`, which copies nothing. `i` and `j` have to differ.
+  - It also happens in `total.take_in(total)`, where it can't be avoided.
+  - Histograms in two separate variables aren't copied, and nor are two fields of a record if you name the fields and don't go through its methods. To be sure of your own call, put it in a function that says `claim never allocates`, as importer/main.stet does.
 - **No index or sum goes out of range** in `record`, `merged`, `take_in`, `percentile`, `value_at_rank`, `buckets`, `snapshot`, `from_snapshot`, `bucket_index` or `bucket_bounds`. Given arguments in range and enough memory, they can only panic at the first two checks below. Each of those calls ends.
 
 ## Where the proofs stop

@@ -5,6 +5,9 @@ part of loghist
 // Adds the values of `other`, as if they had been recorded here, so no setting changes. It fails if
 // the count would overflow, or else if this histogram's threshold would make an ordinary value of
 // `other` near zero, or else if `other` is too coarse to say which counter each value belongs to.
+//
+// It never allocates, but Stet copies `other` before the call if it might be this histogram, as in
+// `all[i].take_in(all[j])`. `all.edit_two(i, j, (total, other) => total.take_in(other))` doesn't.
 pub fn Histogram.take_in(edit self, other: Histogram) fails Error {
   spec overflows = old @count + other.count > Int.max_value()
   claim (fails :count_overflow) == overflows

@@ -41,7 +41,7 @@ fn add_within(edit all: [Histogram], i: Int, j: Int) {
   claim if succeeds { all[i].count == (old all)[i].count + (old all)[j].count }
   claim never allocates
 
-  all[i].take_in(all[j])
+  all.edit_two(i, j, (total, report) => total.take_in(report))
 }
 
 // README.md tells collectors to choose their settings, or their senders', so that this applies.

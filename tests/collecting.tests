@@ -52,7 +52,7 @@ test "taking in one histogram of a list from another takes no memory" {
   count = tasks.isolated(limits: tasks.Limits { memory: 70_000_000 }, () => {
     var all = List.filled(2, Histogram())
     all[j] = recorded([1.0, 2.0, 9.0], capacity: 4_000_000)
-    all[i].take_in(all[j])
+    all.edit_two(i, j, (total, report) => total.take_in(report))
     all[i].count
   })
 
