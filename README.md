@@ -50,6 +50,12 @@ One stray tiny value, such as 1e-13 left over from subtracting two clock reading
 - **Don't make it needlessly small.** A stray value just beyond the threshold still counts, and each doubling between there and your real values uses up counters.
 - **Give every machine the same one, if you can.** Thresholds may differ while you change them, but a merge fails with `:threshold_conflict` if one histogram has an ordinary value within the other's threshold, and `take_in` can be refused too. A histogram's threshold never changes, so start a new total when you change it, and keep the old one for the machines that haven't changed yet.
 
+## Keeping huge values out
+One stray huge value costs resolution too, for good, and no setting guards against it. A default total with the whole numbers from 1 to 900 puts the median between 449.6 and 469.5. After it takes in a report with just the largest float, it can only say 256 to 65,536.
+
+- **Record a timeout as its real length,** and not as a huge number that stands for one. With 30,000 in place of the largest float, that median is from 430.5 to 469.5.
+- **Look at a report's exact extremes before you take it in,** since taking in can't be undone. `report.percentile(0.0)` and `report.percentile(100.0)` give its minimum and maximum, or none if it's empty. Leave the report out if either is beyond what you could really measure. The example collector doesn't, since only you know that limit.
+
 ## Collecting from other machines
 - **Add each report to your total with `total.take_in(report)`.** The total keeps its own settings, whatever the sender's are. Don't use `merged` for this, since a sender's smaller `capacity`, lower `max_scale` or larger `zero_threshold` would change your total for good, even if it had no values. If the total and the report are in one list or map, use `edit_two` as [shown below](#whats-proved), or the report may be copied.
 - **Be ready for a refusal,** which leaves your total as it was. The reason is the first of these that applies:

@@ -1,8 +1,8 @@
 // Follows README.md's advice to collectors.
-import loghist { Histogram }
+import loghist { Bounds, Histogram, Scale }
 import random
 import tasks
-import ./samples { recorded, threshold_among }
+import ./samples { SmallCapacity, recorded, threshold_among }
 
 fn up_to_900() -> List<F64> { List.filled_by(900, at => F64(at + 1)) }
 
@@ -57,4 +57,27 @@ test "taking in one histogram of a list from another takes no memory" {
   })
 
   expect count == 3
+}
+
+test "a timeout's real length costs little resolution, and the largest float nearly all" {
+  (timeout, scale, median) = each(
+    (30_000.0, 3, Bounds { lower: 430.5389646099019, upper: 469.50607012079166 }),
+    (F64.max_value(), -3, Bounds { lower: 256.00000000000006, upper: 65_536.0 }),
+  )
+
+  var total = recorded(up_to_900(), zero_threshold: 0.001)
+  total.take_in(recorded([timeout], zero_threshold: 0.001))
+  expect total.scale == scale and total.percentile(50.0) == median
+}
+
+test "a report shows a huge value of either sign before it's taken in" (
+  seed: u64,
+  capacity: SmallCapacity,
+  max_scale: Scale,
+) {
+  values = samples.values(seed) + [each(1e300, F64.max_value(), -F64.max_value())]
+  sent = recorded(values, capacity, max_scale, threshold_among(values, seed))
+  report = Histogram.from_snapshot(sent.snapshot(), capacity)
+  expect report.percentile(0.0)?.lower == values.min()
+  expect report.percentile(100.0)?.upper == values.max()
 }
