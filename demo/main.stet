@@ -27,32 +27,30 @@ fn report_from(machine: Machine, edit rng: random.Rng) -> Text {
   json.encode(delays.snapshot())
 }
 
-data Report { name: Text, delays: Histogram }
+data Message { name: Text, text: Text }
 
 type Collector {
   total: Histogram,
-  // These are too coarse so far, but other reports may widen the total.
-  waiting: List<Report> = [],
+
+  // The reports that are too coarse so far. They're kept as they were sent, since a short message
+  // can make a large histogram.
+  waiting: List<Message> = [],
   is_complete: Bool = true,
-}
-
-fn Collector.receive(edit self, name: Str, message: Str) {
-  delays = Histogram.from_snapshot(json.decode_strict<Snapshot>(message), max_capacity) catch e {
-    return @leave_out(name, "{e}")
-  }
-
-  @offer(Report { name, delays })
 }
 
 // The total keeps its settings, whatever the sender's are, and a refused report leaves it as it
 // was.
-fn Collector.offer(edit self, take report: Report) {
-  @total.take_in(report.delays) catch reason {
-    if reason is :too_coarse { @waiting.push(report) } else { @leave_out(report.name, "{reason}") }
-    return
+fn Collector.receive(edit self, name: Str, text: Str) {
+  delays = Histogram.from_snapshot(json.decode_strict<Snapshot>(text), max_capacity) catch problem {
+    return @leave_out(name, "{problem}")
   }
 
-  print_summary(report.name, report.delays)
+  @total.take_in(delays) catch reason {
+    if reason is not :too_coarse { return @leave_out(name, "{reason}") }
+    return @waiting.push(Message { name, text })
+  }
+
+  print_summary(name, delays)
 }
 
 fn Collector.leave_out(edit self, name: Str, reason: LogLine) {
@@ -60,11 +58,12 @@ fn Collector.leave_out(edit self, name: Str, reason: LogLine) {
   @is_complete = false
 }
 
-// One waiting report can let in another, so this goes on until a whole round lets none in.
+// A report that gets in may widen the total enough for another, so this goes on until a whole round
+// lets none in.
 fn Collector.retry_waiting(edit self) {
   loop {
     count_before = @total.count
-    for report in take replace(edit @waiting, []) { @offer(report) }
+    for message in replace(edit @waiting, []) { @receive(message.name, message.text) }
     if @total.count == count_before { return }
   }
 }
@@ -72,7 +71,7 @@ fn Collector.retry_waiting(edit self) {
 // Prints the total once the last report has arrived, and returns the exit code.
 fn Collector.finish(edit self) -> u8 {
   @retry_waiting()
-  for report in take replace(edit @waiting, []) { @leave_out(report.name, "{Error.too_coarse}") }
+  for message in replace(edit @waiting, []) { @leave_out(message.name, "{Error.too_coarse}") }
 
   print_summary("network", @total)
   if @is_complete { 0 } else { 1 }

@@ -8,8 +8,6 @@ test "the collector counts every machine's delays" {
   expect stdout.out.utf8_lossy().contains("network: 300,000 delays at scale 4\n")
 }
 
-data Message { name: Text, text: Text }
-
 fn message_of(name: Str, take histogram: Histogram, values: [F64]) -> Message {
   for value in values { histogram.record(value) }
   Message { name, text: json.encode(histogram.snapshot()) }
@@ -102,7 +100,7 @@ test "waiting doesn't help if no report gets in" {
   expect outcome.total == new_total() and outcome.code == 1
 }
 
-// A drawn sender's values, and the message that it sent, which may have been cut short.
+// A drawn sender's values, and the message that it sent, which may have been damaged.
 data Sent { values: List<F64>, message: Message }
 
 fn drawn_senders(edit rng: random.Rng) -> List<Sent> {
