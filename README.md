@@ -62,8 +62,8 @@ One stray huge value costs resolution too, for good, and no setting guards again
   - `:count_overflow`: the total would have more than 2^63 - 1 values.
   - `:threshold_conflict`: the report has an ordinary value within your threshold.
   - `:too_coarse`: the report can't say which of your counters each of its values belongs to. Its buckets are wider than yours would be, or its zero bucket has values beyond your threshold. It's still taken in if its exact extremes settle the matter, as they do for one or two values. The total never guesses, and never gives up resolution to make a report fit.
-- **Keep a report that's too coarse, and try it again.** A total's buckets widen as its range grows, so the report may fit once others are in. After the last report has arrived, try all the ones that you kept, and repeat that until a whole round takes none in, since one can let in another. Only then leave out the rest. Any other refusal is final. Unless the count overflows, you then get the same total, and leave out the same reports, in whatever order they arrive.
-- **Don't count on waiting.** A refused report doesn't widen the total, so waiting only helps if other reports get in. If every sender has a smaller `capacity` than the total, it can refuse them all and stay empty for good.
+- **Keep a report that's too coarse, and try it again.** A total's buckets widen as its range grows, so the report may fit once others are in. Keep it as it was sent, since a short message can make a large histogram. After the last report has arrived, try all the ones that you kept, and repeat that until a whole round takes none in, since one can let in another. Only then leave out the rest. Any other refusal is final. Unless the count overflows, you then get the same total, and leave out the same reports, in whatever order they arrive.
+- **Don't count on waiting.** A refused report doesn't widen the total, so waiting only helps if other reports get in. If every sender has a smaller `capacity` or a lower `max_scale`, the total can refuse them all and stay empty for good.
 - **Give senders the total's threshold, and at least its `capacity` and `max_scale`,** if you can. Then only an overflow is refused.
 - **If you can't change the senders, fit the total to them.** Give it the smallest of their capacities and the lowest of their `max_scale`s. While their thresholds differ, keep one total for each threshold, and add each report to the total that has its `zero_threshold`. Then only an overflow is refused, though the buckets may be wider.
 - **Upgrade collectors before any sender uses a threshold.** An older collector that reads JSON with `json.decode` would skip the threshold, and take the near-zero values for exact zeros. With a threshold of 0, the JSON is the same as before.
@@ -120,12 +120,14 @@ These hold at every threshold, for every call that returns.
 - **The fine table is checked as it's built.** The build measures each of its 256 arcs at 17 points, and stops if one is too far off. The proof covers all the values between those points.
 - **A float's exact value is defined from its bits,** by `multiple_of_least` in core/buckets.stet, which follows IEEE 754. Tests compare the buckets with two big-integer versions that don't share that definition.
 - **Arguments are checked at run time.** A percentage outside 0 to 100, a capacity under 2, a scale out of range, a threshold that's negative or not finite, or a negative `times` panics.
+- **Which calls of `take_in` make a copy is up to Stet.** That the one through a list's `edit_two` makes none is proved. The other cases above come from `stet check --copies`.
 - Nothing is proved about how long a call takes.
 
 ## What's only tested
 - That older snapshots open, and that the JSON is unchanged with a threshold of 0.
 - That `take_in` refuses a histogram as too coarse only when it has to, because other values would make the same histogram and a different total.
 - That the example collector counts or logs each report once, only leaves one out as too coarse if the finished total refuses it, and gets the same result in any order.
+- The numbers given above for a huge value, and that a total with a larger `capacity` than its senders can stay empty. tests/collecting.tests has those, and follows the advice that goes with them.
 - That a zero in an answer or a snapshot is never -0.0. The claims treat the two as equal.
 - Real sizes: test/large.stet merges and takes in 10 million values from 1,000 machines, with and without a threshold, and fills and takes in a million counters.
 - That your own claims can rest on these. Your project proves them again, so slow/importer.sh releases a program that relies on each call and law. It takes over a minute, so `stet test --scripts` leaves it out. Run `sh slow/importer.sh` after you change a claim or a proof.
