@@ -43,6 +43,24 @@ test "the collector leaves out a report that's too coarse" {
 
 fn new_total() -> Histogram { Histogram(zero_threshold: 0.001) }
 
+test "with no reports, the collector prints an empty network" {
+  outcome = collected(new_total(), [])
+  expect outcome.printed == "network: 0 delays at scale 20\n"
+  expect outcome.logged.is_empty() and outcome.code == 0
+}
+
+test "a report with too large a capacity or a misspelled name is logged" {
+  large = message_of("large", Histogram(1001, zero_threshold: 0.001), [5.0])
+  var misspelled = message_of("misspelled", new_total(), [5.0])
+  misspelled.text = misspelled.text.replace("positive", "positve")
+  allowed = message_of("allowed", Histogram(1000, zero_threshold: 0.001), [5.0])
+  outcome = collected(new_total(), [large, misspelled, allowed])
+  [first, second] = outcome.logged else panic("two reports should be logged")
+  expect first == "left out the report from large: {loghist.SnapshotError.capacity_too_large}"
+  expect second.starts_with("left out the report from misspelled: ") and second.contains("positve")
+  expect outcome.total.count == 1 and outcome.code == 1
+}
+
 test "the three machines give the same network in any order" {
   order = each([0, 1, 2], [0, 2, 1], [1, 0, 2], [1, 2, 0], [2, 0, 1], [2, 1, 0])
   var rng = random.new(1)
@@ -92,6 +110,13 @@ test "each report that's left out is logged once, with its reason" {
   expect outcome.total == collected_from([:a, :b]).total and outcome.total.count == 5
   expect outcome.logged.sorted() == [left_out("e", :too_coarse), left_out("f", :threshold_conflict)]
   expect outcome.code == 1
+}
+
+test "a report that had to wait is printed or logged after the others" {
+  outcome = collected_from([:e, :b, :f, :a])
+  headings = outcome.printed.lines().filter(line => not line.starts_with(" "))
+  expect headings.map(line => line.cut(':').0) == ["a", "b", "network"]
+  expect outcome.logged == [left_out("f", :threshold_conflict), left_out("e", :too_coarse)]
 }
 
 test "waiting doesn't help if no report gets in" {

@@ -1,3 +1,4 @@
+import json
 import loghist { Bounds, Error, Histogram, Scale }
 import random
 import ./samples { SmallCapacity, recorded, threshold_among }
@@ -86,6 +87,16 @@ test "a merge takes the larger threshold" {
   expect total.scale == 6 and total.zero_count == 2
   expect total.value_at_rank(1) == Bounds { lower: 0.0, upper: 0.0 }
   expect total.value_at_rank(2) == Bounds { lower: 0.5, upper: 0.5 }
+}
+
+test "a merge takes each setting from whichever histogram limits it" {
+  p = recorded([-3.0, 0.0, 5.0], capacity: 4)
+  q = recorded([-0.5, -12.0, 6.0, 7.0], max_scale: 1, zero_threshold: 1.0)
+  expect json.encode(each(p.merged(q), q.merged(p)).snapshot())
+    == `{"capacity":4,"max_scale":1,"zero_threshold":1,"scale":0,"zero_count":2,`
+      + `"near_zero":{"lower":-0.5,"upper":0},`
+      + `"positive":{"smallest":5,"largest":7,"first_index":2,"counts":[3]},`
+      + `"negative":{"smallest":3,"largest":12,"first_index":1,"counts":[1,0,1]}}`
 }
 
 test "a merge is refused if it would make an ordinary value near zero" {

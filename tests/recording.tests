@@ -77,3 +77,13 @@ test "a value that's recorded no times costs no resolution" {
   histogram.record(1e9, times: 0)
   expect histogram.scale == 20 and histogram.count == 1
 }
+
+test "recording no times can't overflow, but the value still has to be finite" {
+  var histogram = Histogram()
+  histogram.record(3.0, times: Int.max_value())
+  before = histogram
+  expect histogram.record(5.0, times: 0) succeeds
+  not_finite = each(F64.nan(), F64.infinity(), -F64.infinity())
+  expect histogram.record(not_finite, times: 0) fails :not_finite
+  expect histogram == before
+}

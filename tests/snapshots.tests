@@ -19,6 +19,14 @@ test "the JSON form stays the same" {
       + `"positive":{"smallest":1.5,"largest":8,"first_index":0,"counts":[1,0,2]}}`
 }
 
+test "the form in bytes stays the same" {
+  histogram = recorded([-3.0, -0.5, 0.25, 5.0, 7.0], capacity: 4, zero_threshold: 1.0)
+  expect codec.hex(bytes.encode(histogram.snapshot()))
+    == "88f208f443f744a978e69e91a538a840d182cb60a7b1e2000000000000d03fe2000000000000e0bf"
+      + "0284e2624da75ac57ae2e20000000000001c40e20000000000001440094301000184e2624da75ac5"
+      + "7ae2e20000000000000840e20000000000000840064101020414e2000000000000f03f"
+}
+
 test "a snapshot from before there were thresholds still opens" {
   histogram = recorded([0.0, 3.0, 5.0], max_scale: 0)
   old_json = `{"capacity":160,"max_scale":0,"scale":0,"zero_count":1,`
@@ -37,6 +45,13 @@ test "a sender can't ask for more memory than the receiver allows" {
   snapshot = Snapshot { ..Histogram().snapshot(), capacity: each(161, 1 << 56) }
   expect Histogram.from_snapshot(snapshot, 160) fails :capacity_too_large
   expect "{loghist.SnapshotError.capacity_too_large}".contains("max_capacity")
+}
+
+test "a capacity that's too large is named before an inconsistency" {
+  snapshot =
+    json.decode_strict<Snapshot>(`{"capacity":161,"max_scale":20,"scale":3,"zero_count":0}`)
+  expect Histogram.from_snapshot(snapshot, 160) fails :capacity_too_large
+  expect Histogram.from_snapshot(snapshot, 161) fails :inconsistent
 }
 
 fn is_inconsistent(snapshot: Snapshot) -> Bool {

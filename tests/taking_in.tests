@@ -1,4 +1,5 @@
-import loghist { Bounds, Bucket, Error, Histogram, Scale }
+import json
+import loghist { Bounds, Bucket, Error, Histogram, Run, Scale }
 import random
 import ./samples { SmallCapacity, recorded, threshold_among }
 
@@ -46,6 +47,25 @@ test "a larger threshold doesn't carry over" {
   expect total.zero_threshold == 0.001
   expect total.count == 4 and total.zero_count == 1 and total.scale == 4
   expect total.value_at_rank(1) == exactly(0.0005) and total.value_at_rank(2) == exactly(0.5)
+}
+
+test "the total's settings decide the result, whichever histogram is the total" {
+  p = recorded([-3.0, 0.0, 5.0], capacity: 4)
+  q = recorded([-0.5, -12.0, 6.0, 7.0], max_scale: 1, zero_threshold: 1.0)
+  var total = copy p
+  total.take_in(q)
+  expect json.encode(total.snapshot())
+    == `{"capacity":4,"max_scale":20,"scale":-1,"zero_count":1,`
+      + `"positive":{"smallest":5,"largest":7,"first_index":1,"counts":[3]},`
+      + `"negative":{"smallest":0.5,"largest":12,"first_index":-1,"counts":[1,1,1]}}`
+
+  total = copy q
+  total.take_in(p)
+  snapshot = total.snapshot()
+  expect total.scale == 1 and total.zero_count == 2
+  expect snapshot.positive == Run { smallest: 5.0, largest: 7.0, first_index: 4, counts: [1, 2] }
+  expect snapshot.negative
+    == Run { smallest: 3.0, largest: 12.0, first_index: 3, counts: [1, 0, 0, 0, 1] }
 }
 
 test "a conflict of thresholds is refused, and an overflow is named first" {
@@ -112,6 +132,18 @@ test "near-zero values become ordinary if it's known where they belong" {
   var total = recorded([10.0], zero_threshold: 0.001)
   total.take_in(recorded(values, zero_threshold: 1.0))
   expect total == recorded([10.0] + values, zero_threshold: 0.001)
+}
+
+test "a near-zero value that becomes ordinary can widen the total enough for its report" {
+  var total = recorded([-10.0, 10.0], zero_threshold: 0.001)
+  before = total
+  narrow = recorded([-0.5, 20.0, 21.0, 22.0, 30.0], max_scale: 3, zero_threshold: 1.0)
+  expect total.take_in(narrow) fails :too_coarse
+  expect total == before
+
+  total.take_in(recorded([-0.002, 20.0, 21.0, 22.0, 30.0], max_scale: 3, zero_threshold: 1.0))
+  expect total.scale == 3 and total.count == 7 and total.zero_count == 0
+  expect total.value_at_rank(5) == Bounds { lower: 20.749432874416158, upper: 22.62741699796952 }
 }
 
 test "near-zero values that might or might not be ordinary are refused" {
