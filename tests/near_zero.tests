@@ -1,11 +1,9 @@
 import loghist { Bounds, Bucket, Histogram, Threshold }
-import ./samples { SmallCapacity, recorded, threshold_among }
+import ./samples { SmallCapacity, exactly, recorded, threshold_among }
 
 fn bucket(lower: F64, upper: F64, count: Int) -> Bucket {
   Bucket { bounds: Bounds { lower, upper }, count }
 }
-
-fn exactly(value: F64) -> Bounds { Bounds { lower: value, upper: value } }
 
 test "a threshold is any finite float that isn't negative, and isn't rounded" {
   threshold = each(0.0, 5e-324, 0.001, 3.0, F64.max_value())
@@ -24,14 +22,6 @@ test "a near-zero extreme is never -0.0" {
   histogram = recorded(each([-0.0, 0.0], [0.0, -0.0]), zero_threshold: each(0.0, 1.0))
   bounds = histogram.value_at_rank(each(1, 2)) else panic("the rank is in range")
   expect bounds.lower.bits() == 0 and bounds.upper.bits() == 0
-}
-
-test "the threshold and the near-zero extremes count toward equality" {
-  expect recorded([0.25], zero_threshold: 1.0) != recorded([0.5], zero_threshold: 1.0)
-  other = recorded(each([0.125, 0.5], [0.25, 0.75]), zero_threshold: 1.0)
-  expect recorded([0.25, 0.5], zero_threshold: 1.0) != other
-  expect Histogram(zero_threshold: 1.0) != Histogram(zero_threshold: 2.0)
-  expect Histogram(zero_threshold: 0.0) == Histogram(zero_threshold: -0.0)
 }
 
 test "a stray tiny value costs no resolution" {
@@ -111,33 +101,4 @@ test "the other buckets are those of the ordinary values alone" (
 
   if zeros > 0 { expected.push(bucket(-threshold, threshold, zeros)) }
   expect histogram.buckets() == expected.sorted_by(listed => listed.bounds.lower)
-}
-
-test "a rank's bounds are its bucket's, narrowed to its group's values" (
-  seed: u64,
-  capacity: SmallCapacity,
-  pick: u64,
-) {
-  values = samples.values(seed)
-  threshold = threshold_among(values, pick)
-  histogram = recorded(values, capacity, zero_threshold: threshold)
-  sorted = values.sorted_by(value => value)
-  groups = sorted.map(value => if value.abs() <= threshold { 0.0 } else { value.sign() })
-  buckets = histogram.buckets().map(listed => listed.bounds)
-  for at, value in sorted {
-    first = groups.find(groups[at]) else panic("it's there")
-    last = groups.find_last_where(group => group == groups[at]) else panic("it's there")
-    listed = buckets.first_where(bounds => value <= bounds.upper) else panic("it has a bucket")
-    found = histogram.value_at_rank(at + 1) else panic("the rank is in range")
-    expect found.lower <= value <= found.upper
-    expect found
-      == if at == first or at == last {
-        exactly(value)
-      } else {
-        Bounds { lower: max(listed.lower, sorted[first]), upper: min(listed.upper, sorted[last]) }
-      }
-  }
-
-  expect histogram.percentile(0.0) == sorted.first().map(value => exactly(value))
-  expect histogram.percentile(100.0) == sorted.last().map(value => exactly(value))
 }

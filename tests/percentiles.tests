@@ -1,7 +1,5 @@
 import loghist { Bounds, Count, Histogram, Percent }
-import ./samples { SmallCapacity, recorded }
-
-fn exactly(value: F64) -> Bounds { Bounds { lower: value, upper: value } }
+import ./samples { SmallCapacity, exactly, recorded, threshold_among }
 
 test "a rank's bounds have its value, and lie in one bucket" (seed: u64, capacity: SmallCapacity) {
   values = samples.values(seed)
@@ -50,25 +48,34 @@ test "each sign's extremes are exact, and no others need be" {
   expect histogram.percentile(100.0) == exactly(upper)
 }
 
-test "bounds are the bucket's, narrowed to its sign's values" (seed: u64, capacity: SmallCapacity) {
+test "a rank's bounds are its bucket's, narrowed to its group's values" (
+  seed: u64,
+  capacity: SmallCapacity,
+  pick: u64,
+) {
   values = samples.values(seed)
-  histogram = recorded(values, capacity)
+  threshold = each(0.0, threshold_among(values, pick))
+  histogram = recorded(values, capacity, zero_threshold: threshold)
   sorted = values.sorted_by(value => value)
-  buckets = histogram.buckets().map(bucket => bucket.bounds)
+  groups = sorted.map(value => if value.abs() <= threshold { 0.0 } else { value.sign() })
+  buckets = histogram.buckets().map(listed => listed.bounds)
   for at, value in sorted {
-    first = sorted.find_where(other => have_same_sign(other, value)) else panic("it's there")
-    last = sorted.find_last_where(other => have_same_sign(other, value)) else panic("it's there")
-    bucket = buckets.first_where(bounds => value <= bounds.upper) else panic("it has a bucket")
-    expect histogram.value_at_rank(at + 1)
+    first = groups.find(groups[at]) else panic("it's there")
+    last = groups.find_last_where(group => group == groups[at]) else panic("it's there")
+    listed = buckets.first_where(bounds => value <= bounds.upper) else panic("it has a bucket")
+    found = histogram.value_at_rank(at + 1) else panic("the rank is in range")
+    expect found.lower <= value <= found.upper
+    expect found
       == if at == first or at == last {
         exactly(value)
       } else {
-        Bounds { lower: max(bucket.lower, sorted[first]), upper: min(bucket.upper, sorted[last]) }
+        Bounds { lower: max(listed.lower, sorted[first]), upper: min(listed.upper, sorted[last]) }
       }
   }
-}
 
-fn have_same_sign(a: F64, b: F64) -> Bool { (a < 0.0) == (b < 0.0) and (a > 0.0) == (b > 0.0) }
+  expect histogram.percentile(0.0) == sorted.first().map(value => exactly(value))
+  expect histogram.percentile(100.0) == sorted.last().map(value => exactly(value))
+}
 
 test "a percentage means the decimal that was written" {
   for tenths in 1..1000 {

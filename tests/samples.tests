@@ -1,6 +1,6 @@
 // Generated measurements for the tests. Floats that are drawn one by one would nearly always span
 // so much that only the coarsest scales were tried, so these are drawn in clusters of every width.
-import loghist { Histogram, Scale, Threshold }
+import loghist { Bounds, Histogram, Scale, Threshold }
 import random
 
 pub type SmallCapacity = Int where 2 <= it <= 40
@@ -55,6 +55,8 @@ pub fn recorded(
   for value in measurements { histogram.record(value) }
   histogram
 }
+
+pub fn exactly(value: F64) -> Bounds { Bounds { lower: value, upper: value } }
 
 test "the samples reach every scale" {
   var scales = Set<Int>()

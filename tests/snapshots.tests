@@ -5,18 +5,36 @@ import loghist { Bounds, Count, Histogram, Run, Snapshot }
 import ../core/plain
 import ./samples { SmallCapacity, recorded, threshold_among }
 
-test "a histogram arrives unchanged, as JSON or as bytes" (seed: u64, capacity: SmallCapacity) {
-  sent = recorded(samples.values(seed), capacity)
+fn expect_to_arrive(sent: Histogram) {
   snapshot = sent.snapshot()
   expect json.decode<Snapshot>(json.encode(snapshot)) == snapshot
+  expect json.decode_strict<Snapshot>(json.encode(snapshot)) == snapshot
   expect bytes.try_decode<Snapshot>(bytes.encode(snapshot)) == snapshot
-  expect Histogram.from_snapshot(snapshot, capacity) == sent
+  expect Histogram.from_snapshot(snapshot, sent.capacity) == sent
+}
+
+test "a histogram arrives unchanged, as JSON or as bytes" (
+  seed: u64,
+  small: SmallCapacity,
+  pick: u64,
+) {
+  values = samples.values(seed)
+  threshold = each(0.0, threshold_among(values, pick))
+  expect_to_arrive(recorded(values, each(small, 160), zero_threshold: threshold))
 }
 
 test "the JSON form stays the same" {
   expect json.encode(recorded([0.0, 1.5, 7.0, 8.0], capacity: 4).snapshot())
     == `{"capacity":4,"max_scale":20,"scale":0,"zero_count":1,`
       + `"positive":{"smallest":1.5,"largest":8,"first_index":0,"counts":[1,0,2]}}`
+}
+
+test "the JSON form of a threshold stays the same" {
+  expect json.encode(recorded([-0.0, 0.5], zero_threshold: 1.0).snapshot())
+    == `{"capacity":160,"max_scale":20,"zero_threshold":1,"scale":20,"zero_count":2,`
+      + `"near_zero":{"lower":0,"upper":0.5}}`
+  expect json.encode(Histogram(zero_threshold: each(0.0, -0.0)).snapshot())
+    == `{"capacity":160,"max_scale":20,"scale":20,"zero_count":0}`
 }
 
 test "the form in bytes stays the same" {
@@ -39,6 +57,17 @@ test "a snapshot from before there were thresholds still opens" {
   old_bytes = codec.from_hex(old_hex) else panic("it's hex")
   snapshot = bytes.try_decode<Snapshot>(old_bytes) else panic("the old bytes don't decode")
   expect Histogram.from_snapshot(snapshot, 160) == histogram
+}
+
+test "-0.0 in a snapshot means 0" {
+  good = recorded([0.0], zero_threshold: each(0.0, 1.0)).snapshot()
+  signed = if good.zero_threshold == 0.0 {
+    Snapshot { ..good, zero_threshold: -0.0 }
+  } else {
+    Snapshot { ..good, near_zero: Bounds { lower: -0.0, upper: -0.0 } }
+  }
+
+  expect bytes.encode(Histogram.from_snapshot(signed, 160).snapshot()) == bytes.encode(good)
 }
 
 test "a sender can't ask for more memory than the receiver allows" {
@@ -136,38 +165,6 @@ fn has_float(index: Int, scale: Int) -> Bool {
   })
 }
 
-test "an altered snapshot is refused, or else works" (seed: u64, changes: List<(u8, Count)>) {
-  var snapshot = recorded(samples.values(seed), capacity: 8).snapshot()
-  edit run = snapshot.positive else return
-  for (at, count) in changes { run.counts[Int(at) % run.counts.size] = count }
-
-  histogram = Histogram.from_snapshot(snapshot, 8) catch :inconsistent { return }
-  expect histogram.snapshot() == snapshot
-  expect histogram.buckets().sum(bucket => bucket.count) == histogram.count
-  expect histogram.percentile(50.0) is not none
-  expect histogram.merged(Histogram(8)) == histogram
-}
-
-fn expect_to_arrive(sent: Histogram) {
-  snapshot = sent.snapshot()
-  expect json.decode_strict<Snapshot>(json.encode(snapshot)) == snapshot
-  expect bytes.try_decode<Snapshot>(bytes.encode(snapshot)) == snapshot
-  expect Histogram.from_snapshot(snapshot, sent.capacity) == sent
-}
-
-test "a threshold and the near-zero extremes arrive unchanged" (seed: u64, pick: u64) {
-  values = samples.values(seed)
-  expect_to_arrive(recorded(values, zero_threshold: threshold_among(values, pick)))
-}
-
-test "the JSON form of a threshold stays the same" {
-  expect json.encode(recorded([-0.0, 0.5], zero_threshold: 1.0).snapshot())
-    == `{"capacity":160,"max_scale":20,"zero_threshold":1,"scale":20,"zero_count":2,`
-      + `"near_zero":{"lower":0,"upper":0.5}}`
-  expect json.encode(Histogram(zero_threshold: each(0.0, -0.0)).snapshot())
-    == `{"capacity":160,"max_scale":20,"scale":20,"zero_count":0}`
-}
-
 test "a threshold has to lie between the near-zero values and the ordinary ones" {
   values = [-3.5, -3.0, 0.5, 3.0, 3.0000000000000004, 4.0, 5.0]
   sign = each(1.0, -1.0)
@@ -203,19 +200,20 @@ test "a snapshot with a threshold of 0 has no near-zero extremes" {
   expect is_inconsistent(Snapshot { ..good, near_zero: Bounds { lower: 0.0, upper: 0.0 } })
 }
 
-test "-0.0 in a snapshot means 0" {
-  good = recorded([0.0], zero_threshold: each(0.0, 1.0)).snapshot()
-  signed = if good.zero_threshold == 0.0 {
-    Snapshot { ..good, zero_threshold: -0.0 }
-  } else {
-    Snapshot { ..good, near_zero: Bounds { lower: -0.0, upper: -0.0 } }
-  }
-
-  expect bytes.encode(Histogram.from_snapshot(signed, 160).snapshot()) == bytes.encode(good)
-}
-
 test "a threshold that's out of range can't be decoded" {
   threshold = each("-1", `"NaN"`, `"Infinity"`, "1e999")
   text = json.encode(Histogram(zero_threshold: 7.0).snapshot()).replace("7", threshold)
   expect json.try_decode<Snapshot>(text) is none
+}
+
+test "an altered snapshot is refused, or else works" (seed: u64, changes: List<(u8, Count)>) {
+  var snapshot = recorded(samples.values(seed), capacity: 8).snapshot()
+  edit run = snapshot.positive else return
+  for (at, count) in changes { run.counts[Int(at) % run.counts.size] = count }
+
+  histogram = Histogram.from_snapshot(snapshot, 8) catch :inconsistent { return }
+  expect histogram.snapshot() == snapshot
+  expect histogram.buckets().sum(bucket => bucket.count) == histogram.count
+  expect histogram.percentile(50.0) is not none
+  expect histogram.merged(Histogram(8)) == histogram
 }

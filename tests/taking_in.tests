@@ -1,9 +1,7 @@
 import json
 import loghist { Bounds, Bucket, Error, Histogram, Run, Scale }
 import random
-import ./samples { SmallCapacity, recorded, threshold_among }
-
-fn exactly(value: F64) -> Bounds { Bounds { lower: value, upper: value } }
+import ./samples { SmallCapacity, exactly, recorded, threshold_among }
 
 test "with the same settings, the total equals the merge" {
   var total = recorded([10.0, 20.0])
