@@ -1,5 +1,6 @@
 import loghist { Bounds }
 import system { FakeLog, FakeStdout }
+import ../tests/samples { Sender }
 
 test "the collector counts every machine's delays" {
   var stdout = FakeStdout.new()
@@ -8,7 +9,7 @@ test "the collector counts every machine's delays" {
   expect stdout.out.utf8_lossy().contains("network: 300,000 delays at scale 4\n")
 }
 
-fn message_of(name: Str, take histogram: Histogram, values: [F64]) -> Message {
+fn message_of(name: Str, take histogram: Histogram, values: [F64] = []) -> Message {
   for value in values { histogram.record(value) }
   Message { name, text: json.encode(histogram.snapshot()) }
 }
@@ -73,21 +74,19 @@ test "the three machines give the same network in any order" {
   expect outcome.logged.is_empty() and outcome.code == 0
 }
 
-table Sender | capacity: Capacity | threshold: F64 | values: List<F64> {
-  a          | 160                | 0.001          | [1.0, 900.0]
-  b          | 40                 | 0.001          | [580.0, 600.0, 700.0]
-  c          | 40                 | 0.001          | [1_000_000.0, 1_500_000.0, 2_000_000.0]
-  d          | 40                 | 0.001          | [2.0, 30.0, 900.0]
-  e          | 2                  | 0.001          | [10.0, 20.0, 40.0]
-  f          | 160                | 0.0            | [1e-13, 5.0]
+table Example | sender: Sender {
+  a           | Sender { threshold: 0.001, values: [1.0, 900.0] }
+  b           | Sender { capacity: 40, threshold: 0.001, values: [580.0, 600.0, 700.0] }
+  c           | Sender { capacity: 40, threshold: 0.001, values: [1e6, 1.5e6, 2e6] }
+  d           | Sender { capacity: 40, threshold: 0.001, values: [2.0, 30.0, 900.0] }
+  e           | Sender { capacity: 2, threshold: 0.001, values: [10.0, 20.0, 40.0] }
+  f           | Sender { values: [1e-13, 5.0] }
 }
 
-fn Sender.message(self) -> Message {
-  message_of(@name, Histogram(@capacity, zero_threshold: @threshold), @values)
-}
+fn Example.message(self) -> Message { message_of(@name, @sender.report()) }
 
-fn collected_from(senders: [Sender]) -> Outcome {
-  collected(new_total(), senders.map(sender => sender.message()))
+fn collected_from(examples: [Example]) -> Outcome {
+  collected(new_total(), examples.map(example => example.message()))
 }
 
 test "a report that arrives early is counted once the total has widened" {
@@ -125,28 +124,34 @@ test "waiting doesn't help if no report gets in" {
   expect outcome.total == new_total() and outcome.code == 1
 }
 
-// A drawn sender's values, and the message that it sent, which may have been damaged.
-data Sent { values: List<F64>, message: Message }
-
-fn drawn_senders(edit rng: random.Rng) -> List<Sent> {
-  List.filled_by(rng.below(16), at => drawn_sender("sender{at}", edit rng))
+// The values are delays, and the settings are close enough to the total's that many reports get in
+// only after others.
+fn drawn_senders(edit rng: random.Rng) -> List<Sender> {
+  List.filled_by(rng.below(16), _ => Sender {
+    values: drawn_delays(edit rng),
+    capacity: 2 + rng.below(1 << rng.below(9)),
+    max_scale: if rng.below(4) == 0 { rng.below(8) } else { 20 },
+    threshold: [0.0, 0.001, 0.001, 2.0][rng.below(4)],
+  })
 }
 
-fn drawn_sender(name: Str, edit rng: random.Rng) -> Sent {
+fn drawn_delays(edit rng: random.Rng) -> List<F64> {
   start = F64(1 << rng.below(7))
   doublings = F64(rng.below(8) - 3).exp2()
-  values = List.filled_by(rng.below(12), _ => match rng.below(100) {
+  List.filled_by(rng.below(12), _ => match rng.below(100) {
     0 => 1e-13
     1 => -3.0
     else => (start + doublings * rng.float()).exp2()
   })
+}
 
-  capacity = 2 + rng.below(1 << rng.below(9))
-  max_scale = if rng.below(4) == 0 { rng.below(8) } else { 20 }
-  threshold = [0.0, 0.001, 0.001, 2.0][rng.below(4)]
-  var message = message_of(name, Histogram(capacity, max_scale, threshold), values)
-  if rng.below(20) == 0 { message.text = "[]" }
-  Sent { values, message }
+// Returns each sender's message, and damages one in twenty.
+fn messages_from(senders: [Sender], edit rng: random.Rng) -> List<Message> {
+  List.filled_by(senders.size, at => {
+    var message = message_of("sender{at}", senders[at].report())
+    if rng.below(20) == 0 { message.text = "[]" }
+    message
+  })
 }
 
 // Tries a message, and returns the line to log if it's refused.
@@ -165,16 +170,17 @@ fn Outcome.times_counted(self, name: Str) -> Int {
 test "each report is counted once, or logged once as the finished total refuses it" (seed: u64) {
   var rng = random.new(seed)
   senders = drawn_senders(edit rng)
-  outcome = collected(new_total(), senders.map(sent => sent.message))
+  messages = messages_from(senders, edit rng)
+  outcome = collected(new_total(), messages)
 
   var expected_total = new_total(), expected_log = List<Text>()
-  for sent in senders {
-    if outcome.times_counted(sent.message.name) == 1 {
-      for value in sent.values { expected_total.record(value) }
+  for at, message in messages {
+    if outcome.times_counted(message.name) == 1 {
+      for value in senders[at].values { expected_total.record(value) }
     } else {
       var finished = copy outcome.total
-      expect outcome.times_counted(sent.message.name) == 0
-      expected_log.push(refusal(edit finished, sent.message) else "{sent.message.name} would fit")
+      expect outcome.times_counted(message.name) == 0
+      expected_log.push(refusal(edit finished, message) else "{message.name} would fit")
     }
   }
 
@@ -184,7 +190,7 @@ test "each report is counted once, or logged once as the finished total refuses 
 
 test "the order of arrival changes neither the total nor what's left out" (seed: u64) {
   var rng = random.new(seed)
-  var messages = drawn_senders(edit rng).map(sent => sent.message)
+  var messages = messages_from(drawn_senders(edit rng), edit rng)
   first = collected(new_total(), messages)
   for _ in 0..4 {
     rng.shuffle(edit messages)
@@ -198,7 +204,7 @@ test "the drawn reports often get in at a second or a third try, or never" {
   var taken_at_try = [0; 3], never_taken = 0
   for seed in 0..500 {
     var rng = random.new(u64(seed)), total = new_total()
-    var messages = drawn_senders(edit rng).map(sent => sent.message)
+    var messages = messages_from(drawn_senders(edit rng), edit rng)
     for edit taken in taken_at_try {
       tried = messages.size
       messages.retain(message => refusal(edit total, message) is not none)
@@ -229,7 +235,7 @@ test "there's no limit to how often a report is tried" {
 test "a report that no longer fits the count is logged once, as an overflow" {
   var full = new_total()
   full.record(1.0, times: Int.max_value() - 2)
-  early = each(Sender.b, Sender.e)
+  early = each(Example.b, Example.e)
   outcome = collected(new_total(), [early.message(), message_of("full", full, [900.0])])
   expect outcome.logged == [left_out(early.name, :count_overflow)] and outcome.code == 1
   expect outcome.total.count == Int.max_value() - 1

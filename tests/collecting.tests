@@ -2,7 +2,7 @@
 import loghist { Bounds, Histogram, Scale }
 import random
 import tasks
-import ./samples { SmallCapacity, recorded, threshold_among }
+import ./samples { Sender, SmallCapacity, combined, recorded, threshold_among }
 
 fn up_to_900() -> List<F64> { List.filled_by(900, at => F64(at + 1)) }
 
@@ -19,29 +19,26 @@ test "a refused report doesn't widen the total, so asking again doesn't help" {
   expect total.count == 1800 and total.scale == 3
 }
 
-data Sender { values: List<F64>, report: Histogram }
-
 test "a total for each threshold, with the senders' least settings, takes in every report" (
   seed: u64,
 ) {
   var rng = random.new(seed)
   all = samples.values(seed)
   thresholds = [0.0, threshold_among(all, seed), threshold_among(all, ~seed)]
-  senders = List.filled_by(8, _ => {
-    values = all.filter(_ => rng.below(2) == 0)
-    max_scale = if rng.below(4) == 0 { rng.below(32) - 11 } else { 20 }
-    Sender {
-      values,
-      report: recorded(values, 2 + rng.below(200), max_scale, thresholds[rng.below(3)]),
-    }
+
+  // These settings are larger than `drawn_sender`'s, or the least of eight would always be tiny.
+  senders = List.filled_by(8, _ => Sender {
+    values: all.filter(_ => rng.below(2) == 0),
+    capacity: 2 + rng.below(200),
+    max_scale: if rng.below(4) == 0 { rng.below(32) - 11 } else { 20 },
+    threshold: thresholds[rng.below(3)],
   })
 
-  capacity = senders.map(sender => sender.report.capacity).min() else panic("there are senders")
-  max_scale = senders.map(sender => sender.report.max_scale).min() else panic("there are senders")
+  Sender { capacity, max_scale, .. } = combined(senders)
   for threshold in thresholds {
-    own = senders.filter(sender => sender.report.zero_threshold == threshold)
+    own = senders.filter(sender => sender.threshold == threshold)
     var total = Histogram(capacity, max_scale, threshold)
-    for sender in own { total.take_in(sender.report) }
+    for sender in own { total.take_in(sender.report()) }
     expect total == recorded(own.flat_map(sender => sender.values), capacity, max_scale, threshold)
   }
 }

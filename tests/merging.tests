@@ -1,7 +1,7 @@
 import json
-import loghist { Bounds, Error, Histogram, Scale }
+import loghist { Bounds, Error, Histogram }
 import random
-import ./samples { SmallCapacity, recorded, threshold_among }
+import ./samples { SmallCapacity, combined, drawn_sender, recorded, threshold_among }
 
 // Merges the histograms two at a time, in a random order. Returns none if a merge is refused.
 fn merged_somehow(take machines: List<Histogram>, edit rng: random.Rng) -> Histogram? {
@@ -25,48 +25,39 @@ test "any order of merges matches one histogram" (seed: u64, capacity: SmallCapa
   expect total == expected and total.buckets() == expected.buckets()
 }
 
-test "histograms merge in every order or in none" (seed: u64, settings: [Settings; 4], order: u64) {
+test "histograms merge in every order or in none" (seed: u64, order: u64) {
   values = samples.values(seed)
   var rng = random.new(order)
-  var machines = settings.map(chosen => {
-    Histogram(chosen.capacity, chosen.max_scale, threshold_among(values, u64(rng.below(1 << 32))))
+  var senders = List.filled_by(4, _ => {
+    drawn_sender([], threshold_among(values, u64(rng.below(1 << 32))), edit rng)
   })
 
-  threshold = machines.map(machine => machine.zero_threshold).max_by(size => size)
-    else panic("there are four")
-  capacity = settings.map(chosen => chosen.capacity).min() else panic("there are four")
-  max_scale = settings.map(chosen => chosen.max_scale).min() else panic("there are four")
-
   // Half the time, a value that would conflict goes elsewhere, or few of these would merge.
+  threshold = combined(senders).threshold
   avoids_conflicts = rng.below(2) == 0
   var has_conflict = false
   for value in values {
     var at = rng.below(4)
-    while avoids_conflicts and machines[at].zero_threshold < value.abs() <= threshold {
+    while avoids_conflicts and senders[at].threshold < value.abs() <= threshold {
       at = (at + 1) % 4
     }
 
-    if machines[at].zero_threshold < value.abs() <= threshold { has_conflict = true }
-    machines[at].record(value)
+    if senders[at].threshold < value.abs() <= threshold { has_conflict = true }
+    senders[at].values.push(value)
   }
 
-  expected = if has_conflict {
-    none
-  } else {
-    some(recorded(values, capacity, max_scale, threshold))
-  }
-
-  for _ in 0..6 { expect merged_somehow(machines, edit rng) == expected }
+  reports = senders.map(sender => sender.report())
+  expected = if has_conflict { none } else { some(combined(senders).report_of(values)) }
+  for _ in 0..6 { expect merged_somehow(reports, edit rng) == expected }
 }
 
-data Settings { capacity: SmallCapacity, max_scale: Scale }
-
-test "a merge takes the lesser of each setting" (seed: u64, a: Settings, b: Settings) {
+test "a merge takes the lesser of each setting" (seed: u64, settings: u64) {
   values = samples.values(seed)
-  left = recorded(values[..values.size / 2], a.capacity, a.max_scale)
-  right = recorded(values[values.size / 2..], b.capacity, b.max_scale)
+  var rng = random.new(settings)
+  a = drawn_sender(values[..values.size / 2], 0.0, edit rng)
+  b = drawn_sender(values[values.size / 2..], 0.0, edit rng)
   expected = recorded(values, min(a.capacity, b.capacity), min(a.max_scale, b.max_scale))
-  expect left.merged(right) == expected and right.merged(left) == expected
+  expect a.report().merged(b.report()) == expected and b.report().merged(a.report()) == expected
 }
 
 test "a merge takes the larger threshold" {

@@ -1,6 +1,6 @@
 // Generated measurements for the tests. Floats that are drawn one by one would nearly always span
 // so much that only the coarsest scales were tried, so these are drawn in clusters of every width.
-import loghist { Bounds, Histogram, Scale, Threshold }
+import loghist { Bounds, Capacity, Histogram, Scale, Threshold }
 import random
 
 pub type SmallCapacity = Int where 2 <= it <= 40
@@ -57,6 +57,45 @@ pub fn recorded(
 }
 
 pub fn exactly(value: F64) -> Bounds { Bounds { lower: value, upper: value } }
+
+// A machine's settings, and the values that it measured.
+pub data Sender {
+  values: List<F64>,
+  capacity: Capacity = 160,
+  max_scale: Scale = 20,
+  threshold: Threshold = 0.0,
+}
+
+pub fn Sender.report(self) -> Histogram { @report_of(@values) }
+
+// Returns the histogram that the sender would have made of other values.
+pub fn Sender.report_of(self, measurements: [F64]) -> Histogram {
+  recorded(measurements, @capacity, @max_scale, @threshold)
+}
+
+// Draws a capacity from 2 to 257, which is usually small, and any `max_scale`.
+pub fn drawn_sender(measurements: [F64], threshold: Threshold, edit rng: random.Rng) -> Sender {
+  Sender {
+    values: measurements,
+    capacity: 2 + rng.below(1 << rng.below(9)),
+    max_scale: if rng.below(2) == 0 { 20 } else { rng.below(32) - 11 },
+    threshold,
+  }
+}
+
+// Returns a sender with all of their values, the least of their capacities and `max_scale`s, and
+// the largest of their thresholds.
+pub fn combined(senders: [Sender]) -> Sender {
+  var all = Sender { ..senders[0], values: [] }
+  for sender in senders {
+    all.values.extend(sender.values)
+    all.capacity = min(all.capacity, sender.capacity)
+    all.max_scale = min(all.max_scale, sender.max_scale)
+    all.threshold = max(all.threshold, sender.threshold)
+  }
+
+  all
+}
 
 test "the samples reach every scale" {
   var scales = Set<Int>()

@@ -1,7 +1,7 @@
 import json
 import loghist { Bounds, Bucket, Error, Histogram, Run, Scale }
 import random
-import ./samples { SmallCapacity, exactly, recorded, threshold_among }
+import ./samples { Sender, SmallCapacity, drawn_sender, exactly, recorded, threshold_among }
 
 test "with the same settings, the total equals the merge" {
   var total = recorded([10.0, 20.0])
@@ -179,43 +179,31 @@ test "a total can take in itself" (seed: u64, capacity: SmallCapacity, max_scale
   expect total == recorded(values + values, capacity, max_scale)
 }
 
-// A machine's settings and the values that it recorded.
-data Machine { capacity: Int, max_scale: Scale, threshold: F64, values: List<F64> }
-
-fn Machine.with_values(self, values: [F64]) -> Histogram {
-  recorded(values, @capacity, @max_scale, @threshold)
-}
-
 // Shares out one cluster of values. The other gets few enough that they're often all known.
-fn two_machines(seed: u64) -> (Machine, Machine) {
+fn two_senders(seed: u64) -> (Sender, Sender) {
   values = samples.values(seed)
   var rng = random.new(~seed)
   cut = min(rng.below(9), values.size)
-  (machine(values[cut..], values, edit rng), machine(values[..cut], values, edit rng))
-}
+  thresholds = List.filled_by(2, _ => {
+    if rng.below(2) == 0 { 0.0 } else { threshold_among(values, u64(rng.below(1 << 32))) }
+  })
 
-fn machine(own: [F64], all: [F64], edit rng: random.Rng) -> Machine {
-  Machine {
-    capacity: 2 + rng.below(1 << rng.below(7)),
-    max_scale: if rng.below(2) == 0 { 20 } else { rng.below(32) - 11 },
-    threshold: if rng.below(2) == 0 { 0.0 } else { threshold_among(all, u64(rng.below(1 << 32))) },
-    values: own,
-  }
+  mine = drawn_sender(values[cut..], thresholds[0], edit rng)
+  (mine, drawn_sender(values[..cut], thresholds[1], edit rng))
 }
 
 // Whether other values would have made the same report, and yet a different total. Then no way of
 // taking it in could be right for both.
-fn is_ambiguous(total: Machine, other: Machine) -> Bool {
-  report = other.with_values(other.values)
+fn is_ambiguous(total: Sender, other: Sender) -> Bool {
+  report = other.report()
   sorted = other.values.sorted_by(value => value)
-  expected = total.with_values(total.values + sorted)
+  expected = total.report_of(total.values + sorted)
   for at in 0..sorted.size {
     bounds = report.value_at_rank(at + 1) else panic("the rank is in range")
     for end in [bounds.lower, bounds.upper] {
       var moved = copy sorted
       moved[at] = end
-      if other.with_values(moved) == report
-          and total.with_values(total.values + moved) != expected {
+      if other.report_of(moved) == report and total.report_of(total.values + moved) != expected {
         return true
       }
     }
@@ -225,9 +213,9 @@ fn is_ambiguous(total: Machine, other: Machine) -> Bool {
 }
 
 // Checks one call against plain lists of values, and returns its reason if it was refused.
-fn checked_refusal(mine: Machine, theirs: Machine) -> Error? {
-  var total = mine.with_values(mine.values)
-  reason = refusal(edit total, theirs.with_values(theirs.values))
+fn checked_refusal(mine: Sender, theirs: Sender) -> Error? {
+  var total = mine.report()
+  reason = refusal(edit total, theirs.report())
   if theirs.values.any(value => theirs.threshold < value.abs() <= mine.threshold) {
     expect reason == Error.threshold_conflict
   } else if is_ambiguous(mine, theirs) {
@@ -237,22 +225,22 @@ fn checked_refusal(mine: Machine, theirs: Machine) -> Error? {
   }
 
   expect total
-    == mine.with_values(if reason is none { mine.values + theirs.values } else { mine.values })
+    == mine.report_of(if reason is none { mine.values + theirs.values } else { mine.values })
   expect Histogram.from_snapshot(total.snapshot(), mine.capacity) == total
   reason
 }
 
 test "taking in is recording, and is refused only when it has to be" (seed: u64) {
-  (mine, theirs) = two_machines(seed)
+  (mine, theirs) = two_senders(seed)
   _ = checked_refusal(mine, theirs)
 }
 
-test "the generated machines often reach each way of being taken in or refused" {
+test "the drawn senders often reach each way of being taken in or refused" {
   var conflicts = 0, too_coarse = 0, coarser = 0, made_ordinary = 0
   for seed in 0..3000 {
-    (mine, theirs) = two_machines(u64(seed))
-    total = mine.with_values(mine.values + theirs.values)
-    other = theirs.with_values(theirs.values)
+    (mine, theirs) = two_senders(u64(seed))
+    total = mine.report_of(mine.values + theirs.values)
+    other = theirs.report()
     match checked_refusal(mine, theirs) {
       some(:too_coarse) => too_coarse += 1
       some(_) => conflicts += 1
