@@ -56,3 +56,10 @@ fn ordinary_part(bucket: Extent, threshold: Threshold) -> Extent {
 
   Extent { ..bucket, smallest: max(bucket.smallest, first_ordinary(threshold)) }
 }
+
+// Whether this threshold would make one of the ordinary values near zero.
+pub spec fn Histogram.conflicts_with(self, threshold: Threshold) -> Bool {
+  any value in @values {
+    not is_near_zero(value, @zero_threshold) and is_near_zero(value, threshold)
+  }
+}

@@ -1,0 +1,78 @@
+// Makes a new histogram from two others, under the stricter of each of their settings.
+
+part of loghist
+
+// Returns the histogram that recording the values of both would have made. If their settings
+// differ, it has the smaller `capacity`, the lower `max_scale` and the larger `zero_threshold`. It
+// fails if that threshold would make an ordinary value near zero, since a bucket's count doesn't
+// say which of its values are within the threshold.
+pub fn Histogram.merged(self, other: Histogram) -> Histogram fails Error {
+  spec overflows = @count + other.count > Int.max_value()
+  claim succeeds == @can_merge_with(other)
+  claim if fails {
+    if overflows { fails :count_overflow } else { fails :threshold_conflict }
+  }
+
+  claim if succeeds { result.count == @count + other.count }
+  claim if succeeds {
+    identical(result.values, @values + other.values)
+      and result.capacity == min(@capacity, other.capacity)
+      and result.max_scale == min(@max_scale, other.max_scale)
+      and result.zero_threshold == max(@zero_threshold, other.zero_threshold)
+  }
+
+  claim never panics except [exact_log]
+  claim terminates
+
+  if @count.checked_add(other.count) is none { fail :count_overflow }
+
+  proof extents_show_a_conflict(self, other.zero_threshold)
+  proof extents_show_a_conflict(other, @zero_threshold)
+  if @sides.reach_into(other.zero_threshold) or other.sides.reach_into(@zero_threshold) {
+    fail :threshold_conflict
+  }
+
+  var total = Histogram(
+    min(@capacity, other.capacity),
+    min(@max_scale, other.max_scale),
+    max(@zero_threshold, other.zero_threshold),
+  )
+  total.add_all(self)
+  total.add_all(other)
+  total
+}
+
+pub spec fn Histogram.can_merge_with(self, other: Histogram) -> Bool {
+  @count + other.count <= Int.max_value()
+    and not @conflicts_with(other.zero_threshold)
+    and not other.conflicts_with(@zero_threshold)
+}
+
+fn Histogram.add_all(edit self, source: Histogram) {
+  require @capacity <= source.capacity, @max_scale <= source.max_scale
+
+  proved require @count + source.count <= Int.max_value()
+  proved require @zero_threshold >= source.zero_threshold
+  proved require not source.conflicts_with(@zero_threshold)
+  claim never panics except [exact_log]
+  claim identical(@values, old @values + source.values)
+  claim @capacity == old @capacity and @max_scale == old @max_scale
+  claim identical(@zero_threshold, old @zero_threshold)
+
+  proof counts_by_sign(@values, @zero_threshold)
+  proof counts_by_sign(source.values, source.zero_threshold)
+
+  // Either side may be what lowered the source's scale, so both are widened before either is added.
+  @scale = @sides.widen_to_both_ends(@scale, :positive, source.sides.of(:positive).extent)
+  @scale = @sides.widen_to_both_ends(@scale, :negative, source.sides.of(:negative).extent)
+  proof what_covers_is_no_finer(@sides, @scale, source.sides)
+  @sides.of(:positive).add_all(@scale, source.sides.of(:positive), source.scale)
+  @sides.of(:negative).add_all(@scale, source.sides.of(:negative), source.scale)
+  @count += source.count
+  @zero_count += source.zero_count
+  if source.near_zero is some(ends) { @near_zero = spanning(@near_zero, ends) }
+  proof thresholds_agree(source.values, source.zero_threshold, @zero_threshold)
+  proof ordinary_of_both(@values, source.values, @zero_threshold)
+  proof extremes_of_both(@values, old @near_zero, source.values, source.near_zero, @zero_threshold)
+  @values = proof_only(@values + source.values)
+}
