@@ -7,7 +7,7 @@
 pub module
 
 part edges, listing, merging, percentiles, recording, snapshots, taking_in
-part laws, near_zero, sides, values
+part extents, laws, near_zero, sides, values
 part proofs/listing, proofs/near_zero, proofs/ranks, proofs/sides, proofs/snapshots
 part proofs/stand_ins, proofs/taking_in, proofs/values
 

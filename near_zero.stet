@@ -13,6 +13,10 @@ pub spec fn ordinary(values: [F64], threshold: Threshold) -> [F64] {
   values.filter(value => not is_near_zero(value, threshold))
 }
 
+spec fn count_near_zero(values: [F64], threshold: Threshold) -> Int {
+  values.count(value => is_near_zero(value, threshold))
+}
+
 // Whether two values are both near zero, or are both ordinary and in the same bucket.
 pub spec fn share_a_counter(a: F64, b: F64, scale: Scale, threshold: Threshold) -> Bool {
   if is_near_zero(a, threshold) { return is_near_zero(b, threshold) }

@@ -64,16 +64,6 @@ spec fn count_before(magnitudes: [Magnitude], scale: Scale, index: Int) -> Int {
   magnitudes.count(magnitude => bucket_of(magnitude, scale) < index)
 }
 
-spec fn extent_fits(extent: Extent?, capacity: Int, scale: Scale) -> Bool {
-  if extent is some(ends) {
-    bucket_of(ends.largest, scale) - bucket_of(ends.smallest, scale) < capacity
-  }
-}
-
-spec fn includes(wide: Extent?, narrow: Extent?) -> Bool {
-  if narrow is some(ends) { covers(wide, ends.smallest) and covers(wide, ends.largest) }
-}
-
 type Sides { by_sign: [Side; 2] }
 Sides is Equal
 
@@ -114,6 +104,28 @@ fn Sides.reach_into(self, threshold: Threshold) -> Bool {
 
 fn Side.reaches_into(self, threshold: Threshold) -> Bool {
   @extent is some(ends) and ends.smallest < first_ordinary(threshold)
+}
+
+// Returns the part of the side's extent that's in a bucket which has values.
+fn Side.part_in(self, index: Int, scale: Scale) -> Extent {
+  proved require @is_at(scale), @counters.get(index) > 0
+  claim @has_part(result, index, scale)
+  claim never panics except [exact_log]
+
+  seen = @extent else panic("a side that has a count has an extent")
+  proof counted_bucket_has_a_float(self, scale, index)
+  bucket = filled_extent(index, scale)
+  Extent {
+    smallest: max(bucket.smallest, seen.smallest),
+    largest: min(bucket.largest, seen.largest),
+  }
+}
+
+// Whether these are just the magnitudes that are both in the side's extent and in this bucket.
+spec fn Side.has_part(self, part: Extent, index: Int, scale: Scale) -> Bool {
+  every magnitude: Magnitude {
+    covers(part, magnitude) == (covers(@extent, magnitude) and bucket_of(magnitude, scale) == index)
+  }
 }
 
 // Whether the scale was lowered only past those that don't fit, and none that didn't fit now does.
@@ -164,11 +176,6 @@ fn Sides.widen_to_both_ends(edit self, scale: Scale, sign: Sign, extent: Extent?
   ends = extent else return scale
   halfway = @widen(scale, sign, ends.smallest)
   @widen(halfway, sign, ends.largest)
-}
-
-spec fn joined(first: Extent?, second: Extent?) -> Extent? {
-  ends = second else return first
-  buckets.extended(buckets.extended(first, ends.smallest), ends.largest)
 }
 
 fn Side.coarsen(edit self, from: Scale, to: Scale) {

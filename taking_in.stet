@@ -139,35 +139,6 @@ fn Histogram.extent_with(self, other: Histogram, sign: Sign) -> Extent? {
   buckets.extended(buckets.extended(halfway, ends.smallest), ends.largest)
 }
 
-fn with_ends(extent: Extent?, sign: Sign, bounds: Bounds?, threshold: Threshold) -> Extent? {
-  ends = bounds else return extent
-  with_value(with_value(extent, sign, ends.upper, threshold), sign, ends.lower, threshold)
-}
-
-// Returns what one sign's extent becomes when a value is recorded.
-fn with_value(extent: Extent?, sign: Sign, value: F64, threshold: Threshold) -> Extent? {
-  if value.abs() <= threshold or (value < 0.0) != (sign is :negative) { return extent }
-
-  buckets.extended(extent, buckets.to_magnitude(value.abs()) else return extent)
-}
-
-// How many counters an extent takes up.
-fn span(extent: Extent?, scale: Scale) -> Int {
-  claim result
-    == if extent is some(ends) {
-      bucket_of(ends.largest, scale) - bucket_of(ends.smallest, scale) + 1
-    } else {
-      0
-    }
-
-  claim never panics except [exact_log]
-
-  ends = extent else return 0
-  proof buckets.bucket_is_in_range(ends.smallest, scale)
-  proof buckets.bucket_is_in_range(ends.largest, scale)
-  buckets.index_of(ends.largest, scale) - buckets.index_of(ends.smallest, scale) + 1
-}
-
 // Whether it's known which counter each value would have at this scale and threshold.
 fn Histogram.can_be_placed(self, scale: Scale, threshold: Threshold) -> Bool {
   claim result
@@ -222,21 +193,6 @@ fn Side.can_be_placed(self, own_scale: Scale, scale: Scale) -> Bool {
 
 fn Side.extremes_in(self, index: Int) -> Int {
   Int(index == @counters.first) + Int(index == @counters.end - 1)
-}
-
-// Returns the part of the side's extent that's in a bucket which has values.
-fn Side.part_in(self, index: Int, scale: Scale) -> Extent {
-  proved require @is_at(scale), @counters.get(index) > 0
-  claim @has_part(result, index, scale)
-  claim never panics except [exact_log]
-
-  seen = @extent else panic("a side that has a count has an extent")
-  proof counted_bucket_has_a_float(self, scale, index)
-  bucket = filled_extent(index, scale)
-  Extent {
-    smallest: max(bucket.smallest, seen.smallest),
-    largest: min(bucket.largest, seen.largest),
-  }
 }
 
 // Adds the counts of a side that can be placed at this scale, and that this one was widened to.

@@ -2,8 +2,10 @@
 
 part of loghist
 
-spec fn count_near_zero(values: [F64], threshold: Threshold) -> Int {
-  values.count(value => is_near_zero(value, threshold))
+proof fn ordinary_count(values: [F64], threshold: Threshold) {
+  claim ordinary(values, threshold).size == values.size - count_near_zero(values, threshold)
+
+  if values.size > 0 { ordinary_count(values[..values.size - 1], threshold) }
 }
 
 proof fn ordinary_of_both(first: [F64], second: [F64], threshold: Threshold) {

@@ -160,12 +160,6 @@ proof fn stand_ins_will_do(own: [F64], other: Histogram, scale: Scale, threshold
   }
 }
 
-proof fn ordinary_count(values: [F64], threshold: Threshold) {
-  claim ordinary(values, threshold).size == values.size - count_near_zero(values, threshold)
-
-  if values.size > 0 { ordinary_count(values[..values.size - 1], threshold) }
-}
-
 proof fn flanked_by_stand_ins(
   value: F64,
   own: [F64],

@@ -2,22 +2,6 @@
 
 part of loghist
 
-spec fn both_fit(positive: Extent?, negative: Extent?, capacity: Int, scale: Scale) -> Bool {
-  extent_fits(positive, capacity, scale) and extent_fits(negative, capacity, scale)
-}
-
-spec fn is_finest(
-  scale: Scale,
-  positive: Extent?,
-  negative: Extent?,
-  capacity: Int,
-  max_scale: Scale,
-) -> Bool {
-  scale <= max_scale and both_fit(positive, negative, capacity, scale) and every finer: Scale {
-    if scale < finer <= max_scale { not both_fit(positive, negative, capacity, finer) }
-  }
-}
-
 proof fn narrower_never_fits_less(wide: Extent?, narrow: Extent?, capacity: Int) {
   require includes(wide, narrow)
 
@@ -35,13 +19,6 @@ proof fn all_fit_at_the_coarsest(extent: Extent?) {
     // At that scale, each end is in bucket -1 or 0.
     buckets.bucket_is_in_range(ends.smallest, buckets.coarsest_scale)
     buckets.bucket_is_in_range(ends.largest, buckets.coarsest_scale)
-  }
-}
-
-// Whether these are just the magnitudes that are both in the side's extent and in this bucket.
-spec fn Side.has_part(self, part: Extent, index: Int, scale: Scale) -> Bool {
-  every magnitude: Magnitude {
-    covers(part, magnitude) == (covers(@extent, magnitude) and bucket_of(magnitude, scale) == index)
   }
 }
 
