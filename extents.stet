@@ -3,6 +3,25 @@
 
 part of loghist
 
+data Extents { positive: Extent?, negative: Extent? }
+
+// Whether this is the finest scale, up to `max_scale`, at which the extents fit.
+spec fn is_finest(scale: Scale, extents: Extents, capacity: Int, max_scale: Scale) -> Bool {
+  scale <= max_scale and extents.fit(capacity, scale) and every finer: Scale {
+    if scale < finer <= max_scale { not extents.fit(capacity, finer) }
+  }
+}
+
+spec fn Extents.fit(self, capacity: Int, scale: Scale) -> Bool {
+  extent_fits(@positive, capacity, scale) and extent_fits(@negative, capacity, scale)
+}
+
+spec fn extent_fits(extent: Extent?, capacity: Int, scale: Scale) -> Bool {
+  if extent is some(ends) {
+    bucket_of(ends.largest, scale) - bucket_of(ends.smallest, scale) < capacity
+  }
+}
+
 spec fn includes(wide: Extent?, narrow: Extent?) -> Bool {
   if narrow is some(ends) { covers(wide, ends.smallest) and covers(wide, ends.largest) }
 }
@@ -10,6 +29,13 @@ spec fn includes(wide: Extent?, narrow: Extent?) -> Bool {
 spec fn joined(first: Extent?, second: Extent?) -> Extent? {
   ends = second else return first
   buckets.extended(buckets.extended(first, ends.smallest), ends.largest)
+}
+
+spec fn Extents.joined_with(self, other: Extents) -> Extents {
+  Extents {
+    positive: joined(@positive, other.positive),
+    negative: joined(@negative, other.negative),
+  }
 }
 
 // Returns what one sign's extent becomes when a value is recorded.
@@ -39,26 +65,4 @@ fn span(extent: Extent?, scale: Scale) -> Int {
   proof buckets.bucket_is_in_range(ends.smallest, scale)
   proof buckets.bucket_is_in_range(ends.largest, scale)
   buckets.index_of(ends.largest, scale) - buckets.index_of(ends.smallest, scale) + 1
-}
-
-spec fn extent_fits(extent: Extent?, capacity: Int, scale: Scale) -> Bool {
-  if extent is some(ends) {
-    bucket_of(ends.largest, scale) - bucket_of(ends.smallest, scale) < capacity
-  }
-}
-
-spec fn both_fit(positive: Extent?, negative: Extent?, capacity: Int, scale: Scale) -> Bool {
-  extent_fits(positive, capacity, scale) and extent_fits(negative, capacity, scale)
-}
-
-spec fn is_finest(
-  scale: Scale,
-  positive: Extent?,
-  negative: Extent?,
-  capacity: Int,
-  max_scale: Scale,
-) -> Bool {
-  scale <= max_scale and both_fit(positive, negative, capacity, scale) and every finer: Scale {
-    if scale < finer <= max_scale { not both_fit(positive, negative, capacity, finer) }
-  }
 }

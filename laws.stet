@@ -48,7 +48,6 @@ pub proof fn same_values_make_equal_histograms(a: Histogram, b: Histogram) {
   permuted_magnitudes(ordinary(a.values, threshold), ordinary(b.values, threshold), :negative)
   same_extent(a.sides.of(:positive), b.sides.of(:positive))
   same_extent(a.sides.of(:negative), b.sides.of(:negative))
-  prove a.sides.fit(a.scale) and b.sides.fit(b.scale)
 
   // The extremes decide the scale, and at one scale the same values give the same counts.
   prove a.scale == b.scale

@@ -63,16 +63,12 @@ pub type Histogram {
   pub readonly values: ProofOnly<List<F64>> = proof_only([]),
 }
   claim @count == @values.size and every value in @values { value.is_finite() }
-  claim @zero_count == @values.count(value => is_near_zero(value, @zero_threshold))
+  claim @zero_count == count_near_zero(@values, @zero_threshold)
   claim are_near_zero_extremes(@near_zero, @values, @zero_threshold)
 
   // Each counter has exactly the values that belong to its bucket.
   claim @sides.are_at(@scale, @capacity) and @sides.hold(ordinary(@values, @zero_threshold))
-
-  // No finer scale that's permitted would fit.
-  claim @scale <= @max_scale and every finer: Scale {
-    if @scale < finer <= @max_scale { not @sides.fit(finer) }
-  }
+  claim is_finest(@scale, @sides.extents(), @capacity, @max_scale)
 
 // Two histograms with the same settings and values are equal, however they were put together.
 pub Histogram is Equal {

@@ -122,13 +122,9 @@ fn Side.nth_smallest(self, scale: Scale, rank: Int) -> Extent {
   index = @counters.index_at_rank(rank)
   proof running_totals(self, scale, index)
   proof running_totals(self, scale, index + 1)
-  proof counted_bucket_has_a_float(self, scale, index)
-  bucket = filled_extent(index, scale)
-  proof counts_around_bucket(@magnitudes, scale, index, bucket)
-  Extent {
-    smallest: max(bucket.smallest, seen.smallest),
-    largest: min(bucket.largest, seen.largest),
-  }
+  part = @part_in(index, scale)
+  proof counts_around_part(self, scale, index, part)
+  part
 }
 
 // Returns percent / 100 * count, rounded up, and at least 1. It uses the decimal that the

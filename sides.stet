@@ -76,6 +76,10 @@ fn Sides.new(capacity: Capacity) -> Sides {
 
 fn Sides.of(self, sign: Sign) -> edit Side { @by_sign[Int(sign)] }
 
+fn Sides.extents(self) -> Extents {
+  Extents { positive: @of(:positive).extent, negative: @of(:negative).extent }
+}
+
 spec fn Sides.capacity(self) -> Int { @of(:positive).counters.capacity() }
 
 spec fn Sides.are_at(self, scale: Scale, capacity: Int) -> Bool {
@@ -90,11 +94,6 @@ spec fn Sides.hold(self, values: [F64]) -> Bool {
     and @of(:positive).has_its_extremes()
     and @of(:negative).magnitudes == magnitudes_of(values, :negative)
     and @of(:negative).has_its_extremes()
-}
-
-spec fn Sides.fit(self, scale: Scale) -> Bool {
-  extent_fits(@of(:positive).extent, @capacity(), scale)
-    and extent_fits(@of(:negative).extent, @capacity(), scale)
 }
 
 // Whether either side has a magnitude that this threshold would make near zero.
@@ -128,10 +127,12 @@ spec fn Side.has_part(self, part: Extent, index: Int, scale: Scale) -> Bool {
   }
 }
 
-// Whether the scale was lowered only past those that don't fit, and none that didn't fit now does.
-spec fn Sides.needed_to_coarsen(self, before: Sides, from: Scale, to: Scale) -> Bool {
-  to <= from and every finer: Scale {
-    if to < finer <= from or not before.fit(finer) { not @fit(finer) }
+// Whether `to` is the finest scale for these sides, wherever `from` was the finest before.
+spec fn Sides.stay_finest(self, before: Sides, from: Scale, to: Scale) -> Bool {
+  every max_scale: Scale {
+    if is_finest(from, before.extents(), before.capacity(), max_scale) {
+      is_finest(to, @extents(), before.capacity(), max_scale)
+    }
   }
 }
 
@@ -139,7 +140,7 @@ spec fn Sides.needed_to_coarsen(self, before: Sides, from: Scale, to: Scale) -> 
 // Returns the new scale.
 fn Sides.widen(edit self, scale: Scale, sign: Sign, magnitude: Magnitude) -> Scale {
   proved require @are_at(scale, @capacity())
-  claim @are_at(result, (old self).capacity()) and @needed_to_coarsen(old self, scale, result)
+  claim @are_at(result, (old self).capacity()) and @stay_finest(old self, scale, result)
   claim every each: Sign {
     spec was = (old self).of(each)
     @of(each).magnitudes == was.magnitudes
@@ -164,7 +165,7 @@ fn Sides.widen(edit self, scale: Scale, sign: Sign, magnitude: Magnitude) -> Sca
 
 fn Sides.widen_to_both_ends(edit self, scale: Scale, sign: Sign, extent: Extent?) -> Scale {
   proved require @are_at(scale, @capacity())
-  claim @are_at(result, (old self).capacity()) and @needed_to_coarsen(old self, scale, result)
+  claim @are_at(result, (old self).capacity()) and @stay_finest(old self, scale, result)
   claim every each: Sign {
     spec was = (old self).of(each)
     @of(each).magnitudes == was.magnitudes

@@ -114,13 +114,14 @@ pub fn Histogram.from_snapshot(snapshot: Snapshot, max_capacity: Int) -> Histogr
   var sides = Sides(snapshot.capacity), scale = snapshot.max_scale
   scale = sides.widen_to_both_ends(scale, :positive, extent_of(snapshot.positive))
   scale = sides.widen_to_both_ends(scale, :negative, extent_of(snapshot.negative))
+  prove is_finest(scale, sides.extents(), snapshot.capacity, snapshot.max_scale)
   prove every sent: Histogram {
     if snapshot.describes(sent) {
       sent.scale == scale and not sides.reach_into(snapshot.zero_threshold)
     }
   } by {
     extents_show_a_conflict(sent, snapshot.zero_threshold)
-    same_extents_need_one_scale(sent, sides, scale)
+    if snapshot.describes(sent) { prove sent.sides.extents() == sides.extents() }
   }
 
   if scale != snapshot.scale or sides.reach_into(snapshot.zero_threshold) { fail :inconsistent }

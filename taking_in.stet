@@ -75,8 +75,7 @@ fn Histogram.take_in_ordinary(edit self, other: Histogram, scale: ProofOnly<Scal
   proved require not other.conflicts_with(@zero_threshold)
   proved require is_finest(
     scale,
-    joined(@sides.of(:positive).extent, other.sides.of(:positive).extent),
-    joined(@sides.of(:negative).extent, other.sides.of(:negative).extent),
+    @sides.extents().joined_with(other.sides.extents()),
     @capacity,
     @max_scale,
   )
@@ -101,35 +100,31 @@ fn Histogram.take_in_ordinary(edit self, other: Histogram, scale: ProofOnly<Scal
 // Returns the scale that taking in `other` would lead to. Halving can't be undone, so a refusal has
 // to be decided before any counter changes.
 fn Histogram.scale_with(self, other: Histogram) -> Scale {
-  claim is_finest(
-    result,
-    @extent_with(other, :positive),
-    @extent_with(other, :negative),
-    @capacity,
-    @max_scale,
-  )
-  claim result <= @scale
+  claim is_finest(result, @extents_with(other), @capacity, @max_scale) and result <= @scale
   claim if other.capacity >= @capacity and other.max_scale >= @max_scale { result <= other.scale }
   claim never panics except [exact_log]
 
-  positive = @extent_with(other, :positive)
-  negative = @extent_with(other, :negative)
+  extents = @extents_with(other)
   var scale = @scale
-  proof narrower_never_fits_less(positive, @sides.of(:positive).extent, @capacity)
-  proof narrower_never_fits_less(negative, @sides.of(:negative).extent, @capacity)
-  proof all_fit_at_the_coarsest(positive)
-  proof all_fit_at_the_coarsest(negative)
-  while max(span(positive, scale), span(negative, scale)) > @capacity {
+  proof narrower_never_fits_less(extents.positive, @sides.of(:positive).extent, @capacity)
+  proof narrower_never_fits_less(extents.negative, @sides.of(:negative).extent, @capacity)
+  proof all_fit_at_the_coarsest(extents.positive)
+  proof all_fit_at_the_coarsest(extents.negative)
+  while max(span(extents.positive, scale), span(extents.negative, scale)) > @capacity {
     invariant scale <= @scale and every finer: Scale {
-      if scale < finer <= @max_scale { not both_fit(positive, negative, @capacity, finer) }
+      if scale < finer <= @max_scale { not extents.fit(@capacity, finer) }
     }
 
     scale -= 1
   }
 
-  proof narrower_fits(positive, other.sides.of(:positive).extent, @capacity, scale)
-  proof narrower_fits(negative, other.sides.of(:negative).extent, @capacity, scale)
+  proof narrower_fits(extents.positive, other.sides.of(:positive).extent, @capacity, scale)
+  proof narrower_fits(extents.negative, other.sides.of(:negative).extent, @capacity, scale)
   scale
+}
+
+fn Histogram.extents_with(self, other: Histogram) -> Extents {
+  Extents { positive: @extent_with(other, :positive), negative: @extent_with(other, :negative) }
 }
 
 // The near-zero values of `other` may be ordinary here, so their extremes count too.

@@ -10,7 +10,7 @@ proof fn counts_by_sign(values: [F64], threshold: Threshold) {
   require every value in values { value.is_finite() }
 
   spec negatives = magnitudes_of(ordinary(values, threshold), :negative).size
-  spec zeros = values.count(value => is_near_zero(value, threshold))
+  spec zeros = count_near_zero(values, threshold)
   claim values.count(value => value < -threshold) == negatives
   claim values.count(value => value <= threshold) == negatives + zeros
   claim values.size
@@ -35,7 +35,7 @@ proof fn counts_around(
   spec nearer = count_under(magnitudes_of(ordinary(values, threshold), sign), magnitude)
   spec no_farther = count_under(magnitudes_of(ordinary(values, threshold), sign), magnitude + 1)
   spec negatives = magnitudes_of(ordinary(values, threshold), :negative).size
-  spec not_positive = negatives + values.count(value => is_near_zero(value, threshold))
+  spec not_positive = negatives + count_near_zero(values, threshold)
   claim values.count(value => value < pivot)
     == if sign is :negative { negatives - no_farther } else { not_positive + nearer }
   claim values.count(value => value <= pivot)
@@ -63,13 +63,15 @@ proof fn counts_around_extremes(side: Side, ends: Extent) {
   claim count_under(side.magnitudes, ends.largest + 1) == side.magnitudes.size
 }
 
-proof fn counts_around_bucket(magnitudes: [Magnitude], scale: Scale, index: Int, bucket: Extent) {
-  require is_whole_bucket(bucket, scale, index)
+proof fn counts_around_part(side: Side, scale: Scale, index: Int, part: Extent) {
+  require side.covers_its_magnitudes(), side.has_part(part, index, scale)
 
-  claim count_under(magnitudes, bucket.smallest) == count_before(magnitudes, scale, index)
-  claim count_under(magnitudes, bucket.largest + 1) == count_before(magnitudes, scale, index + 1)
+  spec magnitudes = side.magnitudes
+  claim count_under(magnitudes, part.smallest) == count_before(magnitudes, scale, index)
+  claim count_under(magnitudes, part.largest + 1) == count_before(magnitudes, scale, index + 1)
 
-  buckets.all_are_in_order_around(bucket.smallest, scale)
+  buckets.all_are_in_order_around(part.smallest, scale)
+  buckets.all_are_in_order_around(part.largest, scale)
 }
 
 proof fn is_rounded_up(quotient: Int, dividend: Int, divisor: Int) {

@@ -177,7 +177,7 @@ proof fn what_covers_is_no_finer(sides: Sides, scale: Scale, source: Sides) {
   require sides.are_at(scale, sides.capacity()), sides.capacity() <= source.capacity()
   require every sign: Sign { includes(sides.of(sign).extent, source.of(sign).extent) }
 
-  claim source.fit(scale)
+  claim source.extents().fit(source.capacity(), scale)
 
   narrower_fits(sides.of(:positive).extent, source.of(:positive).extent, sides.capacity(), scale)
 }

@@ -165,18 +165,6 @@ proof fn run_has_the_same_sums(side: Side, run: Run, size: Int) {
   if size > 0 { run_has_the_same_sums(side, run, size - 1) }
 }
 
-proof fn same_extents_need_one_scale(sent: Histogram, sides: Sides, scale: Scale) {
-  require sides.are_at(scale, sent.capacity), scale <= sent.max_scale
-  require every finer: Scale {
-    if scale < finer <= sent.max_scale { not sides.fit(finer) }
-  }
-
-  require sides.of(:positive).extent == sent.sides.of(:positive).extent
-  require sides.of(:negative).extent == sent.sides.of(:negative).extent
-
-  claim scale == sent.scale
-}
-
 proof fn same_run(a: Side, b: Side, scale: Scale, other_scale: Scale, run: Run?) {
   require a.is_at(scale), b.is_at(other_scale), a.has_run(run)
 

@@ -20,8 +20,7 @@ proof fn recording(values: [F64], value: F64, times: Int, threshold: Threshold) 
   require times >= 0
 
   spec added = repeated(value, times)
-  claim added.count(each => is_near_zero(each, threshold))
-    == if is_near_zero(value, threshold) { times } else { 0 }
+  claim count_near_zero(added, threshold) == if is_near_zero(value, threshold) { times } else { 0 }
   claim every sign: Sign {
     magnitudes_of(ordinary(values + added, threshold), sign)
       == magnitudes_of(ordinary(values, threshold), sign)
