@@ -7,9 +7,9 @@
 pub module
 
 part edges, listing, merging, percentiles, recording, snapshots, taking_in
-part extents, laws, near_zero, sides, values
-part proofs/listing, proofs/near_zero, proofs/ranks, proofs/sides, proofs/snapshots
-part proofs/stand_ins, proofs/taking_in, proofs/values
+part adding, extents, laws, near_zero, sides, values
+part proofs/adding, proofs/listing, proofs/near_zero, proofs/ranks, proofs/sides
+part proofs/snapshots, proofs/stand_ins, proofs/taking_in, proofs/values
 
 import bytes { Bytes }
 import json { Json }

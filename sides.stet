@@ -228,36 +228,3 @@ inline fn Side.add(edit self, scale: Scale, magnitude: Magnitude, times: Count) 
     repeated(magnitude, times),
   )
 }
-
-// Adds the counts of a side that's no coarser, so each of its buckets lies within one of ours.
-fn Side.add_all(edit self, scale: Scale, source: Side, source_scale: Scale) {
-  proved require @is_at(scale), source.is_at(source_scale), scale <= source_scale
-  proved require includes(@extent, source.extent)
-  proved require @magnitudes.size + source.magnitudes.size <= Int.max_value()
-  claim @is_at(scale) and @counters.capacity() == (old self).counters.capacity()
-  claim @extent == old @extent and @magnitudes == old @magnitudes + source.magnitudes
-  claim never panics
-
-  halvings = source_scale - scale
-  from = source.counters
-  proof running_totals(source, source_scale, from.first)
-  proof running_totals(source, source_scale, from.end)
-  proof none_or_all_are_moved(source.magnitudes, source_scale, scale, from.first)
-  proof none_or_all_are_moved(source.magnitudes, source_scale, scale, from.end)
-  for index in from.first..from.end {
-    invariant @spans_its_extent(scale) and @counters.capacity() == (old self).counters.capacity()
-    invariant @counters.sum() == (old self).counters.sum() + from.sum_before(index)
-    invariant every i: Index {
-      @counters.get(i)
-        == (old self).counters.get(i) + moved(source.magnitudes, source_scale, scale, index, i)
-    }
-
-    proof running_totals(source, source_scale, index + 1)
-    proof running_totals(source, source_scale, index)
-    proof lands_in_the_run(@extent, scale, source, source_scale, index)
-    proof one_more_is_moved(source.magnitudes, source_scale, scale, index)
-    @counters.add(index >> halvings, from.get(index))
-  }
-
-  @magnitudes = proof_only(@magnitudes + source.magnitudes)
-}

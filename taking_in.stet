@@ -90,8 +90,8 @@ fn Histogram.take_in_ordinary(edit self, other: Histogram, scale: ProofOnly<Scal
   @scale = @sides.widen_to_both_ends(@scale, :positive, other.sides.of(:positive).extent)
   @scale = @sides.widen_to_both_ends(@scale, :negative, other.sides.of(:negative).extent)
   prove @scale == scale
-  @sides.of(:positive).take_in(@scale, other.sides.of(:positive), other.scale)
-  @sides.of(:negative).take_in(@scale, other.sides.of(:negative), other.scale)
+  @sides.of(:positive).add_all(@scale, other.sides.of(:positive), other.scale)
+  @sides.of(:negative).add_all(@scale, other.sides.of(:negative), other.scale)
   @count += other.count - other.zero_count
   proof adding_ordinary_values(@values, @near_zero, other, @zero_threshold)
   @values = proof_only(@values + ordinary(other.values, other.zero_threshold))
@@ -184,56 +184,4 @@ fn Side.can_be_placed(self, own_scale: Scale, scale: Scale) -> Bool {
   }
 
   true
-}
-
-fn Side.extremes_in(self, index: Int) -> Int {
-  Int(index == @counters.first) + Int(index == @counters.end - 1)
-}
-
-// Adds the counts of a side that can be placed at this scale, and that this one was widened to.
-fn Side.take_in(edit self, scale: Scale, source: Side, source_scale: Scale) {
-  proved require @is_at(scale), source.is_at(source_scale), source.has_its_extremes()
-  proved require includes(@extent, source.extent), source.shows_each_place(source_scale, scale)
-  proved require @magnitudes.size + source.magnitudes.size <= Int.max_value()
-  claim @is_at(scale) and @counters.capacity() == (old self).counters.capacity()
-  claim @extent == old @extent and @magnitudes == old @magnitudes + source.magnitudes
-  claim never panics except [exact_log]
-
-  if scale <= source_scale { return @add_all(scale, source, source_scale) }
-
-  from = source.counters
-  proof running_totals(source, source_scale, from.first)
-  proof running_totals(source, source_scale, from.end)
-  proof none_or_all_are_moved(source.magnitudes, source_scale, scale, from.first)
-  proof none_or_all_are_moved(source.magnitudes, source_scale, scale, from.end)
-  for index in from.first..from.end {
-    invariant @spans_its_extent(scale) and @counters.capacity() == (old self).counters.capacity()
-    invariant @counters.sum() == (old self).counters.sum() + from.sum_before(index)
-    invariant every i: Index {
-      @counters.get(i)
-        == (old self).counters.get(i) + moved(source.magnitudes, source_scale, scale, index, i)
-    }
-
-    proof running_totals(source, source_scale, index + 1)
-    proof running_totals(source, source_scale, index)
-    proof one_more_is_split(source.magnitudes, source_scale, scale, index)
-    count = from.get(index)
-    if count > 0 {
-      // Apart from the side's largest value, a bucket's values all go where its least one would.
-      part = source.part_in(index, source_scale)
-      at_the_top = Int(index == from.end - 1)
-      proof bucket_is_placed(source, source_scale, scale, index, part)
-      proof buckets.all_are_in_order_around(part.smallest, scale)
-      proof buckets.all_are_in_order_around(part.largest, scale)
-      prove @counters.sum() + count <= Int.max_value()
-      prove @counters.first
-        <= bucket_of(part.smallest, scale)
-        <= bucket_of(part.largest, scale)
-        < @counters.end
-      @counters.add(buckets.index_of(part.smallest, scale), count - at_the_top)
-      @counters.add(buckets.index_of(part.largest, scale), at_the_top)
-    }
-  }
-
-  @magnitudes = proof_only(@magnitudes + source.magnitudes)
 }

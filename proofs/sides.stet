@@ -89,20 +89,6 @@ proof fn coarsest_scale_fits(side: Side, magnitude: Magnitude, scale: Scale) {
   buckets.bucket_is_in_range(wider.largest, buckets.coarsest_scale)
 }
 
-proof fn lands_in_the_run(extent: Extent?, scale: Scale, source: Side, fine: Scale, index: Int) {
-  require source.spans_its_extent(fine), scale <= fine, includes(extent, source.extent)
-  require source.counters.first <= index < source.counters.end
-
-  claim extent is some(ends)
-    and bucket_of(ends.smallest, scale) <= index >> (fine - scale) <= bucket_of(ends.largest, scale)
-
-  buckets.all_in_coarser_buckets(fine, scale)
-  if extent is some(ends) {
-    buckets.all_are_in_order_around(ends.smallest, fine)
-    buckets.all_are_in_order_around(ends.largest, fine)
-  }
-}
-
 proof fn adding_to_a_bucket(
   before: Side,
   after: Side,
@@ -140,37 +126,6 @@ proof fn running_totals(side: Side, scale: Scale, index: Int) {
     running_totals(side, scale, index - 1)
     counter_is_true(side, scale, index - 1)
   }
-}
-
-// How many of the magnitudes in the fine buckets before `end` belong to a coarse bucket.
-spec fn moved(magnitudes: [Magnitude], fine: Scale, coarse: Scale, end: Int, index: Int) -> Int {
-  magnitudes.count(magnitude => {
-    bucket_of(magnitude, fine) < end and bucket_of(magnitude, coarse) == index
-  })
-}
-
-proof fn none_or_all_are_moved(magnitudes: [Magnitude], fine: Scale, coarse: Scale, end: Int) {
-  claim if count_before(magnitudes, fine, end) == 0 {
-    every index: Index { moved(magnitudes, fine, coarse, end, index) == 0 }
-  }
-
-  claim if count_before(magnitudes, fine, end) == magnitudes.size {
-    every index: Index {
-      moved(magnitudes, fine, coarse, end, index) == count_in(magnitudes, coarse, index)
-    }
-  }
-}
-
-proof fn one_more_is_moved(magnitudes: [Magnitude], fine: Scale, coarse: Scale, end: Int) {
-  require coarse <= fine
-
-  claim every index: Index {
-    moved(magnitudes, fine, coarse, end + 1, index)
-      == moved(magnitudes, fine, coarse, end, index)
-        + if index == end >> (fine - coarse) { count_in(magnitudes, fine, end) } else { 0 }
-  }
-
-  buckets.all_in_coarser_buckets(fine, coarse)
 }
 
 proof fn what_covers_is_no_finer(sides: Sides, scale: Scale, source: Sides) {
