@@ -63,8 +63,7 @@ fn Histogram.add_all(edit self, source: Histogram) {
   proof counts_by_sign(source.values, source.zero_threshold)
 
   // Either side may be what lowered the source's scale, so both are widened before either is added.
-  @scale = @sides.widen_to_both_ends(@scale, :positive, source.sides.of(:positive).extent)
-  @scale = @sides.widen_to_both_ends(@scale, :negative, source.sides.of(:negative).extent)
+  @scale = @sides.widen_to(@scale, source.sides.extents())
   proof what_covers_is_no_finer(@sides, @scale, source.sides)
   @sides.of(:positive).add_all(@scale, source.sides.of(:positive), source.scale)
   @sides.of(:negative).add_all(@scale, source.sides.of(:negative), source.scale)

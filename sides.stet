@@ -163,6 +163,18 @@ fn Sides.widen(edit self, scale: Scale, sign: Sign, magnitude: Magnitude) -> Sca
   coarser
 }
 
+// Extends both sides to these extents, and returns the new scale.
+fn Sides.widen_to(edit self, scale: Scale, extents: Extents) -> Scale {
+  proved require @are_at(scale, @capacity())
+  claim @are_at(result, (old self).capacity()) and @stay_finest(old self, scale, result)
+  claim @extents() == (old self).extents().joined_with(extents)
+  claim every sign: Sign { @of(sign).magnitudes == (old self).of(sign).magnitudes }
+  claim never panics except [exact_log]
+
+  halfway = @widen_to_both_ends(scale, :positive, extents.positive)
+  @widen_to_both_ends(halfway, :negative, extents.negative)
+}
+
 fn Sides.widen_to_both_ends(edit self, scale: Scale, sign: Sign, extent: Extent?) -> Scale {
   proved require @are_at(scale, @capacity())
   claim @are_at(result, (old self).capacity()) and @stay_finest(old self, scale, result)

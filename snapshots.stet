@@ -111,9 +111,13 @@ pub fn Histogram.from_snapshot(snapshot: Snapshot, max_capacity: Int) -> Histogr
 
   proof counts_add_up()
   near_zero = snapshot.near_zero_extremes()
-  var sides = Sides(snapshot.capacity), scale = snapshot.max_scale
-  scale = sides.widen_to_both_ends(scale, :positive, extent_of(snapshot.positive))
-  scale = sides.widen_to_both_ends(scale, :negative, extent_of(snapshot.negative))
+  extents = Extents {
+    positive: extent_of(snapshot.positive),
+    negative: extent_of(snapshot.negative),
+  }
+
+  var sides = Sides(snapshot.capacity)
+  scale = sides.widen_to(snapshot.max_scale, extents)
   prove is_finest(scale, sides.extents(), snapshot.capacity, snapshot.max_scale)
   prove every sent: Histogram {
     if snapshot.describes(sent) {

@@ -87,8 +87,7 @@ fn Histogram.take_in_ordinary(edit self, other: Histogram, scale: ProofOnly<Scal
 
   proof counts_by_sign(@values, @zero_threshold)
   proof counts_by_sign(other.values, other.zero_threshold)
-  @scale = @sides.widen_to_both_ends(@scale, :positive, other.sides.of(:positive).extent)
-  @scale = @sides.widen_to_both_ends(@scale, :negative, other.sides.of(:negative).extent)
+  @scale = @sides.widen_to(@scale, other.sides.extents())
   prove @scale == scale
   @sides.of(:positive).add_all(@scale, other.sides.of(:positive), other.scale)
   @sides.of(:negative).add_all(@scale, other.sides.of(:negative), other.scale)
