@@ -101,3 +101,9 @@ pub fn Histogram.new(
     sides: Sides(capacity),
   }
 }
+
+spec fn Histogram.has_settings_of(self, other: Histogram) -> Bool {
+  @capacity == other.capacity
+    and @max_scale == other.max_scale
+    and identical(@zero_threshold, other.zero_threshold)
+}

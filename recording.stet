@@ -29,13 +29,27 @@ pub inline fn Histogram.record(edit self, value: F64, times: Count = 1) fails Er
   claim never panics except [exact_log]
   claim terminates
 
-  bits = Int.wrap(value.bits())
-  sign: Sign = if bits < 0 { :negative } else { :positive }
-  magnitude = bits & Int.max_value()
-  if magnitude > buckets.max_magnitude { fail :not_finite }
+  if absolute_bits(value) > buckets.max_magnitude { fail :not_finite }
+  if @count.checked_add(times) is none { fail :count_overflow }
+
+  @add_value(value, times)
+}
+
+// Records a value that can't be refused.
+inline fn Histogram.add_value(edit self, value: F64, times: Count) {
+  proved require value.is_finite(), @count + times <= Int.max_value()
+  claim identical(@values, old @values + repeated(value, times)) and @has_settings_of(old self)
+  claim every sign: Sign {
+    spec was = (old self).sides.of(sign).extent
+    @sides.of(sign).extent
+      == if times > 0 { with_value(was, sign, value, @zero_threshold) } else { was }
+  }
+
+  claim never panics except [exact_log]
+
   if times == 0 { return }
 
-  @count = @count.checked_add(times) else fail :count_overflow
+  @count += times
   proof counts_by_sign(@values, @zero_threshold)
   proof recording(@values, value, times, @zero_threshold)
   proof recording_keeps_the_extremes(@values, @near_zero, value, times, @zero_threshold)
@@ -46,9 +60,13 @@ pub inline fn Histogram.record(edit self, value: F64, times: Count = 1) fails Er
     return
   }
 
+  sign: Sign = if Int.wrap(value.bits()) < 0 { :negative } else { :positive }
+  magnitude = absolute_bits(value)
   if not covers(@sides.of(sign).extent, magnitude) {
     @scale = @sides.widen(@scale, sign, magnitude)
   }
 
   @sides.of(sign).add(@scale, magnitude, times)
 }
+
+inline fn absolute_bits(value: F64) -> Int { Int.wrap(value.bits()) & Int.max_value() }

@@ -51,9 +51,9 @@ pub spec fn Histogram.is_coarser_than(self, total: Histogram) -> Bool {
 }
 
 // Any near-zero values between the extremes share their counter, so the highest stands in for them.
-fn Histogram.take_in_near_zero(edit self, other: Histogram) fails Error {
+fn Histogram.take_in_near_zero(edit self, other: Histogram) {
   proved require @count + other.zero_count <= Int.max_value()
-  claim succeeds and @count == old @count + other.zero_count
+  claim @count == old @count + other.zero_count
   claim identical(@values, old @values + examples_near_zero(other.near_zero, other.zero_count))
   claim every sign: Sign {
     @sides.of(sign).extent
@@ -66,8 +66,8 @@ fn Histogram.take_in_near_zero(edit self, other: Histogram) fails Error {
 
   proof extremes_are_possible(other)
   ends = other.near_zero else return
-  @record(ends.upper, times: other.zero_count - 1)
-  @record(ends.lower)
+  @add_value(ends.upper, times: other.zero_count - 1)
+  @add_value(ends.lower, times: 1)
 }
 
 fn Histogram.take_in_ordinary(edit self, other: Histogram, scale: ProofOnly<Scale>) {
