@@ -5,6 +5,109 @@ part of loghist
 
 import hint
 
+// Adds the values of `other`, as if they had been recorded here.
+fn Histogram.add_all(edit self, other: Histogram) {
+  proved require @count + other.count <= Int.max_value()
+  proved require not other.conflicts_with(@zero_threshold), @can_place(other)
+  claim identical(@values, old @values + other.values) and @has_settings_of(old self)
+  claim never panics except [exact_log]
+
+  proof counts_by_sign(other.values, other.zero_threshold)
+  @add_near_zero(other)
+  prove @sides.extents().joined_with(other.sides.extents()) == (old self).extents_with(other)
+  @add_ordinary(other)
+  prove is_finest(@scale, (old self).extents_with(other), (old self).capacity, (old self).max_scale)
+
+  // The counters are now right, but the list that proofs see has stand-ins for the near-zero
+  // values. This puts the real ones there. No build has that list, so it's no work at run time.
+  proof stand_ins_will_do(old @values, other, @scale, @zero_threshold)
+  @replace_stand_ins(proof_only(old @values + other.values))
+}
+
+// Adds the near-zero values of `other`. Only their extremes are known, but any values between those
+// share their counter, so the highest stands in for them.
+fn Histogram.add_near_zero(edit self, other: Histogram) {
+  proved require @count + other.zero_count <= Int.max_value()
+  claim @count == old @count + other.zero_count
+  claim identical(@values, old @values + examples_near_zero(other.near_zero, other.zero_count))
+  claim every sign: Sign {
+    @sides.of(sign).extent
+      == with_ends((old self).sides.of(sign).extent, sign, other.near_zero, @zero_threshold)
+  }
+
+  claim @has_settings_of(old self)
+  claim never panics except [exact_log]
+
+  proof extremes_are_possible(other)
+  ends = other.near_zero else return
+  if other.zero_threshold > @zero_threshold {
+    // They may be ordinary here.
+    @add_value(ends.upper, times: other.zero_count - 1)
+    @add_value(ends.lower, times: 1)
+    return
+  }
+
+  spec stand_ins = examples_near_zero(ends, other.zero_count)
+  proof examples_are_near_zero(ends, other.zero_count, @zero_threshold)
+  proof adding_near_zero_values(@values, @near_zero, stand_ins, ends, @zero_threshold)
+  @count += other.zero_count
+  @zero_count += other.zero_count
+  @near_zero = spanning(@near_zero, ends)
+  @values = proof_only(@values + stand_ins)
+}
+
+fn Histogram.add_ordinary(edit self, other: Histogram) {
+  spec extents = (old self).sides.extents().joined_with(other.sides.extents())
+  proved require @count + other.count - other.zero_count <= Int.max_value()
+  proved require not other.conflicts_with(@zero_threshold)
+  proved require every scale: Scale {
+    if is_finest(
+      scale,
+      @sides.extents().joined_with(other.sides.extents()),
+      @capacity,
+      @max_scale,
+    ) {
+      other.sides.show_each_place(other.scale, scale)
+    }
+  }
+
+  claim identical(@values, old @values + ordinary(other.values, other.zero_threshold))
+  claim @sides.extents() == extents and @has_settings_of(old self)
+  claim never panics except [exact_log]
+
+  proof counts_by_sign(@values, @zero_threshold)
+  proof counts_by_sign(other.values, other.zero_threshold)
+
+  // Either side may lower the scale, so both are widened before either is added.
+  @scale = @sides.widen_to(@scale, other.sides.extents())
+  prove is_finest(@scale, extents, @capacity, @max_scale)
+  @sides.of(:positive).add_all(@scale, other.sides.of(:positive), other.scale)
+  @sides.of(:negative).add_all(@scale, other.sides.of(:negative), other.scale)
+  @count += other.count - other.zero_count
+  proof adding_ordinary_values(@values, @near_zero, other, @zero_threshold)
+  @values = proof_only(@values + ordinary(other.values, other.zero_threshold))
+}
+
+// Gives proofs the real values in place of a list that has stand-ins, but the same counts and
+// extremes. It only changes `ProofOnly` fields. It can't be a lemma, since a lemma changes nothing.
+fn Histogram.replace_stand_ins(edit self, values: ProofOnly<List<F64>>) {
+  proved require stand_for(@values, values, @scale, @zero_threshold)
+  claim identical(@values, values) and @count == old @count
+  claim @has_settings_of(old self)
+  claim never panics
+
+  proof side_is_unchanged(self, values, :positive)
+  proof side_is_unchanged(self, values, :negative)
+  proof near_zero_is_unchanged(self, values)
+  proof counts_by_sign(@values, @zero_threshold)
+  proof counts_by_sign(values, @zero_threshold)
+  @values = values
+  @sides.of(:positive).magnitudes =
+    proof_only(magnitudes_of(ordinary(values, @zero_threshold), :positive))
+  @sides.of(:negative).magnitudes =
+    proof_only(magnitudes_of(ordinary(values, @zero_threshold), :negative))
+}
+
 // Adds the counts of a side that can be placed at this scale, and that this one was widened to.
 fn Side.add_all(edit self, scale: Scale, source: Side, source_scale: Scale) {
   proved require @is_at(scale), source.is_at(source_scale), source.has_its_extremes()
@@ -37,7 +140,7 @@ fn Side.add_all(edit self, scale: Scale, source: Side, source_scale: Scale) {
       proof finer_bucket_stays_whole(source.magnitudes, source_scale, scale, index)
       @counters.add(index >> (source_scale - scale), count)
     } else if count > 0 {
-      @add_wider_bucket(scale, source, source_scale, index)
+      @add_wider_bucket(scale, source, source_scale, index, count)
     }
   }
 
@@ -46,14 +149,21 @@ fn Side.add_all(edit self, scale: Scale, source: Side, source_scale: Scale) {
 
 // Adds a bucket that's wider than ours. Apart from the source's largest value, its values all go
 // where its least one would.
-fn Side.add_wider_bucket(edit self, scale: Scale, source: Side, source_scale: Scale, index: Index) {
+fn Side.add_wider_bucket(
+  edit self,
+  scale: Scale,
+  source: Side,
+  source_scale: Scale,
+  index: Index,
+  count: Count,
+) {
   proved require @spans_its_extent(scale), source.is_at(source_scale), source.has_its_extremes()
   proved require includes(@extent, source.extent),
     source.shows_places_in(index, source_scale, scale)
-  proved require 0 < source.counters.get(index) <= Int.max_value() - @counters.sum()
+  proved require count == source.counters.get(index), 0 < count <= Int.max_value() - @counters.sum()
   claim @spans_its_extent(scale) and @counters.capacity() == (old self).counters.capacity()
   claim @extent == old @extent and @magnitudes == old @magnitudes
-  claim @counters.sum() == (old self).counters.sum() + source.counters.get(index)
+  claim @counters.sum() == (old self).counters.sum() + count
   claim every i: Index {
     @counters.get(i)
       == (old self).counters.get(i)
@@ -74,8 +184,45 @@ fn Side.add_wider_bucket(edit self, scale: Scale, source: Side, source_scale: Sc
     <= bucket_of(part.smallest, scale)
     <= bucket_of(part.largest, scale)
     < @counters.end
-  @counters.add(buckets.index_of(part.smallest, scale), source.counters.get(index) - at_the_top)
+  @counters.add(buckets.index_of(part.smallest, scale), count - at_the_top)
   @counters.add(buckets.index_of(part.largest, scale), at_the_top)
+}
+
+// Whether it's known which counter each value of `other` would have here, at the scale that adding
+// them leads to.
+spec fn Histogram.can_place(self, other: Histogram) -> Bool {
+  every scale: Scale {
+    if is_finest(scale, @extents_with(other), @capacity, @max_scale) {
+      other.shows_each_place(scale, @zero_threshold)
+    }
+  }
+}
+
+fn Histogram.extents_with(self, other: Histogram) -> Extents {
+  Extents { positive: @extent_with(other, :positive), negative: @extent_with(other, :negative) }
+}
+
+// The near-zero values of `other` may be ordinary here, so their extremes count too.
+fn Histogram.extent_with(self, other: Histogram, sign: Sign) -> Extent? {
+  halfway = with_ends(@sides.of(sign).extent, sign, other.near_zero, @zero_threshold)
+  ends = other.sides.of(sign).extent else return halfway
+  buckets.extended(buckets.extended(halfway, ends.smallest), ends.largest)
+}
+
+spec fn Histogram.shows_each_place(self, scale: Scale, threshold: Threshold) -> Bool {
+  near_zero_is_known(@near_zero, @zero_count, scale, threshold)
+    and @sides.show_each_place(@scale, scale)
+}
+
+spec fn near_zero_is_known(
+  extremes: Bounds?,
+  count: Int,
+  scale: Scale,
+  threshold: Threshold,
+) -> Bool {
+  if count > 2 and extremes is some(ends) {
+    share_a_counter(ends.lower, ends.upper, scale, threshold)
+  }
 }
 
 spec fn Sides.show_each_place(self, own_scale: Scale, scale: Scale) -> Bool {

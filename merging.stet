@@ -37,7 +37,9 @@ pub fn Histogram.merged(self, other: Histogram) -> Histogram fails Error {
     min(@max_scale, other.max_scale),
     max(@zero_threshold, other.zero_threshold),
   )
+  proof stricter_total_can_place(total, self)
   total.add_all(self)
+  proof stricter_total_can_place(total, other)
   total.add_all(other)
   total
 }
@@ -46,32 +48,4 @@ pub spec fn Histogram.can_merge_with(self, other: Histogram) -> Bool {
   @count + other.count <= Int.max_value()
     and not @conflicts_with(other.zero_threshold)
     and not other.conflicts_with(@zero_threshold)
-}
-
-fn Histogram.add_all(edit self, source: Histogram) {
-  require @capacity <= source.capacity, @max_scale <= source.max_scale
-
-  proved require @count + source.count <= Int.max_value()
-  proved require @zero_threshold >= source.zero_threshold
-  proved require not source.conflicts_with(@zero_threshold)
-  claim never panics except [exact_log]
-  claim identical(@values, old @values + source.values)
-  claim @capacity == old @capacity and @max_scale == old @max_scale
-  claim identical(@zero_threshold, old @zero_threshold)
-
-  proof counts_by_sign(@values, @zero_threshold)
-  proof counts_by_sign(source.values, source.zero_threshold)
-
-  // Either side may be what lowered the source's scale, so both are widened before either is added.
-  @scale = @sides.widen_to(@scale, source.sides.extents())
-  proof what_covers_is_no_finer(@sides, @scale, source.sides)
-  @sides.of(:positive).add_all(@scale, source.sides.of(:positive), source.scale)
-  @sides.of(:negative).add_all(@scale, source.sides.of(:negative), source.scale)
-  @count += source.count
-  @zero_count += source.zero_count
-  if source.near_zero is some(ends) { @near_zero = spanning(@near_zero, ends) }
-  proof thresholds_agree(source.values, source.zero_threshold, @zero_threshold)
-  proof ordinary_of_both(@values, source.values, @zero_threshold)
-  proof extremes_of_both(@values, old @near_zero, source.values, source.near_zero, @zero_threshold)
-  @values = proof_only(@values + source.values)
 }

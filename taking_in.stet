@@ -1,4 +1,5 @@
-// Adds one histogram to another in place, under the settings of the one that's added to.
+// Decides whether a total can take in another histogram under its own settings. adding.stet then
+// does the adding.
 
 part of loghist
 
@@ -31,14 +32,10 @@ pub fn Histogram.take_in(edit self, other: Histogram) fails Error {
   proof extents_show_a_conflict(other, @zero_threshold)
   if other.sides.reach_into(@zero_threshold) { fail :threshold_conflict }
 
-  scale = @scale_with(other)
   proof counts_by_sign(other.values, other.zero_threshold)
-  if not other.can_be_placed(scale, @zero_threshold) { fail :too_coarse }
+  if not other.can_be_placed(@scale_with(other), @zero_threshold) { fail :too_coarse }
 
-  @take_in_near_zero(other)
-  @take_in_ordinary(other, proof_only(scale))
-  proof stand_ins_will_do(old @values, other, scale, @zero_threshold)
-  @replace_stand_ins(proof_only(old @values + other.values))
+  @add_all(other)
   proof if other.count == 0 { same_values_make_equal_histograms(self, old self) }
 }
 
@@ -48,52 +45,6 @@ pub spec fn Histogram.is_coarser_than(self, total: Histogram) -> Bool {
   (has_a_lesser_setting and @scale < total.scale and @count > @zero_count) or any value in @values {
     is_near_zero(value, @zero_threshold) and not is_near_zero(value, total.zero_threshold)
   }
-}
-
-// Any near-zero values between the extremes share their counter, so the highest stands in for them.
-fn Histogram.take_in_near_zero(edit self, other: Histogram) {
-  proved require @count + other.zero_count <= Int.max_value()
-  claim @count == old @count + other.zero_count
-  claim identical(@values, old @values + examples_near_zero(other.near_zero, other.zero_count))
-  claim every sign: Sign {
-    @sides.of(sign).extent
-      == with_ends((old self).sides.of(sign).extent, sign, other.near_zero, @zero_threshold)
-  }
-
-  claim @capacity == old @capacity and @max_scale == old @max_scale
-  claim identical(@zero_threshold, old @zero_threshold)
-  claim never panics except [exact_log]
-
-  proof extremes_are_possible(other)
-  ends = other.near_zero else return
-  @add_value(ends.upper, times: other.zero_count - 1)
-  @add_value(ends.lower, times: 1)
-}
-
-fn Histogram.take_in_ordinary(edit self, other: Histogram, scale: ProofOnly<Scale>) {
-  proved require @count + other.count - other.zero_count <= Int.max_value()
-  proved require not other.conflicts_with(@zero_threshold)
-  proved require is_finest(
-    scale,
-    @sides.extents().joined_with(other.sides.extents()),
-    @capacity,
-    @max_scale,
-  )
-  proved require other.sides.show_each_place(other.scale, scale)
-  claim identical(@values, old @values + ordinary(other.values, other.zero_threshold))
-  claim @scale == scale and @capacity == old @capacity and @max_scale == old @max_scale
-  claim identical(@zero_threshold, old @zero_threshold)
-  claim never panics except [exact_log]
-
-  proof counts_by_sign(@values, @zero_threshold)
-  proof counts_by_sign(other.values, other.zero_threshold)
-  @scale = @sides.widen_to(@scale, other.sides.extents())
-  prove @scale == scale
-  @sides.of(:positive).add_all(@scale, other.sides.of(:positive), other.scale)
-  @sides.of(:negative).add_all(@scale, other.sides.of(:negative), other.scale)
-  @count += other.count - other.zero_count
-  proof adding_ordinary_values(@values, @near_zero, other, @zero_threshold)
-  @values = proof_only(@values + ordinary(other.values, other.zero_threshold))
 }
 
 // Returns the scale that taking in `other` would lead to. Halving can't be undone, so a refusal has
@@ -117,27 +68,13 @@ fn Histogram.scale_with(self, other: Histogram) -> Scale {
     scale -= 1
   }
 
-  proof narrower_fits(extents.positive, other.sides.of(:positive).extent, @capacity, scale)
-  proof narrower_fits(extents.negative, other.sides.of(:negative).extent, @capacity, scale)
+  proof stricter_total_is_no_finer(self, other, scale)
   scale
-}
-
-fn Histogram.extents_with(self, other: Histogram) -> Extents {
-  Extents { positive: @extent_with(other, :positive), negative: @extent_with(other, :negative) }
-}
-
-// The near-zero values of `other` may be ordinary here, so their extremes count too.
-fn Histogram.extent_with(self, other: Histogram, sign: Sign) -> Extent? {
-  halfway = with_ends(@sides.of(sign).extent, sign, other.near_zero, @zero_threshold)
-  ends = other.sides.of(sign).extent else return halfway
-  buckets.extended(buckets.extended(halfway, ends.smallest), ends.largest)
 }
 
 // Whether it's known which counter each value would have at this scale and threshold.
 fn Histogram.can_be_placed(self, scale: Scale, threshold: Threshold) -> Bool {
-  claim result
-    == (near_zero_is_known(@near_zero, @zero_count, scale, threshold)
-      and @sides.show_each_place(@scale, scale))
+  claim result == @shows_each_place(scale, threshold)
   claim never panics except [exact_log]
 
   // Two near-zero values are known exactly, and any more are somewhere between them.

@@ -107,8 +107,7 @@ proof fn sums_grow(counters: Counters, from: Int, to: Int) {
 }
 
 pub inline fn Counters.add(edit self, index: Int, count: Count) {
-  require @first <= index < @end
-
+  proved require @first <= index < @end
   claim every i: Index {
     @get(i) == (old self).get(i) + if i == index { count } else { 0 }
   }

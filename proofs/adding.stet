@@ -1,5 +1,5 @@
-// Why adding one side to another puts each of its values in the right counter. The values go from
-// the scale `from` to the scale `to`, and either may be the finer.
+// Why adding one histogram to another puts each value in the right counter. The values go from the
+// scale `from` to the scale `to`, and either may be the finer.
 
 part of loghist
 
@@ -93,5 +93,74 @@ proof fn only_the_extremes(side: Side, scale: Scale, index: Index, part: Extent)
     if bucket_of(magnitude, scale) == index {
       magnitude == part.smallest or magnitude == part.largest
     }
+  }
+}
+
+proof fn adding_near_zero_values(
+  values: [F64],
+  ends: Bounds?,
+  added: [F64],
+  added_ends: Bounds,
+  threshold: Threshold,
+) {
+  require are_near_zero_extremes(ends, values, threshold)
+  require are_near_zero_extremes(added_ends, added, threshold)
+  require every value in added { is_near_zero(value, threshold) }
+
+  claim count_near_zero(values + added, threshold)
+    == count_near_zero(values, threshold) + added.size
+  claim are_near_zero_extremes(spanning(ends, added_ends), values + added, threshold)
+  claim identical(ordinary(values + added, threshold), ordinary(values, threshold))
+}
+
+proof fn adding_ordinary_values(
+  values: [F64],
+  ends: Bounds?,
+  other: Histogram,
+  threshold: Threshold,
+) {
+  require are_near_zero_extremes(ends, values, threshold), not other.conflicts_with(threshold)
+
+  spec added = ordinary(other.values, other.zero_threshold)
+  claim added.size == other.count - other.zero_count and every value in added { value.is_finite() }
+  claim count_near_zero(values + added, threshold) == count_near_zero(values, threshold)
+  claim are_near_zero_extremes(ends, values + added, threshold)
+  claim every sign: Sign {
+    magnitudes_of(ordinary(values + added, threshold), sign)
+      == magnitudes_of(ordinary(values, threshold), sign) + magnitudes_of(added, sign)
+  }
+
+  ordinary_count(other.values, other.zero_threshold)
+  prove every value in added { not is_near_zero(value, threshold) }
+  ordinary_of_both(values, added, threshold)
+}
+
+proof fn stricter_total_is_no_finer(total: Histogram, other: Histogram, scale: Scale) {
+  spec extents = total.extents_with(other)
+  claim if total.capacity <= other.capacity
+      and total.max_scale <= other.max_scale
+      and is_finest(scale, extents, total.capacity, total.max_scale) {
+    scale <= other.scale
+  }
+
+  if extents.fit(total.capacity, scale) {
+    narrower_fits(extents.positive, other.sides.of(:positive).extent, total.capacity, scale)
+    narrower_fits(extents.negative, other.sides.of(:negative).extent, total.capacity, scale)
+  }
+}
+
+// This is why a merge is never too coarse.
+proof fn stricter_total_can_place(total: Histogram, other: Histogram) {
+  require total.capacity <= other.capacity, total.max_scale <= other.max_scale
+  require total.zero_threshold >= other.zero_threshold
+
+  claim total.can_place(other)
+
+  prove every scale: Scale {
+    if is_finest(scale, total.extents_with(other), total.capacity, total.max_scale) {
+      scale <= other.scale
+    }
+  } by {
+    stricter_total_is_no_finer(total, other, scale)
   }
 }

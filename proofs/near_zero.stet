@@ -99,25 +99,6 @@ proof fn thresholds_agree(values: [F64], first: Threshold, second: Threshold) {
   claim count_near_zero(values, first) == count_near_zero(values, second)
 }
 
-proof fn extremes_of_both(
-  first: [F64],
-  first_ends: Bounds?,
-  second: [F64],
-  second_ends: Bounds?,
-  threshold: Threshold,
-) {
-  require are_near_zero_extremes(first_ends, first, threshold)
-  require are_near_zero_extremes(second_ends, second, threshold)
-
-  spec ends = if second_ends is some(known) {
-    some(spanning(first_ends, known))
-  } else {
-    first_ends
-  }
-
-  claim are_near_zero_extremes(ends, first + second, threshold)
-}
-
 proof fn counts_around_near_zero(values: [F64], ends: Bounds, threshold: Threshold) {
   require are_near_zero_extremes(ends, values, threshold)
 

@@ -128,15 +128,6 @@ proof fn running_totals(side: Side, scale: Scale, index: Int) {
   }
 }
 
-proof fn what_covers_is_no_finer(sides: Sides, scale: Scale, source: Sides) {
-  require sides.are_at(scale, sides.capacity()), sides.capacity() <= source.capacity()
-  require every sign: Sign { includes(sides.of(sign).extent, source.of(sign).extent) }
-
-  claim source.extents().fit(source.capacity(), scale)
-
-  narrower_fits(sides.of(:positive).extent, source.of(:positive).extent, sides.capacity(), scale)
-}
-
 proof fn narrower_fits(wide: Extent?, narrow: Extent?, capacity: Int, scale: Scale) {
   require extent_fits(wide, capacity, scale)
   require includes(wide, narrow)

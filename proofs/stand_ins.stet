@@ -3,17 +3,6 @@
 
 part of loghist
 
-spec fn near_zero_is_known(
-  extremes: Bounds?,
-  count: Int,
-  scale: Scale,
-  threshold: Threshold,
-) -> Bool {
-  if count > 2 and extremes is some(ends) {
-    share_a_counter(ends.lower, ends.upper, scale, threshold)
-  }
-}
-
 // A value's magnitude, if it's ordinary and has this sign.
 spec fn ordinary_magnitude(value: F64, sign: Sign, threshold: Threshold) -> Magnitude? {
   if is_near_zero(value, threshold) { none } else { magnitude_of(value, sign) }
@@ -55,26 +44,6 @@ spec fn is_flanked(value: F64, by: [F64], scale: Scale, threshold: Threshold) ->
       low <= value <= high and share_a_counter(low, high, scale, threshold)
     }
   }
-}
-
-// This only changes what proofs see, so it's no work at run time.
-fn Histogram.replace_stand_ins(edit self, values: ProofOnly<List<F64>>) {
-  proved require stand_for(@values, values, @scale, @zero_threshold)
-  claim identical(@values, values) and @count == old @count
-  claim @capacity == old @capacity and @max_scale == old @max_scale
-  claim identical(@zero_threshold, old @zero_threshold)
-  claim never panics
-
-  proof side_is_unchanged(self, values, :positive)
-  proof side_is_unchanged(self, values, :negative)
-  proof near_zero_is_unchanged(self, values)
-  proof counts_by_sign(@values, @zero_threshold)
-  proof counts_by_sign(values, @zero_threshold)
-  @values = values
-  @sides.of(:positive).magnitudes =
-    proof_only(magnitudes_of(ordinary(values, @zero_threshold), :positive))
-  @sides.of(:negative).magnitudes =
-    proof_only(magnitudes_of(ordinary(values, @zero_threshold), :negative))
 }
 
 proof fn near_zero_is_unchanged(histogram: Histogram, values: [F64]) {
