@@ -20,7 +20,7 @@ fn Histogram.add_all(edit self, other: Histogram) {
 
   // The counters are now right, but the list that proofs see has stand-ins for the near-zero
   // values. This puts the real ones there. No build has that list, so it's no work at run time.
-  proof stand_ins_will_do(old @values, other, @scale, @zero_threshold)
+  proof stand_ins_stand_for_the_real_values(old @values, other, @scale, @zero_threshold)
   @replace_stand_ins(proof_only(old @values + other.values))
 }
 
@@ -29,7 +29,7 @@ fn Histogram.add_all(edit self, other: Histogram) {
 fn Histogram.add_near_zero(edit self, other: Histogram) {
   proved require @count + other.zero_count <= Int.max_value()
   claim @count == old @count + other.zero_count
-  claim identical(@values, old @values + examples_near_zero(other.near_zero, other.zero_count))
+  claim identical(@values, old @values + near_zero_stand_ins(other.near_zero, other.zero_count))
   claim every sign: Sign {
     @sides.of(sign).extent
       == with_ends((old self).sides.of(sign).extent, sign, other.near_zero, @zero_threshold)
@@ -47,8 +47,8 @@ fn Histogram.add_near_zero(edit self, other: Histogram) {
     return
   }
 
-  spec stand_ins = examples_near_zero(ends, other.zero_count)
-  proof examples_are_near_zero(ends, other.zero_count, @zero_threshold)
+  spec stand_ins = near_zero_stand_ins(ends, other.zero_count)
+  proof stand_ins_are_near_zero(ends, other.zero_count, @zero_threshold)
   proof adding_near_zero_values(@values, @near_zero, stand_ins, ends, @zero_threshold)
   @count += other.zero_count
   @zero_count += other.zero_count

@@ -36,6 +36,13 @@ spec fn are_near_zero_extremes(extremes: Bounds?, values: [F64], threshold: Thre
     }
 }
 
+// Whether this many near-zero values could have these extremes.
+spec fn could_be_extremes(extremes: Bounds?, count: Int, threshold: Threshold) -> Bool {
+  some(ends) = extremes else return count == 0
+  -threshold <= ends.lower <= ends.upper <= threshold
+    and count >= if ends.lower == ends.upper { 1 } else { 2 }
+}
+
 // Returns the least bounds that include both of these.
 fn spanning(first: Bounds?, second: Bounds) -> Bounds {
   known = first else return second

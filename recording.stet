@@ -51,7 +51,7 @@ inline fn Histogram.add_value(edit self, value: F64, times: Count) {
 
   @count += times
   proof counts_by_sign(@values, @zero_threshold)
-  proof recording(@values, value, times, @zero_threshold)
+  proof recording_adds_to_one_group(@values, value, times, @zero_threshold)
   proof recording_keeps_the_extremes(@values, @near_zero, value, times, @zero_threshold)
   @values = proof_only(@values + repeated(value, times))
   if value.abs() <= @zero_threshold {

@@ -133,7 +133,7 @@ pub fn Histogram.from_snapshot(snapshot: Snapshot, max_capacity: Int) -> Histogr
   var count: Count = snapshot.zero_count
   if snapshot.positive is some(run) { sides.of(:positive).fill(scale, run, edit count) }
   if snapshot.negative is some(run) { sides.of(:negative).fill(scale, run, edit count) }
-  proof example_values_match(
+  proof stand_ins_match_the_counters(
     sides,
     near_zero,
     snapshot.zero_count,
@@ -148,7 +148,7 @@ pub fn Histogram.from_snapshot(snapshot: Snapshot, max_capacity: Int) -> Histogr
     zero_count: snapshot.zero_count,
     near_zero,
     sides,
-    values: proof_only(example_values(sides, near_zero, snapshot.zero_count)),
+    values: proof_only(all_stand_ins(sides, near_zero, snapshot.zero_count)),
   }
 }
 
@@ -236,9 +236,9 @@ fn Side.fill(edit self, scale: Scale, run: Run, edit total: Count) fails Snapsho
     total = total.checked_add(count) else fail :inconsistent
     spec before = self
     @counters.add(index, count)
-    @magnitudes = proof_only(@magnitudes + examples_in(ends, scale, index, count))
-    proof if count > 0 { examples_are_in_their_bucket(ends, scale, index, count) }
-    proof adding_to_a_bucket(before, self, scale, index, examples_in(ends, scale, index, count))
+    @magnitudes = proof_only(@magnitudes + stand_ins_in(ends, scale, index, count))
+    proof if count > 0 { stand_ins_are_in_their_bucket(ends, scale, index, count) }
+    proof adding_to_a_bucket(before, self, scale, index, stand_ins_in(ends, scale, index, count))
   }
 }
 

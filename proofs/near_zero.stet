@@ -22,7 +22,7 @@ proof fn ordinary_of_both(first: [F64], second: [F64], threshold: Threshold) {
   }
 }
 
-proof fn already_divided(far: [F64], near: [F64], threshold: Threshold) {
+proof fn ordinary_drops_just_the_near_zero(far: [F64], near: [F64], threshold: Threshold) {
   require every value in far { not is_near_zero(value, threshold) }
   require every value in near { is_near_zero(value, threshold) }
 
@@ -108,6 +108,15 @@ proof fn counts_around_near_zero(values: [F64], ends: Bounds, threshold: Thresho
   claim values.count(value => value <= ends.lower) > below
   claim values.count(value => value < ends.upper) < not_above
   claim values.count(value => value <= ends.upper) == not_above
+}
+
+proof fn extremes_are_possible(histogram: Histogram) {
+  claim could_be_extremes(histogram.near_zero, histogram.zero_count, histogram.zero_threshold)
+
+  counts_by_sign(histogram.values, histogram.zero_threshold)
+  if histogram.near_zero is some(ends) {
+    counts_around_near_zero(histogram.values, ends, histogram.zero_threshold)
+  }
 }
 
 proof fn same_extremes(a: [F64], a_ends: Bounds?, b: [F64], b_ends: Bounds?, threshold: Threshold) {

@@ -1,34 +1,14 @@
 // Why a snapshot is accepted exactly when some values could have led to it. For one that's
-// accepted, the proof makes up such values.
+// accepted, the proof makes up such values, which are called stand-ins.
 
 part of loghist
 
-spec fn example_values(sides: Sides, near_zero: Bounds?, zero_count: Int) -> [F64] {
+spec fn all_stand_ins(sides: Sides, near_zero: Bounds?, zero_count: Int) -> [F64] {
   opaque
 
   floats_of(sides.of(:positive).magnitudes, :positive)
     + floats_of(sides.of(:negative).magnitudes, :negative)
-    + examples_near_zero(near_zero, zero_count)
-}
-
-spec fn examples_near_zero(extremes: Bounds?, count: Int) -> [F64] {
-  ends = extremes else return []
-  repeated(ends.upper, count - 1) + [ends.lower]
-}
-
-// Whether this many near-zero values could have these extremes.
-spec fn could_be_extremes(extremes: Bounds?, count: Int, threshold: Threshold) -> Bool {
-  some(ends) = extremes else return count == 0
-  -threshold <= ends.lower <= ends.upper <= threshold
-    and count >= if ends.lower == ends.upper { 1 } else { 2 }
-}
-
-proof fn examples_are_near_zero(extremes: Bounds?, count: Int, threshold: Threshold) {
-  require could_be_extremes(extremes, count, threshold)
-
-  spec values = examples_near_zero(extremes, count)
-  claim values.size == count and every value in values { is_near_zero(value, threshold) }
-  claim are_near_zero_extremes(extremes, values, threshold)
+    + near_zero_stand_ins(near_zero, zero_count)
 }
 
 proof fn floats_are_ordinary(magnitudes: [Magnitude], sign: Sign, threshold: Threshold) {
@@ -41,7 +21,7 @@ proof fn floats_are_ordinary(magnitudes: [Magnitude], sign: Sign, threshold: Thr
   }
 }
 
-proof fn example_values_match(
+proof fn stand_ins_match_the_counters(
   sides: Sides,
   near_zero: Bounds?,
   zero_count: Int,
@@ -50,7 +30,7 @@ proof fn example_values_match(
   require could_be_extremes(near_zero, zero_count, threshold), not sides.reach_into(threshold)
   require sides.of(:positive).covers_its_magnitudes(), sides.of(:negative).covers_its_magnitudes()
 
-  spec values = example_values(sides, near_zero, zero_count)
+  spec values = all_stand_ins(sides, near_zero, zero_count)
   claim values.size
     == sides.of(:positive).magnitudes.size + sides.of(:negative).magnitudes.size + zero_count
   claim count_near_zero(values, threshold) == zero_count
@@ -62,28 +42,19 @@ proof fn example_values_match(
 
   positives = floats_of(sides.of(:positive).magnitudes, :positive)
   negatives = floats_of(sides.of(:negative).magnitudes, :negative)
-  zeros = examples_near_zero(near_zero, zero_count)
+  zeros = near_zero_stand_ins(near_zero, zero_count)
   floats_are_ordinary(sides.of(:positive).magnitudes, :positive, threshold)
   floats_are_ordinary(sides.of(:negative).magnitudes, :negative, threshold)
-  examples_are_near_zero(near_zero, zero_count, threshold)
-  unfold example_values(sides, near_zero, zero_count)
-  already_divided(positives + negatives, zeros, threshold)
+  stand_ins_are_near_zero(near_zero, zero_count, threshold)
+  unfold all_stand_ins(sides, near_zero, zero_count)
+  ordinary_drops_just_the_near_zero(positives + negatives, zeros, threshold)
   magnitudes_of_both(positives, negatives, :positive)
   magnitudes_of_both(positives, negatives, :negative)
 }
 
-proof fn extremes_are_possible(histogram: Histogram) {
-  claim could_be_extremes(histogram.near_zero, histogram.zero_count, histogram.zero_threshold)
-
-  counts_by_sign(histogram.values, histogram.zero_threshold)
-  if histogram.near_zero is some(ends) {
-    counts_around_near_zero(histogram.values, ends, histogram.zero_threshold)
-  }
-}
-
-// Magnitudes for one bucket of a run. They include each of the run's extremes that's in it, if the
+// Stand-ins for one bucket of a run. They include each of the run's extremes that's in it, if the
 // count allows.
-spec fn examples_in(ends: Extent, scale: Scale, index: Int, count: Int) -> [Magnitude] {
+spec fn stand_ins_in(ends: Extent, scale: Scale, index: Int, count: Int) -> [Magnitude] {
   if count <= 0 { return [] }
 
   last = last_up_to(ends.largest, scale, index)
@@ -107,12 +78,12 @@ spec fn last_up_to(limit: Magnitude, scale: Scale, index: Int) -> Magnitude {
   }
 }
 
-proof fn examples_are_in_their_bucket(ends: Extent, scale: Scale, index: Int, count: Int) {
+proof fn stand_ins_are_in_their_bucket(ends: Extent, scale: Scale, index: Int, count: Int) {
   require bucket_of(ends.smallest, scale) <= index <= bucket_of(ends.largest, scale)
   require ends.smallest >= 1 << 52
     or any magnitude: Magnitude { bucket_of(magnitude, scale) == index }
 
-  claim every magnitude in examples_in(ends, scale, index, count) {
+  claim every magnitude in stand_ins_in(ends, scale, index, count) {
     covers(ends, magnitude) and bucket_of(magnitude, scale) == index
   }
 

@@ -1,7 +1,21 @@
-// A total records stand-ins for another histogram's near-zero values, and in another order. This is
-// why it's then just as if it had recorded the real ones.
+// A stand-in is a made-up value that takes the place of one that isn't known. When a histogram is
+// added to another, that one gets stand-ins for its near-zero values, and then its ordinary ones.
+// This is why the result is just as if it had recorded the real values.
 
 part of loghist
+
+spec fn near_zero_stand_ins(extremes: Bounds?, count: Int) -> [F64] {
+  ends = extremes else return []
+  repeated(ends.upper, count - 1) + [ends.lower]
+}
+
+proof fn stand_ins_are_near_zero(extremes: Bounds?, count: Int, threshold: Threshold) {
+  require could_be_extremes(extremes, count, threshold)
+
+  spec values = near_zero_stand_ins(extremes, count)
+  claim values.size == count and every value in values { is_near_zero(value, threshold) }
+  claim are_near_zero_extremes(extremes, values, threshold)
+}
 
 // A value's magnitude, if it's ordinary and has this sign.
 spec fn ordinary_magnitude(value: F64, sign: Sign, threshold: Threshold) -> Magnitude? {
@@ -104,12 +118,17 @@ proof fn found_by_value(values: [F64], sign: Sign, threshold: Threshold) {
   if values.size > 0 { found_by_value(values[..values.size - 1], sign, threshold) }
 }
 
-proof fn stand_ins_will_do(own: [F64], other: Histogram, scale: Scale, threshold: Threshold) {
+proof fn stand_ins_stand_for_the_real_values(
+  own: [F64],
+  other: Histogram,
+  scale: Scale,
+  threshold: Threshold,
+) {
   require every value in own { value.is_finite() }
   require near_zero_is_known(other.near_zero, other.zero_count, scale, threshold)
 
-  spec examples = examples_near_zero(other.near_zero, other.zero_count)
-  spec all = own + examples + ordinary(other.values, other.zero_threshold)
+  spec stand_ins = near_zero_stand_ins(other.near_zero, other.zero_count)
+  spec all = own + stand_ins + ordinary(other.values, other.zero_threshold)
   claim stand_for(all, own + other.values, scale, threshold)
 
   extremes_are_possible(other)
@@ -124,8 +143,10 @@ proof fn stand_ins_will_do(own: [F64], other: Histogram, scale: Scale, threshold
         == count_going_to(own + other.values, sign, index, scale, threshold)
     }
   } by {
-    examples_go_to_the_same(other, sign, index, scale, threshold)
-    near_or_not(other.values, other.zero_threshold, sign, index, scale, threshold)
+    stand_ins_go_to_the_same_places(other, sign, index, scale, threshold)
+    count_is_near_zero_plus_ordinary(
+      other.values, other.zero_threshold, sign, index, scale, threshold,
+    )
   }
 }
 
@@ -139,12 +160,12 @@ proof fn flanked_by_stand_ins(
   require value.is_finite(), own.has(value) or other.values.has(value)
   require near_zero_is_known(other.near_zero, other.zero_count, scale, threshold)
 
-  spec examples = examples_near_zero(other.near_zero, other.zero_count)
-  spec all = own + examples + ordinary(other.values, other.zero_threshold)
+  spec stand_ins = near_zero_stand_ins(other.near_zero, other.zero_count)
+  spec all = own + stand_ins + ordinary(other.values, other.zero_threshold)
   claim is_flanked(value, all, scale, threshold)
 
   extremes_are_possible(other)
-  examples_are_near_zero(other.near_zero, other.zero_count, other.zero_threshold)
+  stand_ins_are_near_zero(other.near_zero, other.zero_count, other.zero_threshold)
   if not own.has(value) and other.near_zero is some(ends) and ends.lower < value < ends.upper {
     if other.zero_count <= 2 {
       two_are_the_extremes(other.values, ends, other.zero_threshold)
@@ -184,7 +205,7 @@ spec fn near_zero_going_to(
   )
 }
 
-proof fn near_or_not(
+proof fn count_is_near_zero_plus_ordinary(
   values: [F64],
   theirs: Threshold,
   sign: Sign,
@@ -197,11 +218,18 @@ proof fn near_or_not(
       + count_going_to(ordinary(values, theirs), sign, index, scale, threshold)
 
   if values.size > 0 {
-    near_or_not(values[..values.size - 1], theirs, sign, index, scale, threshold)
+    count_is_near_zero_plus_ordinary(
+      values[..values.size - 1],
+      theirs,
+      sign,
+      index,
+      scale,
+      threshold,
+    )
   }
 }
 
-proof fn examples_go_to_the_same(
+proof fn stand_ins_go_to_the_same_places(
   other: Histogram,
   sign: Sign,
   index: Int?,
@@ -210,18 +238,18 @@ proof fn examples_go_to_the_same(
 ) {
   require near_zero_is_known(other.near_zero, other.zero_count, scale, threshold)
 
-  spec examples = examples_near_zero(other.near_zero, other.zero_count)
-  claim count_going_to(examples, sign, index, scale, threshold)
+  spec stand_ins = near_zero_stand_ins(other.near_zero, other.zero_count)
+  claim count_going_to(stand_ins, sign, index, scale, threshold)
     == near_zero_going_to(other.values, other.zero_threshold, sign, index, scale, threshold)
 
   extremes_are_possible(other)
   if other.near_zero is some(ends) {
     lowest = goes_to(ends.lower, sign, index, scale, threshold)
     highest = goes_to(ends.upper, sign, index, scale, threshold)
-    prove count_going_to(examples, sign, index, scale, threshold)
+    prove count_going_to(stand_ins, sign, index, scale, threshold)
       == (if highest { other.zero_count - 1 } else { 0 }) + Int(lowest)
     if share_a_counter(ends.lower, ends.upper, scale, threshold) {
-      all_go_together(ends, sign, index, scale, threshold)
+      values_between_go_with_the_extremes(ends, sign, index, scale, threshold)
     } else {
       two_are_the_extremes(other.values, ends, other.zero_threshold)
       extremes_go_apart(other.values, ends, other.zero_threshold, sign, index, scale, threshold)
@@ -264,7 +292,7 @@ proof fn extremes_go_apart(
   }
 }
 
-proof fn all_go_together(
+proof fn values_between_go_with_the_extremes(
   ends: Bounds,
   sign: Sign,
   index: Int?,

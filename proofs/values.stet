@@ -16,7 +16,7 @@ proof fn magnitudes_of_repeated(value: F64, times: Int, sign: Sign) {
   if times > 0 { magnitudes_of_repeated(value, times - 1, sign) }
 }
 
-proof fn recording(values: [F64], value: F64, times: Int, threshold: Threshold) {
+proof fn recording_adds_to_one_group(values: [F64], value: F64, times: Int, threshold: Threshold) {
   require times >= 0
 
   spec added = repeated(value, times)
