@@ -20,7 +20,7 @@ fn Histogram.add_all(edit self, other: Histogram) {
 
   // The counters are now right, but the list that proofs see has stand-ins for the near-zero
   // values. This puts the real ones there. No build has that list, so it's no work at run time.
-  proof stand_ins_stand_for_the_real_values(old @values, other, @scale, @zero_threshold)
+  proof stand_ins_stand_for_the_real_values(old @values, other, @grid())
   @replace_stand_ins(proof_only(old @values + other.values))
 }
 
@@ -91,14 +91,14 @@ fn Histogram.add_ordinary(edit self, other: Histogram) {
 // Gives proofs the real values in place of a list that has stand-ins, but the same counts and
 // extremes. It only changes `ProofOnly` fields. It can't be a lemma, since a lemma changes nothing.
 fn Histogram.replace_stand_ins(edit self, values: ProofOnly<List<F64>>) {
-  proved require stand_for(@values, values, @scale, @zero_threshold)
+  proved require stand_for(@values, values, @grid())
   claim identical(@values, values) and @count == old @count
   claim @has_settings_of(old self)
   claim never panics
 
-  proof side_is_unchanged(self, values, :positive)
-  proof side_is_unchanged(self, values, :negative)
-  proof near_zero_is_unchanged(self, values)
+  proof real_values_keep_the_side(self, values, :positive)
+  proof real_values_keep_the_side(self, values, :negative)
+  proof real_values_keep_the_extremes(self, values)
   proof counts_by_sign(@values, @zero_threshold)
   proof counts_by_sign(values, @zero_threshold)
   @values = values
@@ -210,17 +210,11 @@ fn Histogram.extent_with(self, other: Histogram, sign: Sign) -> Extent? {
 }
 
 spec fn Histogram.shows_each_place(self, scale: Scale, threshold: Threshold) -> Bool {
-  near_zero_is_known(@near_zero, @zero_count, scale, threshold)
-    and @sides.show_each_place(@scale, scale)
+  @shows_near_zero_places(scale, threshold) and @sides.show_each_place(@scale, scale)
 }
 
-spec fn near_zero_is_known(
-  extremes: Bounds?,
-  count: Int,
-  scale: Scale,
-  threshold: Threshold,
-) -> Bool {
-  if count > 2 and extremes is some(ends) {
+spec fn Histogram.shows_near_zero_places(self, scale: Scale, threshold: Threshold) -> Bool {
+  if @zero_count > 2 and @near_zero is some(ends) {
     share_a_counter(ends.lower, ends.upper, scale, threshold)
   }
 }

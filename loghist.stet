@@ -8,8 +8,8 @@ pub module
 
 part edges, listing, merging, percentiles, recording, snapshots, taking_in
 part adding, extents, laws, near_zero, sides, values
-part proofs/adding, proofs/listing, proofs/near_zero, proofs/ranks, proofs/sides
-part proofs/snapshots, proofs/stand_ins, proofs/taking_in, proofs/values
+part proofs/adding, proofs/listing, proofs/near_zero, proofs/places, proofs/ranks
+part proofs/sides, proofs/snapshots, proofs/stand_ins, proofs/taking_in, proofs/values
 
 import bytes { Bytes }
 import json { Json }
