@@ -1,9 +1,9 @@
-// A user's program, whose claims rest on those of every public call and law. slow/importer.sh
-// releases it.
+// A user's program, whose claims rest on those of every public call and law. Each function is
+// named for the promise that it tries. slow/importer.sh releases it.
 import json
 import loghist { Bounds, Bucket, Histogram, Percent, Scale, Snapshot }
 
-fn of_one(value: F64) -> Histogram {
+fn recording_counts_a_value(value: F64) -> Histogram {
   claim if succeeds { result.count == 1 }
 
   var histogram = Histogram()
@@ -11,7 +11,7 @@ fn of_one(value: F64) -> Histogram {
   histogram
 }
 
-fn of_a_stray() -> Histogram {
+fn a_stray_costs_no_resolution() -> Histogram {
   claim succeeds and result.zero_count == 1 and result.scale == 20
 
   var histogram = Histogram(zero_threshold: 0.001)
@@ -19,13 +19,21 @@ fn of_a_stray() -> Histogram {
   histogram
 }
 
-fn collect(total: Histogram, snapshot: Snapshot) -> Histogram {
-  claim if succeeds { result.count >= total.count and result.capacity <= 160 }
+fn opening_keeps_to_the_limit(snapshot: Snapshot) -> Histogram {
+  claim if succeeds { result.capacity <= 160 }
 
-  total.merged(Histogram.from_snapshot(snapshot, 160))
+  Histogram.from_snapshot(snapshot, 160)
 }
 
-fn add_report(edit total: Histogram, report: Histogram) {
+fn merging_adds_the_counts(a: Histogram, b: Histogram) -> Histogram {
+  claim if succeeds {
+    result.count == a.count + b.count and result.capacity == min(a.capacity, b.capacity)
+  }
+
+  a.merged(b)
+}
+
+fn taking_in_keeps_the_settings(edit total: Histogram, report: Histogram) {
   claim total.capacity == old total.capacity and total.zero_threshold == old total.zero_threshold
   claim total.count == old total.count + if succeeds { report.count } else { 0 }
   claim if report.count == 0 { succeeds }
@@ -35,7 +43,7 @@ fn add_report(edit total: Histogram, report: Histogram) {
 }
 
 // This is how README.md takes in one histogram of a list from another.
-fn add_within(edit all: [Histogram], i: Int, j: Int) {
+fn edit_two_never_allocates(edit all: [Histogram], i: Int, j: Int) {
   require 0 <= i < all.size, 0 <= j < all.size, i != j
 
   claim if succeeds { all[i].count == (old all)[i].count + (old all)[j].count }
@@ -45,7 +53,7 @@ fn add_within(edit all: [Histogram], i: Int, j: Int) {
 }
 
 // README.md tells collectors to choose their settings, or their senders', so that this applies.
-fn add_matching_report(edit total: Histogram, report: Histogram) {
+fn a_matching_report_gets_in(edit total: Histogram, report: Histogram) {
   require report.capacity >= total.capacity, report.max_scale >= total.max_scale
   require report.zero_threshold == total.zero_threshold
 
@@ -54,7 +62,7 @@ fn add_matching_report(edit total: Histogram, report: Histogram) {
   total.take_in(report)
 }
 
-fn resent(histogram: Histogram) -> Histogram {
+fn sending_changes_nothing(histogram: Histogram) -> Histogram {
   claim succeeds and result == histogram
 
   proof loghist.snapshots_survive_sending(histogram)
@@ -65,7 +73,7 @@ fn resent(histogram: Histogram) -> Histogram {
   received
 }
 
-fn highest(histogram: Histogram) -> Bounds? {
+fn the_maximum_is_exact(histogram: Histogram) -> Bounds? {
   claim (result is not none) == (histogram.count > 0)
   claim if result is some(bounds) { histogram.encloses_rank(bounds, histogram.count) }
   claim if result is some(bounds) { bounds.lower == bounds.upper }
@@ -73,7 +81,7 @@ fn highest(histogram: Histogram) -> Bounds? {
   histogram.value_at_rank(histogram.count)
 }
 
-fn reported(histogram: Histogram, percent: Percent) -> Bounds? {
+fn bounds_enclose_the_percentile(histogram: Histogram, percent: Percent) -> Bounds? {
   claim (result is not none) == (histogram.count > 0)
   claim if result is some(bounds) {
     histogram.encloses_rank(bounds, loghist.exact_rank(percent, histogram.count))
@@ -82,26 +90,26 @@ fn reported(histogram: Histogram, percent: Percent) -> Bounds? {
   histogram.percentile(percent)
 }
 
-fn bars(histogram: Histogram) -> List<Bucket> {
+fn buckets_add_up(histogram: Histogram) -> List<Bucket> {
   claim result.sum(bucket => bucket.count) == histogram.count
 
   histogram.buckets()
 }
 
-fn bucket_around(value: F64, scale: Scale) -> Bounds? {
+fn a_bucket_encloses_its_value(value: F64, scale: Scale) -> Bounds? {
   claim if value > 0.0 and value.is_finite() { result is some(bounds) and bounds.has(value) }
 
   loghist.bucket_bounds(try loghist.bucket_index(value, scale), scale)
 }
 
-pub proof fn its_values_fit(histogram: Histogram) {
+pub proof fn the_scale_fits_the_values(histogram: Histogram) {
   spec ordinary = loghist.ordinary(histogram.values, histogram.zero_threshold)
   claim loghist.fits(ordinary, histogram.capacity, histogram.scale)
 
   loghist.scale_is_the_finest_that_fits(histogram, histogram.scale)
 }
 
-pub proof fn merging_in_nothing(histogram: Histogram, empty: Histogram) {
+pub proof fn merging_an_empty_one_changes_nothing(histogram: Histogram, empty: Histogram) {
   require empty.values.is_empty()
   require empty.capacity == histogram.capacity, empty.max_scale == histogram.max_scale
   require empty.zero_threshold <= histogram.zero_threshold
@@ -111,7 +119,7 @@ pub proof fn merging_in_nothing(histogram: Histogram, empty: Histogram) {
   loghist.merging_is_recording(histogram, empty, histogram)
 }
 
-pub proof fn merging_in_reverse(a: Histogram, b: Histogram, c: Histogram) {
+pub proof fn merges_succeed_in_another_order(a: Histogram, b: Histogram, c: Histogram) {
   claim if a.merged(b) returns ab and ab.merged(c) returns _ and b.merged(c) returns bc {
     bc.can_merge_with(a)
   }
@@ -123,14 +131,24 @@ pub proof fn merging_in_reverse(a: Histogram, b: Histogram, c: Histogram) {
 }
 
 fn main() {
-  var total = resent(collect(of_one(1.5).merged(of_a_stray()), of_one(40.0).snapshot()))
-  add_report(edit total, of_one(20.0))
-  add_matching_report(edit total, of_a_stray())
-  var pair = [of_one(3.0), of_one(5.0)]
-  add_within(edit pair, 0, 1)
+  one = recording_counts_a_value(1.5)
+  stray = a_stray_costs_no_resolution()
+  var total = sending_changes_nothing(merging_adds_the_counts(one, stray))
+  for value in [40.0, 20.0] {
+    report = opening_keeps_to_the_limit(recording_counts_a_value(value).snapshot())
+    taking_in_keeps_the_settings(edit total, report)
+  }
+
+  a_matching_report_gets_in(edit total, stray)
+  var pair = [recording_counts_a_value(3.0), recording_counts_a_value(5.0)]
+  edit_two_never_allocates(edit pair, 0, 1)
   total.take_in(pair[0])
-  Console.print("{bars(total).size} buckets")
-  for answer in [highest(total), reported(total, 50.0), bucket_around(1.5, total.scale)] {
+  Console.print("{buckets_add_up(total).size} buckets")
+  for answer in [
+    the_maximum_is_exact(total),
+    bounds_enclose_the_percentile(total, 50.0),
+    a_bucket_encloses_its_value(1.5, total.scale),
+  ] {
     if answer is some(bounds) { Console.print("{bounds.lower} to {bounds.upper}") }
   }
 }

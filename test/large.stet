@@ -1,5 +1,5 @@
-// Merges and takes in 1,000 machines' histograms of 10,000 values each, and fills and takes in a
-// ring of a million counters.
+// Merges and takes in 1,000 machines' histograms of 10,000 values each, fills and takes in a ring
+// of a million counters, and takes in a ring that's coarser than the total, one bucket at a time.
 import loghist { Histogram, Threshold }
 import random
 
