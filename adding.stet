@@ -12,7 +12,6 @@ fn Histogram.add_all(edit self, other: Histogram) {
   claim identical(@values, old @values + other.values) and @has_settings_of(old self)
   claim never panics except [exact_log]
 
-  proof counts_by_sign(other.values, other.zero_threshold)
   @add_near_zero(other)
   prove @sides.extents().joined_with(other.sides.extents()) == (old self).extents_with(other)
   @add_ordinary(other)
@@ -48,7 +47,6 @@ fn Histogram.add_near_zero(edit self, other: Histogram) {
   }
 
   spec stand_ins = near_zero_stand_ins(ends, other.zero_count)
-  proof stand_ins_are_near_zero(ends, other.zero_count, @zero_threshold)
   proof adding_near_zero_values(@values, @near_zero, stand_ins, ends, @zero_threshold)
   @count += other.zero_count
   @zero_count += other.zero_count

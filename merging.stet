@@ -39,7 +39,7 @@ pub fn Histogram.merged(self, other: Histogram) -> Histogram fails Error {
   )
   proof stricter_total_can_place(total, self)
   total.add_all(self)
-  proof stricter_total_can_place(total, other)
+  proof stricter_total_can_place(total, other)  // Adding the first one changed no setting.
   total.add_all(other)
   total
 }

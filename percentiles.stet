@@ -114,7 +114,6 @@ fn Side.nth_smallest(self, scale: Scale, rank: Int) -> Extent {
   claim never panics except [exact_log]
 
   seen = @extent else panic("a side that has a count has an extent")
-  proof counts_around_extremes(self, seen)
   if rank == 1 { return Extent.only(seen.smallest) }
   if rank == @counters.total() { return Extent.only(seen.largest) }
 

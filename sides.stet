@@ -112,7 +112,6 @@ fn Side.part_in(self, index: Int, scale: Scale) -> Extent {
   claim never panics except [exact_log]
 
   seen = @extent else panic("a side that has a count has an extent")
-  proof counted_bucket_has_a_float(self, scale, index)
   bucket = filled_extent(index, scale)
   Extent {
     smallest: max(bucket.smallest, seen.smallest),

@@ -125,7 +125,6 @@ pub fn Histogram.from_snapshot(snapshot: Snapshot, max_capacity: Int) -> Histogr
     }
   } by {
     extents_show_a_conflict(sent, snapshot.zero_threshold)
-    if snapshot.describes(sent) { prove sent.sides.extents() == sides.extents() }
   }
 
   if scale != snapshot.scale or sides.reach_into(snapshot.zero_threshold) { fail :inconsistent }

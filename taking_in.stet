@@ -61,6 +61,7 @@ fn Histogram.scale_with(self, other: Histogram) -> Scale {
   proof all_fit_at_the_coarsest(extents.positive)
   proof all_fit_at_the_coarsest(extents.negative)
   while max(span(extents.positive, scale), span(extents.negative, scale)) > @capacity {
+    // No scale that has been passed over would fit.
     invariant scale <= @scale and every finer: Scale {
       if scale < finer <= @max_scale { not extents.fit(@capacity, finer) }
     }

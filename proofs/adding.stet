@@ -131,7 +131,6 @@ proof fn adding_ordinary_values(
   }
 
   ordinary_count(other.values, other.zero_threshold)
-  prove every value in added { not is_near_zero(value, threshold) }
   ordinary_of_both(values, added, threshold)
 }
 

@@ -42,7 +42,6 @@ proof fn place_counts_its_magnitudes(place: Place, values: [F64]) {
 
   if values.size > 0 {
     place_counts_its_magnitudes(place, values[..values.size - 1])
-    last_value(values, place.grid.threshold)
   }
 }
 

@@ -54,15 +54,6 @@ proof fn extent_is_ordinary(values: [F64], sign: Sign, extent: Extent, threshold
   claim not is_near_zero(bounds.lower, threshold) and not is_near_zero(bounds.upper, threshold)
 }
 
-proof fn counts_around_extremes(side: Side, ends: Extent) {
-  require side.extent == ends, side.covers_its_magnitudes(), side.has_its_extremes()
-
-  claim count_under(side.magnitudes, ends.smallest) == 0
-  claim count_under(side.magnitudes, ends.smallest + 1) >= 1
-  claim count_under(side.magnitudes, ends.largest) < side.magnitudes.size
-  claim count_under(side.magnitudes, ends.largest + 1) == side.magnitudes.size
-}
-
 proof fn counts_around_part(side: Side, scale: Scale, index: Int, part: Extent) {
   require side.covers_its_magnitudes(), side.has_part(part, index, scale)
 
@@ -71,7 +62,6 @@ proof fn counts_around_part(side: Side, scale: Scale, index: Int, part: Extent) 
   claim count_under(magnitudes, part.largest + 1) == count_before(magnitudes, scale, index + 1)
 
   buckets.all_are_in_order_around(part.smallest, scale)
-  buckets.all_are_in_order_around(part.largest, scale)
 }
 
 proof fn is_rounded_up(quotient: Int, dividend: Int, divisor: Int) {

@@ -50,7 +50,6 @@ proof fn stand_ins_stand_for_the_real_values(own: [F64], other: Histogram, grid:
   spec all = with_stand_ins(own, other)
   claim stand_for(all, own + other.values, grid)
 
-  extremes_are_possible(other)
   ordinary_count(other.values, other.zero_threshold)
   prove every value in all { (own + other.values).has(value) }
   prove every value in own + other.values { is_flanked(value, all, grid) } by {
