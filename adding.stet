@@ -40,12 +40,13 @@ fn Histogram.add_near_zero(edit self, other: Histogram) {
   proof extremes_are_possible(other)
   ends = other.near_zero else return
   if other.zero_threshold > @zero_threshold {
-    // They may be ordinary here.
+    // They may be ordinary here, so they have to be recorded.
     @add_value(ends.upper, times: other.zero_count - 1)
     @add_value(ends.lower, times: 1)
     return
   }
 
+  // They're near zero here too, and it's quicker to count them all at once.
   spec stand_ins = near_zero_stand_ins(ends, other.zero_count)
   proof adding_near_zero_values(@values, @near_zero, stand_ins, ends, @zero_threshold)
   @count += other.zero_count
@@ -174,7 +175,7 @@ fn Side.add_wider_bucket(
   hint.no_inline()
 
   part = source.part_in(index, source_scale)
-  at_the_top = Int(index == source.counters.end - 1)
+  has_the_largest = index == source.counters.end - 1
   proof bucket_is_placed(source, source_scale, scale, index, part)
   proof buckets.all_are_in_order_around(part.smallest, scale)
   proof buckets.all_are_in_order_around(part.largest, scale)
@@ -182,8 +183,8 @@ fn Side.add_wider_bucket(
     <= bucket_of(part.smallest, scale)
     <= bucket_of(part.largest, scale)
     < @counters.end
-  @counters.add(buckets.index_of(part.smallest, scale), count - at_the_top)
-  @counters.add(buckets.index_of(part.largest, scale), at_the_top)
+  @counters.add(buckets.index_of(part.smallest, scale), count - Int(has_the_largest))
+  if has_the_largest { @counters.add(buckets.index_of(part.largest, scale), 1) }
 }
 
 // Whether it's known which counter each value of `other` would have here, at the scale that adding
