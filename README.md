@@ -127,15 +127,15 @@ These are the best times from one run of bench/main.stet on a shared x86-64 mach
 
 | Job | Time |
 |-|-:|
-| Counting by a plain, inexact `log2`, for comparison | 4.7 ns |
-| Recording at scale 4 | 5.1 ns |
-| Recording at scale 20 | 7.5 ns |
-| Recording a near-zero value | 4.4 ns |
+| Counting by a plain, inexact `log2`, for comparison | 5.1 ns |
+| Recording at scale 4 | 5.7 ns |
+| Recording at scale 20 | 8.4 ns |
+| Recording a near-zero value | 5.2 ns |
 | Recording a new minimum | 16 ns |
-| Recording a close call at scale 20, which 1 random value in 256 is | 180 ns |
+| Recording a close call at scale 20, which 1 random value in 256 is | 170 ns |
 | Finding a percentile | 280 ns |
-| Taking in a report | 280 ns |
-| Merging two histograms | 620 ns |
+| Taking in a report | 290 ns |
+| Merging two histograms | 670 ns |
 
 ## What's proved
 A *claim* is a rule in the code that Stet proves for every input. The claims here tie a histogram's counters and scale to the list of values that it was given, which only proofs can see. A snapshot doesn't carry that list, so a rebuilt histogram has made-up values, called *stand-ins*, with the same counts and extremes.

@@ -3,8 +3,6 @@
 
 part of loghist
 
-import hint
-
 // Adds the values of `other`, as if they had been recorded here.
 fn Histogram.add_all(edit self, other: Histogram) {
   proved require @count + other.count <= Int.max_value()
@@ -109,11 +107,45 @@ fn Histogram.replace_stand_ins(edit self, values: ProofOnly<List<F64>>) {
 
 // Adds the counts of a side that can be placed at this scale, and that this one was widened to.
 fn Side.add_all(edit self, scale: Scale, source: Side, source_scale: Scale) {
-  proved require @is_at(scale), source.is_at(source_scale), source.has_its_extremes()
-  proved require includes(@extent, source.extent), source.shows_each_place(source_scale, scale)
-  proved require @magnitudes.size + source.magnitudes.size <= Int.max_value()
-  claim @is_at(scale) and @counters.capacity() == (old self).counters.capacity()
-  claim @extent == old @extent and @magnitudes == old @magnitudes + source.magnitudes
+  proved require @can_add(scale, source, source_scale)
+  claim @has_added(old self, scale, source)
+  claim never panics except [exact_log]
+
+  if source.counters.is_empty() { return }
+
+  // Each call is inlined as its own loop, so `are_wider` isn't tested for every bucket.
+  if source_scale < scale {
+    @add_buckets(scale, source, source_scale, are_wider: true)
+  } else {
+    @add_buckets(scale, source, source_scale, are_wider: false)
+  }
+}
+
+spec fn Side.can_add(self, scale: Scale, source: Side, source_scale: Scale) -> Bool {
+  @is_at(scale)
+    and source.is_at(source_scale)
+    and source.has_its_extremes()
+    and source.shows_each_place(source_scale, scale)
+    and includes(@extent, source.extent)
+    and @magnitudes.size + source.magnitudes.size <= Int.max_value()
+}
+
+spec fn Side.has_added(self, before: Side, scale: Scale, source: Side) -> Bool {
+  @is_at(scale)
+    and @counters.capacity() == before.counters.capacity()
+    and @extent == before.extent
+    and @magnitudes == before.magnitudes + source.magnitudes
+}
+
+inline fn Side.add_buckets(
+  edit self,
+  scale: Scale,
+  source: Side,
+  source_scale: Scale,
+  are_wider: Bool,
+) {
+  proved require @can_add(scale, source, source_scale), are_wider == (source_scale < scale)
+  claim @has_added(old self, scale, source)
   claim never panics except [exact_log]
 
   from = source.counters
@@ -133,7 +165,7 @@ fn Side.add_all(edit self, scale: Scale, source: Side, source_scale: Scale) {
     proof running_totals(source, source_scale, index)
     proof one_more_is_moved(source.magnitudes, source_scale, scale, index)
     count = from.get(index)
-    if scale <= source_scale {
+    if not are_wider {
       // The bucket lies within one of ours.
       proof lands_in_the_run(@extent, scale, source, source_scale, index)
       proof finer_bucket_stays_whole(source.magnitudes, source_scale, scale, index)
@@ -170,9 +202,6 @@ fn Side.add_wider_bucket(
   }
 
   claim never panics except [exact_log]
-
-  // While this stays out of `add_all`'s loop, the compiler can make that loop's test just once.
-  hint.no_inline()
 
   part = source.part_in(index, source_scale)
   has_the_largest = index == source.counters.end - 1
